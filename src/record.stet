@@ -6,9 +6,48 @@ pub type Action =
   | save(Receipt)  // Add this to the journal. It's either saved whole, or not at all.
   | reply(Reply)   // Send this to the device that asked.
 
+pub fn Action.saved(self) -> Receipt? {
+  if self is :save(receipt) { receipt } else { none }
+}
+
 pub type Record {
   pub readonly rolls: Map<Text, Roll> = Map(),
   pub readonly receipts: Map<RequestKey, Receipt> = Map(),
+}
+
+pub fn Record.new() -> Record { Record {} }
+
+// Rebuilds the record after a crash, which only the journal survives. A receipt holds both the
+// response and the new roll, so no crash can keep one of them and lose the other.
+pub fn Record.recover(journal: [Receipt]) -> Record {
+  claim result.agrees_with(journal)
+
+  var record = Record {}
+  for at, receipt in journal {
+    invariant record.agrees_with(journal[..at])
+
+    record.enter(receipt)
+  }
+
+  record
+}
+
+// The record holds all that the journal does, and nothing else.
+pub spec fn Record.agrees_with(self, journal: [Receipt]) -> Bool {
+  has_receipts = every key: RequestKey { identical(@receipts.get(key), receipt_in(journal, key)) }
+  has_rolls = every name: Text { identical(@roll(name), roll_in(journal, name)) }
+  has_receipts and has_rolls
+}
+
+pub spec fn receipt_in(journal: [Receipt], key: RequestKey) -> Receipt? {
+  last = try journal.last()
+  if last.submission.key == key { last } else { receipt_in(journal[..journal.size - 1], key) }
+}
+
+pub spec fn roll_in(journal: [Receipt], name: Str) -> Roll {
+  last = journal.last() else return Roll {}
+  if last.submission.roll_name == name and last.response is :accepted(roll) { return roll }
+  roll_in(journal[..journal.size - 1], name)
 }
 
 pub fn Record.roll(self, name: Str) -> Roll { @rolls.get(name) else Roll {} }

@@ -1,0 +1,42 @@
+// The simulated computers that the nodes run on. This is the model of what survives a crash: each
+// has a journal on its disk, which keeps every entry that was saved, and all else is lost.
+import ./protocol { Receipt, Request, RequestKey }
+import ./record { Record }
+
+// Where a crash interrupts a node's actions. Actions that save nothing aren't interrupted.
+pub type CrashPoint = before_save | after_save
+
+// The actions that a machine got through.
+pub data Progress<A> { done: List<A>, has_crashed: Bool }
+
+pub type RecordMachine {
+  pub readonly record: Record = Record(),
+  pub readonly journal: List<Receipt> = [],
+}
+  // Whatever the node knows between two requests, it would still know after a crash.
+  claim @record.agrees_with(@journal)
+
+pub fn RecordMachine.new() -> RecordMachine { RecordMachine {} }
+
+// Handles a request, and leaves it to the caller to send the replies that are among the actions.
+pub fn RecordMachine.receive(
+  edit self,
+  request: Request,
+  crash: CrashPoint?,
+) -> Progress<record.Action> {
+  actions = @record.handle(request)
+  progress = interrupt(actions, actions.find_where(action => action.saved() is not none), crash)
+  @journal.append(progress.done.filter_map(action => action.saved()))
+  if progress.has_crashed { @record = Record.recover(@journal) }
+  progress
+}
+
+pub fn RecordMachine.restart(edit self) { @record = Record.recover(@journal) }
+
+fn interrupt<A: Copy>(actions: [A], first_save: Int?, crash: CrashPoint?) -> Progress<A> {
+  match (first_save, crash) {
+    (some(at), some(:before_save)) => Progress { done: copy actions[..at], has_crashed: true }
+    (some(at), some(:after_save)) => Progress { done: copy actions[..at + 1], has_crashed: true }
+    else => Progress { done: copy actions, has_crashed: false }
+  }
+}
