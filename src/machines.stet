@@ -1,6 +1,7 @@
 // The simulated computers that the nodes run on. This is the model of what survives a crash: each
 // has a journal on its disk, which keeps every entry that was saved, and all else is lost.
-import ./protocol { Receipt, Request, RequestKey }
+import ./device { Device, Entry, Timer }
+import ./protocol { Marks, Receipt, Reply, Request }
 import ./record { Record }
 
 // Where a crash interrupts a node's actions. Actions that save nothing aren't interrupted.
@@ -32,6 +33,39 @@ pub fn RecordMachine.receive(
 }
 
 pub fn RecordMachine.restart(edit self) { @record = Record.recover(@journal) }
+
+pub type DeviceMachine { pub readonly device: Device, pub readonly journal: List<Entry> = [] }
+
+pub type DeviceInput =
+  | submit(roll_name: Text, Marks)
+  | look(roll_name: Text)
+  | reply(Reply)
+  | timer(Timer)
+  | resume
+
+pub fn DeviceMachine.new(name: Str) -> DeviceMachine { DeviceMachine { device: Device(name) } }
+
+// Handles an input, and leaves it to the caller to send the messages and set the timers.
+pub fn DeviceMachine.receive(
+  edit self,
+  input: DeviceInput,
+  crash: CrashPoint?,
+) -> Progress<device.Action> {
+  actions = match input {
+    :submit(roll_name, marks) => @device.submit(roll_name, marks)
+    :look(roll_name) => @device.look(roll_name)
+    :reply(reply) => @device.receive(reply)
+    :timer(timer) => @device.retry(timer)
+    :resume => @device.resume()
+  }
+
+  progress = interrupt(actions, actions.find_where(action => action.saved() is not none), crash)
+  @journal.append(progress.done.filter_map(action => action.saved()))
+  if progress.has_crashed { @restart() }
+  progress
+}
+
+pub fn DeviceMachine.restart(edit self) { @device = Device.recover(@device.name, @journal) }
 
 fn interrupt<A: Copy>(actions: [A], first_save: Int?, crash: CrashPoint?) -> Progress<A> {
   match (first_save, crash) {

@@ -1,4 +1,5 @@
-import ./helpers { roll, submission }
+import ./helpers { marks, roll, submission }
+import ./protocol { Response }
 
 const morning = submission("room", 1, 0, "-ada +ben")
 const accepted = Receipt { submission: morning, response: :accepted(roll(1, "-ada +ben")) }
@@ -29,4 +30,45 @@ test "a restart keeps the rolls, and the receipts for conflicts too" {
   machine.restart()
   expect machine == before
   expect machine.record.roll("4B") == roll(2, "+ada +ben") and machine.record.receipts.size == 3
+}
+
+test "a device that crashes after saving a submission sends it when it resumes" {
+  var machine = DeviceMachine("room")
+  expect machine.receive(:submit("4B", morning.marks), :after_save).done == [:save(:made(morning))]
+  expect machine.receive(:resume, none).done[0] == :send(:submit(morning))
+}
+
+test "a device that crashes before saving a submission has sent nothing, so its key is free" {
+  var machine = DeviceMachine("room")
+  expect machine.receive(:submit("4B", marks("+cy")), :before_save).done.is_empty()
+  expect machine.receive(:submit("4B", morning.marks), none).done[1] == :send(:submit(morning))
+}
+
+test "a device that crashes before saving a response asks again" {
+  var machine = DeviceMachine("room")
+  _ = machine.receive(:submit("4B", morning.marks), none)
+  _ = machine.receive(:reply(:receipt(accepted)), :before_save)
+  expect machine.receive(:resume, none).done[0] == :send(:submit(morning))
+}
+
+type Prompt = submit(Marks) | answer(which: u8, Response) | show(revision: u8, Marks)
+
+test "a restart never changes what a device knows" (prompts: List<(Prompt, CrashPoint?)>) {
+  var machine = DeviceMachine("room")
+  for (prompt, crash) in prompts {
+    made = machine.device.submissions.values()
+    input: DeviceInput = match prompt {
+      :submit(entered) => :submit("4B", entered)
+      :answer(_, _) if made.is_empty() => :resume
+      :answer(which, response) => {
+        :reply(:receipt(Receipt { submission: made[Int(which) % made.size], response }))
+      }
+      :show(revision, shown) => :reply(:roll("4B", protocol.Roll { revision, marks: shown }))
+    }
+
+    _ = machine.receive(input, crash)
+    var restarted = copy machine
+    restarted.restart()
+    expect restarted == machine
+  }
 }
