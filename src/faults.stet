@@ -1,0 +1,88 @@
+// Decides what goes wrong in a simulation: first whatever a script has planned, and then whatever
+// chance brings. All times are measured from the start of the run.
+import random
+import ./machines { CrashPoint }
+
+// How long a message takes if nothing happens to it.
+pub const latency = 20ms
+
+pub type Node = record | device(Text)
+
+pub Node is Shown {
+  fn text(self) -> Text {
+    match self {
+      :record => "record"
+      :device(name) => name
+    }
+  }
+}
+
+pub type Percent = Int where 0 <= it <= 100
+
+// The chances of each fault: for each message, and for a crash, for each input that a node handles.
+pub data Rates { loss: Percent = 0, delay: Percent = 0, repeat: Percent = 0, crash: Percent = 0 }
+
+// What happens to one message. With `repeat`, it arrives on time, and then again this much later.
+pub type Mishap = lose | delay(Duration) | repeat(Duration)
+
+// With no point, the crash comes between two of the node's inputs.
+pub data Crash { point: CrashPoint?, downtime: Duration }
+
+pub type Faults {
+  rng: random.Rng,
+  rates: Rates,
+  calm_from: Duration,  // Random faults stop then, so that every run ends, even at 100% loss.
+  planned_mishaps: Map<Node, Deque<Mishap>> = Map(),
+  offline_until: Map<Node, Duration> = Map(),
+}
+
+pub fn Faults.new(seed: Int, rates: Rates, calm_from: Duration) -> Faults {
+  Faults { rng: random.new(seed), rates, calm_from }
+}
+
+// The mishap strikes the sender's next message that has none planned yet.
+pub fn Faults.plan(edit self, sender: Node, mishap: Mishap) {
+  @planned_mishaps.get_or_insert(sender, Deque()).push_back(mishap)
+}
+
+pub fn Faults.disconnect(edit self, node: Node, until: Duration) {
+  edit offline_until = @offline_until.get_or_insert(node, until)
+  offline_until = max(offline_until, until)
+}
+
+pub fn Faults.is_offline(self, node: Node, now: Duration) -> Bool {
+  @offline_until.get(node) is some(until) and now < until
+}
+
+// Returns how long each copy of a message takes to arrive. There are none if it's lost.
+pub fn Faults.transmit(edit self, sender: Node, now: Duration) -> List<Duration> {
+  if @is_offline(sender, now) { return [] }
+  if edit @planned_mishaps.get(sender) is some(planned) and planned.pop_front() is some(mishap) {
+    return match mishap {
+      :lose => []
+      :delay(extra) => [latency + extra]
+      :repeat(gap) => [latency, latency + gap]
+    }
+  }
+
+  if @strikes(@rates.loss, now) { return [] }
+  first = if @strikes(@rates.delay, now) { latency + random_span(edit @rng) } else { latency }
+  if @strikes(@rates.repeat, now) { [first, first + random_span(edit @rng)] } else { [first] }
+}
+
+pub fn Faults.random_crash(edit self, now: Duration) -> Crash? {
+  if not @strikes(@rates.crash, now) { return none }
+  points: [CrashPoint?; 3] = [:before_save, :after_save, none]
+  Crash { point: points[@rng.below(points.size)], downtime: random_span(edit @rng) }
+}
+
+fn Faults.strikes(edit self, rate: Percent, now: Duration) -> Bool {
+  now < @calm_from and @rng.below(100) < rate
+}
+
+// Up to two minutes. Short spans make messages race, and long ones let other work overtake them.
+pub fn random_span(edit rng: random.Rng) -> Duration {
+  limits_in_ms = [50, 2_000, 15_000, 120_000]
+  limit = limits_in_ms[rng.below(limits_in_ms.size)]
+  Duration.from_ms(rng.between(1, limit))
+}

@@ -1,0 +1,35 @@
+const room = Node.device("room")
+
+test "planned mishaps strike their sender's next messages, in order" {
+  var faults = Faults(1, Rates {}, 1h)
+  for mishap in [Mishap.lose, :delay(5s), :repeat(1m)] { faults.plan(room, mishap) }
+  expect faults.transmit(:record, 0s) == [20ms]
+  expect faults.transmit(room, 0s) == []
+  expect faults.transmit(room, 0s) == [5s + 20ms]
+  expect faults.transmit(room, 0s) == [20ms, 1m + 20ms]
+  expect faults.transmit(room, 0s) == [20ms]
+}
+
+test "a node is offline until the last of its outages ends" {
+  var faults = Faults(1, Rates {}, 1h)
+  faults.disconnect(room, 10s)
+  faults.disconnect(room, 5s)
+  expect faults.transmit(room, 9s) == [] and faults.transmit(:record, 9s) == [20ms]
+  expect faults.transmit(room, 10s) == [20ms]
+}
+
+test "random faults come at about their rates" {
+  var faults = Faults(1, Rates { loss: 50, delay: 20, repeat: 40, crash: 10 }, 1h)
+  sent = List.filled_by(10_000, _ => faults.transmit(room, 0s))
+  crashes = List.filled_by(10_000, _ => faults.random_crash(0s))
+  expect 4800 < sent.count(copies => copies.is_empty()) < 5200
+  expect 900 < sent.count(copies => copies.first() is some(first) and first > latency) < 1100
+  expect 1850 < sent.count(copies => copies.size == 2) < 2150
+  expect 900 < crashes.count(crash => crash is not none) < 1100
+}
+
+test "random faults stop when the calm begins" (seed: Int) {
+  var faults = Faults(seed, Rates { loss: 100, delay: 100, repeat: 100, crash: 100 }, 1h)
+  expect faults.transmit(room, 59m) == [] and faults.random_crash(59m) is not none
+  expect faults.transmit(room, 1h) == [20ms] and faults.random_crash(1h) is none
+}
