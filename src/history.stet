@@ -1,0 +1,38 @@
+// All that happened in a simulated run.
+import ./device { Device, Entry }
+import ./faults { Crash, Node }
+import ./protocol { Receipt, Reply, Request }
+import ./record { Record }
+
+pub type Message = from_device(Text, Request) | to_device(Text, Reply)
+
+pub fn Message.sender(self) -> Node {
+  match self {
+    :from_device(name, _) => :device(name)
+    :to_device(_, _) => :record
+  }
+}
+
+pub fn Message.receiver(self) -> Node {
+  match self {
+    :from_device(_, _) => :record
+    :to_device(name, _) => :device(name)
+  }
+}
+
+pub type Event =
+  // There's a time for each copy, or none if it's lost.
+  | sent(Message, travel_times: List<Duration>)
+  | received(Message)
+  | missed(Message)  // Its receiver was down or offline.
+  | record_saved(Receipt)
+  | device_saved(name: Text, Entry)
+  | crashed(Node, Crash)
+  | restarted(Node)
+  | went_offline(Node, Duration)
+  | ignored_step(Node)  // The script needed a node that was down.
+
+pub data TimedEvent { at: Duration, event: Event }
+
+// The events in order, and the nodes as they were at the end.
+pub data History { events: List<TimedEvent>, record: Record, devices: List<Device> }

@@ -1,0 +1,207 @@
+// Runs the nodes through a script, on a simulated network and clock. The same script, seed and
+// rates always give the same run.
+import ./device { Timer }
+import ./faults { Crash, Faults, Mishap, Node, Rates }
+import ./history { Event, History, Message, TimedEvent }
+import ./machines { DeviceInput, DeviceMachine, RecordMachine }
+import ./protocol { Marks, Request, Submission }
+
+// Random faults go on for this long after the script's end.
+const rough_tail = 10m
+
+pub type Step =
+  | submit(device: Text, roll_name: Text, Marks)
+  | look(device: Text, roll_name: Text)
+  | inject(Submission)  // The key's device sends it once, outside its rules, as a faulty one might.
+  | mishap(sender: Node, Mishap)
+  | offline(Node, Duration)
+  | crash(Node, Crash)
+  | wait(Duration)
+
+// Goes on after the last step, until no message is on its way and no device has anything to retry.
+pub fn run(steps: [Step], seed: Int, rates: Rates) -> History {
+  var script_length = 0s
+  for step in steps {
+    if step is :wait(span) { script_length += span }
+  }
+
+  var world = World { faults: Faults(seed, rates, script_length + rough_tail) }
+  for step in steps { world.follow(step) }
+  while world.agenda.size > 0 { world.do_next() }
+  devices = world.devices.map((_, machine) => machine.device)
+  History { events: take world.events, record: world.record.record, devices }
+}
+
+type Task = deliver(Message) | fire(device: Text, Timer) | restart(Node)
+
+// `order` breaks ties, so that tasks that are due together happen in the order they were added.
+data Appointment { at: Duration, order: Int, task: Task }
+
+fn is_sooner(a: Appointment, b: Appointment) -> Bool { (a.at, a.order) < (b.at, b.order) }
+
+type World {
+  faults: Faults,
+  now: Duration = 0s,
+  agenda: Heap<Appointment> = Heap(),
+  appointments_made: Int = 0,
+  record: RecordMachine = RecordMachine(),
+  devices: Map<Text, DeviceMachine> = Map(),  // Each is added when it's first used.
+  down: Set<Node> = Set(),
+  planned_crashes: Map<Node, Deque<Crash>> = Map(),  // Each waits for a save.
+  events: List<TimedEvent> = [],
+}
+
+fn World.follow(edit self, step: Step) {
+  if needed_node(step) is some(node) and @down.has(node) {
+    @log(:ignored_step(node))
+    return
+  }
+
+  match step {
+    :submit(name, roll_name, marks) => @run_device(name, :submit(roll_name, marks))
+    :look(name, roll_name) => @run_device(name, :look(roll_name))
+    :inject(submission) => @send(:from_device(submission.key.device, :submit(submission)))
+    :mishap(sender, mishap) => @faults.plan(sender, mishap)
+    :offline(node, span) => {
+      @faults.disconnect(node, @now + span)
+      @log(:went_offline(node, span))
+    }
+    :crash(node, crash) if crash.point is none => @crash_now(node, crash.downtime)
+    :crash(node, crash) => @planned_crashes.get_or_insert(node, Deque()).push_back(crash)
+    :wait(span) => {
+      until = @now + span
+      while @agenda.peek() is some(next) and next.at <= until { @do_next() }
+      @now = until
+    }
+  }
+}
+
+// Returns the node that has to be running for the step to happen.
+fn needed_node(step: Step) -> Node? {
+  match step {
+    :submit(name, _, _) | :look(name, _) => :device(name)
+    :inject(submission) => :device(submission.key.device)
+    :crash(node, crash) if crash.point is none => node
+    :crash(_, _) | :mishap(_, _) | :offline(_, _) | :wait(_) => none
+  }
+}
+
+fn World.do_next(edit self) {
+  next = @agenda.pop(is_sooner) else panic("the agenda is empty")
+  @now = next.at
+  match next.task {
+    :deliver(message) => @deliver(message)
+    :fire(name, timer) => @run_device(name, :timer(timer))
+    :restart(node) => {
+      _ = @down.swap_remove(node)
+      @log(:restarted(node))
+      if node is :device(name) { @run_device(name, :resume) }
+    }
+  }
+}
+
+fn World.send(edit self, message: Message) {
+  travel_times = @faults.transmit(message.sender(), @now)
+  for time in travel_times { @schedule(time, :deliver(message)) }
+  @log(:sent(message, travel_times))
+}
+
+fn World.deliver(edit self, message: Message) {
+  receiver = message.receiver()
+  if @down.has(receiver) or @faults.is_offline(receiver, @now) {
+    @log(:missed(message))
+    return
+  }
+
+  @log(:received(message))
+  match message {
+    :from_device(name, request) => @run_record(name, request)
+    :to_device(name, reply) => @run_device(name, :reply(reply))
+  }
+}
+
+fn World.run_record(edit self, asker: Str, request: Request) {
+  threat = @threat_to(:record)
+  progress = @record.receive(request, threat.crash()?.point)
+  for action in progress.done {
+    match action {
+      :save(receipt) => @log(:record_saved(receipt))
+      :reply(reply) => @send(:to_device(asker, reply))
+    }
+  }
+
+  @settle(:record, threat, progress.has_crashed)
+}
+
+fn World.run_device(edit self, name: Str, input: DeviceInput) {
+  threat = @threat_to(:device(name))
+  progress = @machine_of(name).receive(input, threat.crash()?.point)
+  for action in progress.done {
+    match action {
+      :save(entry) => @log(:device_saved(name, entry))
+      :send(request) => @send(:from_device(name, request))
+      :set_timer(timer) => @schedule(timer.wait, :fire(name, timer))
+    }
+  }
+
+  @settle(:device(name), threat, progress.has_crashed)
+}
+
+// The crash, if any, that hangs over a node as it handles one input.
+type Threat = planned(Crash) | random(Crash) | safe
+
+fn Threat.crash(self) -> Crash? {
+  match self {
+    :planned(crash) | :random(crash) => crash
+    :safe => none
+  }
+}
+
+fn World.threat_to(edit self, node: Node) -> Threat {
+  if @planned_crashes.get(node)?.first() is some(crash) { return :planned(crash) }
+  if @faults.random_crash(@now) is some(crash) { :random(crash) } else { :safe }
+}
+
+// If the node saved nothing, a planned crash goes on waiting, but a random one strikes now.
+fn World.settle(edit self, node: Node, threat: Threat, was_interrupted: Bool) {
+  match threat {
+    :planned(crash) if was_interrupted => {
+      _ = @planned_crashes[node].pop_front()
+      @take_down(node, crash)
+    }
+    :random(crash) if was_interrupted => @take_down(node, crash)
+    :random(crash) => @crash_now(node, crash.downtime)
+    :planned(_) | :safe => {}
+  }
+}
+
+fn World.crash_now(edit self, node: Node, downtime: Duration) {
+  match node {
+    :record => @record.restart()
+    :device(name) => @machine_of(name).restart()
+  }
+
+  @take_down(node, Crash { point: none, downtime })
+}
+
+// The machine has already lost its memory. This drops its timers, and keeps it off for a while.
+fn World.take_down(edit self, node: Node, crash: Crash) {
+  if node is :device(name) {
+    @agenda.retain(due => not (due.task is :fire(owner, _) and owner == name), is_sooner)
+  }
+
+  @down.add(node)
+  @schedule(crash.downtime, :restart(node))
+  @log(:crashed(node, crash))
+}
+
+fn World.machine_of(edit self, name: Str) -> edit DeviceMachine {
+  @devices.get_or_insert_by(name, () => DeviceMachine(name))
+}
+
+fn World.schedule(edit self, after: Duration, take task: Task) {
+  @appointments_made += 1
+  @agenda.push(Appointment { at: @now + after, order: @appointments_made, task }, is_sooner)
+}
+
+fn World.log(edit self, take event: Event) { @events.push(TimedEvent { at: @now, event }) }

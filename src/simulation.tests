@@ -1,0 +1,92 @@
+import ./helpers { marks, roll, submission }
+import ./protocol { RequestKey, Response }
+
+const room = Node.device("room")
+const take_roll = Step.submit("room", "4B", marks("-ada +ben"))
+const accepted = Response.accepted(roll(1, "-ada +ben"))
+
+fn calm_run(steps: [Step]) -> History { run(steps, 0, Rates {}) }
+
+fn response(history: History, name: Str, number: Int) -> Response? {
+  device = try history.devices.first_where(device => device.name == name)
+  device.responses.get(RequestKey { device: name, number })
+}
+
+fn times_sent(history: History, sender: Node) -> List<Duration> {
+  history.events.filter_map(timed => {
+    if timed.event is :sent(message, _) and message.sender() == sender { timed.at } else { none }
+  })
+}
+
+test "with no faults, one round trip settles a submission" {
+  history = calm_run([take_roll])
+  expect response(history, "room", 1) == accepted
+  expect times_sent(history, room) == [0s] and times_sent(history, :record) == [20ms]
+}
+
+test "whatever single fault strikes, the roll is recorded once and the sender learns it" {
+  node = each(room, Node.record)
+  fault = each(
+    Step.mishap(node, :lose),
+    :mishap(node, :delay(1m)),
+    :mishap(node, :repeat(1m)),
+    :offline(node, 1m),
+    :crash(node, Crash { point: :after_save, downtime: 1m }),
+  )
+  history = calm_run([fault, take_roll])
+  expect response(history, "room", 1) == accepted
+  expect history.record.roll("4B") == roll(1, "-ada +ben")
+  expect history.events.count(timed => timed.event is :record_saved(_)) == 1
+}
+
+test "a device retries until the record is back" {
+  crash = Crash { point: each(machines.CrashPoint.before_save, :after_save), downtime: 10s }
+  history = calm_run([:crash(:record, crash), take_roll])
+  expect times_sent(history, room) == [0s, 1s, 3s, 7s, 15s]
+  expect times_sent(history, :record) == [15s + 20ms]
+  expect response(history, "room", 1) == accepted
+}
+
+test "a device's crash drops its timers, and its restart begins the retries again" {
+  crash = Step.crash(room, Crash { point: none, downtime: 500ms })
+  history = calm_run([:offline(:record, 6s), take_roll, :wait(2s), crash])
+  expect times_sent(history, room) == [0s, 1s, 2500ms, 3500ms, 5500ms, 9500ms]
+}
+
+test "a device that's down takes no submission" {
+  history = calm_run([:crash(room, Crash { point: none, downtime: 1s }), take_roll])
+  expect history.events.any(timed => timed.event == :ignored_step(room))
+  expect history.record.receipts.is_empty()
+}
+
+test "a planned crash waits for a save" {
+  crash = Step.crash(:record, Crash { point: :after_save, downtime: 1s })
+  history = calm_run([crash, :look("room", "4B"), :wait(5s), take_roll])
+  crashes = history.events.filter(timed => timed.event is :crashed(_, _))
+  expect crashes.map(timed => timed.at) == [5s + 20ms]
+}
+
+test "of devices that submit from one revision at once, just one is accepted" (seed: Int) {
+  names = ["room", "desk", "nurse"]
+  steps = names.map(name => Step.submit(name, "4B", marks("+{name}")))
+  history = run(steps, seed, Rates { loss: 30, delay: 50, repeat: 30 })
+  [winner] = names.filter(name => response(history, name, 1) is some(:accepted(_))) else {
+    panic("there isn't exactly one winner")
+  }
+
+  official = roll(1, "+{winner}")
+  expect history.record.roll("4B") == official
+  expect names.all(name => name == winner or response(history, name, 1) == :conflict(official))
+}
+
+test "a submission whose key was taken by other contents is reported as failed" {
+  history = calm_run([:inject(submission("room", 1, 0, "+cy")), take_roll])
+  expect response(history, "room", 1) == :key_reused
+  expect history.record.roll("4B") == roll(1, "+cy")
+}
+
+test "a run ends even if every message is lost at first" {
+  history = run([take_roll], 0, Rates { loss: 100 })
+  expect response(history, "room", 1) == accepted
+  expect times_sent(history, :record) == [10m + 1s + 20ms]
+}
