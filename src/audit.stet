@@ -1,0 +1,118 @@
+// Checks a finished run against the rules, by following what was saved and sent with a plain model
+// of its own. Keep it apart from the nodes' code, or one slip could change both.
+import ./device { Device }
+import ./history { Event, History }
+import ./protocol { Receipt, RequestKey, Response, Roll, Submission }
+
+pub table Violation | message: Str {
+  saved_twice       | "the record saved two responses for one key"
+  replied_unsaved   | "the record sent a response that it hadn't saved"
+  retry_differed    | "a retry didn't get the first response"
+  reuse_allowed     | "a key didn't fail for different contents"
+  misjudged         | "a submission got the wrong response for its revision"
+  undid_later_work  | "a submission was accepted on top of one that came in after it was made"
+  wrong_roll_sent   | "the record sent a roll that wasn't the current one"
+  wrong_final_rolls | "the final rolls aren't what the accepted submissions add up to"
+  key_made_twice    | "a device gave two submissions one key"
+  wrong_answer      | "a device shows a response that the record didn't give its submission"
+  unanswered        | "a submission was lost or never answered"
+  invented_roll     | "a device shows a roll that the record never held"
+}
+
+// Returns each kind of violation that the run has, in the order they were found.
+pub fn violations(history: History) -> List<Violation> {
+  var model = Model {}
+  for position, timed in history.events { model.follow(position, timed.event) }
+  model.check_ending(history)
+  model.found
+}
+
+data Made { submission: Submission, position: Int }
+
+type Model {
+  versions: Map<Text, List<Roll>> = Map(),  // Each roll at revision 1, 2 and so on.
+  receipts: Map<RequestKey, Receipt> = Map(),
+  made: Map<RequestKey, Made> = Map(),
+  last_accepted: Map<Text, Int> = Map(),  // For each roll, a position among the events.
+  found: List<Violation> = [],
+}
+
+fn Model.follow(edit self, position: Int, event: Event) {
+  match event {
+    :device_saved(_, :made(submission)) => {
+      @demand(not @made.has(submission.key), :key_made_twice)
+      @made[submission.key] = Made { submission, position }
+    }
+    :record_saved(receipt) => @check_save(position, receipt)
+    :sent(:to_device(_, :receipt(receipt)), _) => @check_reply(receipt)
+    :sent(:to_device(_, :roll(name, roll)), _) => @demand(roll == @current(name), :wrong_roll_sent)
+    else => {}
+  }
+}
+
+fn Model.check_save(edit self, position: Int, receipt: Receipt) {
+  submission = receipt.submission
+  name = submission.roll_name
+  @demand(not @receipts.has(submission.key), :saved_twice)
+  @demand(receipt.response == fair_response(@current(name), submission), :misjudged)
+  @receipts[submission.key] = receipt
+  :accepted(roll) = receipt.response else return
+
+  // This goes by the order of events, so it would catch a flaw in the revisions themselves.
+  if @made.get(submission.key) is some(made) and made.submission == submission {
+    is_late = @last_accepted.get(name) is some(accepted_at) and accepted_at > made.position
+    @demand(not is_late, :undid_later_work)
+  }
+
+  @last_accepted[name] = position
+  @versions.get_or_insert(name, []).push(roll)
+}
+
+fn fair_response(current: Roll, submission: Submission) -> Response {
+  if submission.seen_revision != current.revision { return :conflict(current) }
+  var marks = submission.marks
+  for pupil, mark in current.marks {
+    if not submission.marks.has(pupil) { marks[pupil] = mark }
+  }
+
+  :accepted(Roll { revision: current.revision + 1, marks })
+}
+
+fn Model.check_reply(edit self, sent: Receipt) {
+  match @receipts.get(sent.submission.key) {
+    none => @demand(false, :replied_unsaved)
+    some(first) if first.submission == sent.submission => @demand(sent == first, :retry_differed)
+    some(_) => @demand(sent.response == :key_reused, :reuse_allowed)
+  }
+}
+
+fn Model.check_ending(edit self, history: History) {
+  rolls = Map.of(@versions.keys(), name => (name, @current(name)))
+  @demand(history.record.rolls == rolls, :wrong_final_rolls)
+
+  devices = Map.of(history.devices, device => (device.name, device))
+  for made in @made.values() {
+    key = made.submission.key
+    match devices.get(key.device)?.responses.get(key) {
+      some(shown) => @demand(@true_answer(made.submission) == shown, :wrong_answer)
+      none => @demand(false, :unanswered)
+    }
+  }
+
+  for device in history.devices { @demand(@has_held_all_rolls_of(device), :invented_roll) }
+}
+
+fn Model.true_answer(self, submission: Submission) -> Response? {
+  first = try @receipts.get(submission.key)
+  if first.submission == submission { first.response } else { Response.key_reused }
+}
+
+fn Model.has_held_all_rolls_of(self, device: Device) -> Bool {
+  device.rolls.all((name, roll) => @versions.get(name)?.get(roll.revision - 1) == roll)
+}
+
+fn Model.current(self, name: Str) -> Roll { @versions.get(name)?.last() else Roll {} }
+
+fn Model.demand(edit self, holds: Bool, violation: Violation) {
+  if not holds { @found.push_unique(violation) }
+}
