@@ -1,0 +1,145 @@
+// Reads a script, which has one step on each line. README.md lists the steps.
+import time
+import ./faults { Crash, Node }
+import ./machines { CrashPoint }
+import ./protocol { Mark, Marks, RequestKey, Submission }
+import ./simulation { Step }
+
+// Devices retry all through an outage, so an endless one would make an endless run.
+const longest_span = 24h
+
+pub table Problem  | message: Str {
+  not_utf8         | "the line isn't UTF-8"
+  unknown_step     | "expected submit, look, inject, lose, delay, repeat, offline, crash or wait"
+  submit_usage     | "expected submit DEVICE ROLL PUPIL=MARK..."
+  look_usage       | "expected look DEVICE ROLL"
+  inject_usage     | "expected inject DEVICE NUMBER ROLL REVISION PUPIL=MARK..."
+  lose_usage       | "expected lose NODE"
+  node_span_usage  | "expected a node and a time"
+  crash_usage      | "expected crash NODE TIME, and then before-save, after-save or nothing"
+  wait_usage       | "expected wait TIME"
+  bad_name         | "a name can't be empty, or have = or a control character in it"
+  record_as_device | "record is the record node, and not a device"
+  bad_mark         | "expected PUPIL=present or PUPIL=absent"
+  repeated_pupil   | "a pupil is marked twice"
+  bad_number       | "expected a whole number from 0 to 2^63 - 1"
+  bad_span         | "expected a time from 0s to 24h, such as 250ms or 1m30s"
+}
+
+pub data BadLine { number: Int, problem: Problem }
+
+pub fn parse(script: [u8]) -> List<Step> {
+  var steps = List<Step>()
+  for index, line in script.split('\n').list() {
+    step = parse_line(line) catch problem { fail BadLine { number: index + 1, problem } }
+    if step is some(found) { steps.push(found) }
+  }
+
+  steps
+}
+
+fn parse_line(line: [u8]) -> Step? {
+  text = line.utf8() else fail Problem.not_utf8
+  words = text.cut('#').0.words().list()
+  verb = try words.first()
+  parse_step(verb, words[1..])
+}
+
+fn parse_step(verb: Str, words: [Str]) -> Step {
+  match verb {
+    "submit" => {
+      [device, roll, _, ..] = words else fail Problem.submit_usage
+      :submit(parse_device(device), parse_name(roll), parse_marks(words[2..]))
+    }
+    "look" => {
+      [device, roll] = words else fail Problem.look_usage
+      :look(parse_device(device), parse_name(roll))
+    }
+    "inject" => {
+      [device, number, roll, revision, _, ..] = words else fail Problem.inject_usage
+      :inject(Submission {
+        key: RequestKey { device: parse_device(device), number: parse_number(number) },
+        roll_name: parse_name(roll),
+        seen_revision: parse_number(revision),
+        marks: parse_marks(words[4..]),
+      })
+    }
+    "lose" => {
+      [node] = words else fail Problem.lose_usage
+      :mishap(parse_node(node), :lose)
+    }
+    "delay" => {
+      (node, span) = parse_node_and_span(words)
+      :mishap(node, :delay(span))
+    }
+    "repeat" => {
+      (node, span) = parse_node_and_span(words)
+      :mishap(node, :repeat(span))
+    }
+    "offline" => {
+      (node, span) = parse_node_and_span(words)
+      :offline(node, span)
+    }
+    "crash" => {
+      point: CrashPoint? = match words {
+        [_, _] => none
+        [_, _, "before-save"] => :before_save
+        [_, _, "after-save"] => :after_save
+        else => fail Problem.crash_usage
+      }
+
+      (node, downtime) = parse_node_and_span(words[..2])
+      :crash(node, Crash { point, downtime })
+    }
+    "wait" => {
+      [span] = words else fail Problem.wait_usage
+      :wait(parse_span(span))
+    }
+    else => fail Problem.unknown_step
+  }
+}
+
+fn parse_node_and_span(words: [Str]) -> (Node, Duration) {
+  [node, span] = words else fail Problem.node_span_usage
+  (parse_node(node), parse_span(span))
+}
+
+fn parse_node(word: Str) -> Node {
+  if word == "record" { :record } else { :device(parse_name(word)) }
+}
+
+fn parse_device(word: Str) -> Text {
+  :device(name) = parse_node(word) else fail Problem.record_as_device
+  name
+}
+
+// Refusing = catches a line that has left out its roll, and has a mark in its place.
+fn parse_name(word: Str) -> Text {
+  if word.is_empty() or word.chars.any(c => c == '=' or c.is_unsafe_to_print()) {
+    fail Problem.bad_name
+  }
+
+  word
+}
+
+fn parse_marks(words: [Str]) -> Marks {
+  var marks: Marks = Map()
+  for word in words {
+    (name, some(mark_name)) = word.cut('=') else fail Problem.bad_mark
+    pupil = parse_name(name)
+    mark = Mark.from_name(mark_name) else fail Problem.bad_mark
+    if marks.has(pupil) { fail Problem.repeated_pupil }
+    marks[pupil] = mark
+  }
+
+  marks
+}
+
+fn parse_number(word: Str) -> Int {
+  if word.to_int() is some(number) and number >= 0 { number } else { fail Problem.bad_number }
+}
+
+fn parse_span(word: Str) -> Duration {
+  span = time.parse_duration(word) else fail Problem.bad_span
+  if 0s <= span <= longest_span { span } else { fail Problem.bad_span }
+}
