@@ -1,0 +1,107 @@
+// Puts a run into words.
+import ./audit { Violation }
+import ./device { Entry }
+import ./faults { Crash, Node, latency }
+import ./history { Event, History, Message, TimedEvent }
+import ./protocol { Marks, Receipt, RequestKey, Response, Roll, Submission }
+
+// A line such as "   1:02.020  record  gets room#1".
+pub fn trace_line(timed: TimedEvent) -> Text {
+  (node, deed) = describe_event(timed.event)
+  ms = timed.at.ms()
+  clock = "{ms / 60_000}:{(ms / 1000 % 60).zero_pad(2)}.{(ms % 1000).zero_pad(3)}"
+  "{clock.pad_start(10)}  {node.text().pad_end(6)}  {deed}\n"
+}
+
+pub fn official_rolls(history: History) -> Text {
+  rolls = history.record.rolls
+  if rolls.is_empty() { return "The official record is empty.\n" }
+  lines = rolls.keys().sorted().map(name => "  {name} {describe_roll(rolls[name])}\n")
+  "The official record:\n{lines.join("")}"
+}
+
+pub fn verdict(violations: [Violation]) -> Text {
+  if violations.is_empty() { return "Every rule held.\n" }
+  violations.map(violation => "BROKEN: {violation.message}\n").join("")
+}
+
+fn describe_event(event: Event) -> (Node, Text) {
+  match event {
+    :sent(message, travel_times) => {
+      verb = if message is :to_device(name, _) { "tells {name}:" } else { "sends" }
+      (message.sender(), "{verb} {describe_message(message)}{describe_fate(travel_times)}")
+    }
+    :received(message) => (message.receiver(), "gets {describe_message(message)}")
+    :missed(message) => (message.receiver(), "misses {describe_message(message)}")
+    :record_saved(receipt) => (:record, "saves {describe_receipt(receipt)}")
+    :device_saved(name, entry) => (:device(name), describe_entry(entry))
+    :crashed(node, crash) => (node, "crashes{describe_point(crash)}")
+    :restarted(node) => (node, "restarts")
+    :went_offline(node, span) => (node, "goes offline for {span}")
+    :ignored_step(node) => (node, "is down, so a step of the script is skipped")
+  }
+}
+
+fn describe_message(message: Message) -> Text {
+  match message {
+    :from_device(_, :submit(submission)) => describe_submission(submission)
+    :from_device(_, :look(name)) => "a request to see {name}"
+    :to_device(_, :receipt(receipt)) => describe_outcome(receipt)
+    :to_device(_, :roll(name, roll)) => "{name} at revision {roll.revision}"
+  }
+}
+
+fn describe_fate(travel_times: [Duration]) -> Text {
+  first = travel_times.first() else return " [lost]"
+  delay = if first > latency { " [delayed by {first - latency}]" } else { "" }
+  delay + travel_times[1..].map(again => " [repeated {again - first} later]").join("")
+}
+
+fn describe_entry(entry: Entry) -> Text {
+  match entry {
+    :made(submission) => "saves {describe_submission(submission)}"
+    :answered(receipt) => "learns {describe_receipt(receipt)}"
+    :saw(name, roll) => "learns {name} {describe_roll(roll)}"
+  }
+}
+
+fn describe_point(crash: Crash) -> Str {
+  match crash.point {
+    some(:before_save) => " before it can save"
+    some(:after_save) => " just after saving"
+    none => ""
+  }
+}
+
+fn describe_submission(submission: Submission) -> Text {
+  basis = "{submission.roll_name} from revision {submission.seen_revision}"
+  "{describe_key(submission.key)} ({basis}: {describe_marks(submission.marks)})"
+}
+
+fn describe_receipt(receipt: Receipt) -> Text {
+  match receipt.response {
+    :accepted(roll) | :conflict(roll) => "{describe_outcome(receipt)}: {describe_marks(roll.marks)}"
+    :key_reused => describe_outcome(receipt)
+  }
+}
+
+fn describe_outcome(receipt: Receipt) -> Text {
+  key = describe_key(receipt.submission.key)
+  match receipt.response {
+    :accepted(roll) => "{key} accepted as revision {roll.revision}"
+    :conflict(roll) => "{key} in conflict with revision {roll.revision}"
+    :key_reused => "{key} failed, since its key was used for other contents"
+  }
+}
+
+fn describe_key(key: RequestKey) -> Text { "{key.device}#{key.number}" }
+
+fn describe_roll(roll: Roll) -> Text { "at revision {roll.revision}: {describe_marks(roll.marks)}" }
+
+fn describe_marks(marks: Marks) -> Text {
+  if marks.is_empty() { return "no marks" }
+  marks.keys().sorted().map(pupil => "{pupil}={marks[pupil].name}").join(" ")
+}
+
+expect verdict([:saved_twice]) == "BROKEN: the record saved two responses for one key\n"
+expect describe_fate([1s + latency, 3s + latency]) == " [delayed by 1s] [repeated 2s later]"
