@@ -6,8 +6,12 @@ import ./audit
 import ./faults { Percent, Rates }
 import ./history { History }
 import ./report
+import ./school_day
 import ./script
 import ./simulation
+
+// The rates for made-up days, unless options say otherwise.
+const rough_rates = Rates { loss: 20, delay: 20, repeat: 20, crash: 5 }
 
 // Simulates devices that submit attendance to a record node over an unreliable network.
 data Options {
@@ -21,6 +25,7 @@ data Options {
 
 type Command =
   | play(script: cli.FileOrDash)  // play a script, and print what happens
+  | day                           // make up a school day from the seed, and print what happens
 
 Options is cli.Cli {
   loss as "--loss PERCENT",
@@ -46,7 +51,12 @@ fn run(options: Options) -> Bool {
       steps = script.parse(io.reader_or_stdin(file.path()).read_all())
       print_run(simulation.run(steps, options.seed, options.rates(Rates {})))
     }
+    :day => print_run(run_day(options.seed, options.rates(rough_rates)))
   }
+}
+
+fn run_day(seed: Int, rates: Rates) -> History {
+  simulation.run(school_day.generate(seed), seed, rates)
 }
 
 fn print_run(history: History) -> Bool {

@@ -38,6 +38,15 @@ test "each rate reaches its own fault" with scenarios {
   })
 }
 
+test "a made-up day is rough, unless the options calm it" with scenarios {
+  with_tool(() => {
+    rough = run_command("day --seed 3")
+    expect rough.exit_code == 0 and rough.stdout.ends_with("Every rule held.\n")
+    expect rough.stdout.contains("crashes")
+    expect not run_command("day --seed 3 --crash 0").stdout.contains("crashes")
+  })
+}
+
 test "bad input runs nothing, and exits with 2" with scenarios {
   with_tool(() => {
     expect run_command("play -", input: "look room 4B\nwait\n")
