@@ -9,6 +9,7 @@ import ./report
 import ./school_day
 import ./script
 import ./simulation
+import ./tally { Tally }
 
 // The rates for made-up days, unless options say otherwise.
 const rough_rates = Rates { loss: 20, delay: 20, repeat: 20, crash: 5 }
@@ -26,6 +27,9 @@ data Options {
 type Command =
   | play(script: cli.FileOrDash)  // play a script, and print what happens
   | day                           // make up a school day from the seed, and print what happens
+  | sweep(days: Days)             // run many made-up days, from the seed on, and print totals
+
+type Days = Int where it >= 1
 
 Options is cli.Cli {
   loss as "--loss PERCENT",
@@ -52,6 +56,7 @@ fn run(options: Options) -> Bool {
       print_run(simulation.run(steps, options.seed, options.rates(Rates {})))
     }
     :day => print_run(run_day(options.seed, options.rates(rough_rates)))
+    :sweep(days) => sweep(options.seed, days, options.rates(rough_rates))
   }
 }
 
@@ -67,6 +72,25 @@ fn print_run(history: History) -> Bool {
   })
 
   violations.is_empty()
+}
+
+// Stops at the first day that breaks a rule.
+fn sweep(first_seed: Int, days: Days, rates: Rates) -> Bool {
+  var tally = Tally()
+  for day in 0..days {
+    seed = first_seed +% day  // Any Int is a seed, so the largest is followed by the smallest.
+    history = run_day(seed, rates)
+    violations = audit.violations(history)
+    if not violations.is_empty() {
+      io.write_stdout("On the day with --seed {seed}:\n{report.verdict(violations)}")
+      return false
+    }
+
+    tally.add(history)
+  }
+
+  io.write_stdout("In {days.with_noun("day", "days")}:\n{report.totals(tally)}{report.verdict([])}")
+  true
 }
 
 fn main() -> u8 {

@@ -47,6 +47,18 @@ test "a made-up day is rough, unless the options calm it" with scenarios {
   })
 }
 
+test "a sweep runs the very days that day prints" with scenarios {
+  with_tool(() => {
+    traces_of_days = ["9223372036854775807", "-9223372036854775808"].map(
+      seed => run_command("day --seed={seed}").stdout
+    )
+    crashes = traces_of_days.sum(trace => trace.count("crashes"))
+    totals = run_command("sweep 2 --seed 9223372036854775807")
+    expect totals.exit_code == 0 and totals.stdout.starts_with("In 2 days:\n")
+    expect totals.stdout.contains(" {crashes}  crashes\n")
+  })
+}
+
 test "bad input runs nothing, and exits with 2" with scenarios {
   with_tool(() => {
     expect run_command("play -", input: "look room 4B\nwait\n")
@@ -54,5 +66,6 @@ test "bad input runs nothing, and exits with 2" with scenarios {
     expect run_command("play x")
       == CommandResult { exit_code: 2, stderr: "rollcall: \"x\": no such file or folder\n" }
     expect run_command("play - --loss 101").exit_code == 2
+    expect run_command("sweep 0").exit_code == 2
   })
 }

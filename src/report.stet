@@ -4,6 +4,7 @@ import ./device { Entry }
 import ./faults { Crash, Node, latency }
 import ./history { Event, History, Message, TimedEvent }
 import ./protocol { Marks, Receipt, RequestKey, Response, Roll, Submission }
+import ./tally { Incident, Tally }
 
 // A line such as "   1:02.020  record  gets room#1".
 pub fn trace_line(timed: TimedEvent) -> Text {
@@ -18,6 +19,14 @@ pub fn official_rolls(history: History) -> Text {
   if rolls.is_empty() { return "The official record is empty.\n" }
   lines = rolls.keys().sorted().map(name => "  {name} {describe_roll(rolls[name])}\n")
   "The official record:\n{lines.join("")}"
+}
+
+pub fn totals(tally: Tally) -> Text {
+  lines = Incident.all.map(incident => {
+    "{tally.count(incident).with_commas().pad_start(10)}  {incident.label}\n"
+  })
+
+  lines.join("")
 }
 
 pub fn verdict(violations: [Violation]) -> Text {
