@@ -40,7 +40,8 @@ pub fn parse(script: [u8]) -> List<Step> {
 
 fn parse_line(line: [u8]) -> Step? {
   text = line.utf8() else fail Problem.not_utf8
-  words = text.cut('#').0.words().list()
+  var words = text.words().list()
+  if words.find_where(word => word.starts_with("#")) is some(comment) { words.truncate(comment) }
   verb = try words.first()
   parse_step(verb, words[1..])
 }

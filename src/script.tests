@@ -35,6 +35,7 @@ test "it reads every kind of step" {
 }
 
 expect parse("") == []
+expect parse("look room class#4 #note") == [:look("room", "class#4")]
 expect parse("wait 1s\n\nwait") fails BadLine { number: 3, problem: :wait_usage }
 expect parse([0xff]) fails BadLine { number: 1, problem: :not_utf8 }
 
