@@ -30,6 +30,7 @@ pub type Event =
   | crashed(Node, Crash)
   | restarted(Node)
   | went_offline(Node, Duration)
+  | misbehaved(Node)    // Its next message is one that the script injected.
   | ignored_step(Node)  // The script needed a node that was down.
 
 pub data TimedEvent { at: Duration, event: Event }

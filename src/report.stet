@@ -47,6 +47,7 @@ fn describe_event(event: Event) -> (Node, Text) {
     :crashed(node, crash) => (node, "crashes{describe_point(crash)}")
     :restarted(node) => (node, "restarts")
     :went_offline(node, span) => (node, "goes offline for {span}")
+    :misbehaved(node) => (node, "ignores its rules for one message")
     :ignored_step(node) => (node, "is down, so a step of the script is skipped")
   }
 }

@@ -60,7 +60,10 @@ fn World.follow(edit self, step: Step) {
   match step {
     :submit(name, roll_name, marks) => @run_device(name, :submit(roll_name, marks))
     :look(name, roll_name) => @run_device(name, :look(roll_name))
-    :inject(submission) => @send(:from_device(submission.key.device, :submit(submission)))
+    :inject(submission) => {
+      @log(:misbehaved(:device(submission.key.device)))
+      @send(:from_device(submission.key.device, :submit(submission)))
+    }
     :mishap(sender, mishap) => @faults.plan(sender, mishap)
     :offline(node, span) => {
       @faults.disconnect(node, @now + span)

@@ -10,6 +10,7 @@
   0:00.540  room    gets room#1 accepted as revision 1
   0:01.000  record  crashes
   0:02.000  record  restarts
+  0:03.000  room    ignores its rules for one message
   0:03.000  room    sends room#1 (4B from revision 1: ben=absent)
   0:03.020  record  gets room#1 (4B from revision 1: ben=absent)
   0:03.020  record  tells room: room#1 failed, since its key was used for other contents
