@@ -17,6 +17,7 @@ pub table Violation | message: Str {
   wrong_answer      | "a device shows a response that the record didn't give its submission"
   unanswered        | "a submission was lost or never answered"
   invented_roll     | "a device shows a roll that the record never held"
+  never_settled     | "the nodes were still busy long after the last fault"
 }
 
 // Returns each kind of violation that the run has, in the order they were found.
@@ -87,6 +88,8 @@ fn Model.check_reply(edit self, sent: Receipt) {
 }
 
 fn Model.check_ending(edit self, history: History) {
+  @demand(history.has_settled, :never_settled)
+
   rolls = Map.of(@versions.keys(), name => (name, @current(name)))
   @demand(history.record.rolls == rolls, :wrong_final_rolls)
 

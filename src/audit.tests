@@ -74,3 +74,7 @@ test "it notices faulty devices" {
   history.devices.push(Device.recover("lab", [:saw("4B", roll(2, "-ada"))]))
   expect violations(history) == [:invented_roll]
 }
+
+test "it notices a run that had to be stopped" {
+  expect violations(History { ..good_run(), has_settled: false }) == [:never_settled]
+}

@@ -3,7 +3,7 @@
 import ./protocol { Marks, Receipt, Reply, Request, RequestKey, Response, Roll, Submission }
 
 const first_wait = 1s
-const longest_wait = 30s
+pub const longest_wait = 30s
 
 // A line of the device's journal.
 pub type Entry = made(Submission) | answered(Receipt) | saw(roll_name: Text, Roll)

@@ -36,4 +36,9 @@ pub type Event =
 pub data TimedEvent { at: Duration, event: Event }
 
 // The events in order, and the nodes as they were at the end.
-pub data History { events: List<TimedEvent>, record: Record, devices: List<Device> }
+pub data History {
+  events: List<TimedEvent>,
+  record: Record,
+  devices: List<Device>,
+  has_settled: Bool,  // False if the run had to be stopped.
+}

@@ -20,6 +20,27 @@ pub type Step =
 
 // Goes on after the last step, until no message is on its way and no device has anything to retry.
 pub fn run(steps: [Step], seed: Int, rates: Rates) -> History {
+  run_until(time_to_settle(steps), steps, seed, rates)
+}
+
+// Nodes that are still busy by then never will settle, and the run has to stop for the audit to say
+// so. At worst, each planned fault strikes after the last has ended, and costs a retry as well.
+fn time_to_settle(steps: [Step]) -> Duration {
+  var total = rough_tail + 1h
+  for step in steps {
+    total += match step {
+      :wait(span) => span
+      :mishap(_, :delay(span) | :repeat(span)) | :offline(_, span) => span + device.longest_wait
+      :mishap(_, :lose) => device.longest_wait
+      :crash(_, crash) => crash.downtime + device.longest_wait
+      :submit(_, _, _) | :look(_, _) | :inject(_) => 0s
+    }
+  }
+
+  total
+}
+
+fn run_until(deadline: Duration, steps: [Step], seed: Int, rates: Rates) -> History {
   var script_length = 0s
   for step in steps {
     if step is :wait(span) { script_length += span }
@@ -27,9 +48,13 @@ pub fn run(steps: [Step], seed: Int, rates: Rates) -> History {
 
   var world = World { faults: Faults(seed, rates, script_length + rough_tail) }
   for step in steps { world.follow(step) }
-  while world.agenda.size > 0 { world.do_next() }
-  devices = world.devices.map((_, machine) => machine.device)
-  History { events: take world.events, record: world.record.record, devices }
+  world.advance_to(deadline)
+  History {
+    record: world.record.record,
+    devices: world.devices.map((_, machine) => machine.device),
+    has_settled: world.agenda.is_empty(),
+    events: take world.events,
+  }
 }
 
 type Task = deliver(Message) | fire(device: Text, Timer) | restart(Node)
@@ -71,11 +96,7 @@ fn World.follow(edit self, step: Step) {
     }
     :crash(node, crash) if crash.point is none => @crash_now(node, crash.downtime)
     :crash(node, crash) => @planned_crashes.get_or_insert(node, Deque()).push_back(crash)
-    :wait(span) => {
-      until = @now + span
-      while @agenda.peek() is some(next) and next.at <= until { @do_next() }
-      @now = until
-    }
+    :wait(span) => @advance_to(@now + span)
   }
 }
 
@@ -87,6 +108,11 @@ fn needed_node(step: Step) -> Node? {
     :crash(node, crash) if crash.point is none => node
     :crash(_, _) | :mishap(_, _) | :offline(_, _) | :wait(_) => none
   }
+}
+
+fn World.advance_to(edit self, time: Duration) {
+  while @agenda.peek() is some(next) and next.at <= time { @do_next() }
+  @now = time
 }
 
 fn World.do_next(edit self) {

@@ -1,4 +1,6 @@
+import ./audit
 import ./helpers { marks, roll, submission }
+import ./machines { CrashPoint }
 import ./protocol { RequestKey, Response }
 
 const room = Node.device("room")
@@ -40,7 +42,7 @@ test "whatever single fault strikes, the roll is recorded once and the sender le
 }
 
 test "a device retries until the record is back" {
-  crash = Crash { point: each(machines.CrashPoint.before_save, :after_save), downtime: 10s }
+  crash = Crash { point: each(CrashPoint.before_save, :after_save), downtime: 10s }
   history = calm_run([:crash(:record, crash), take_roll])
   expect times_sent(history, room) == [0s, 1s, 3s, 7s, 15s]
   expect times_sent(history, :record) == [15s + 20ms]
@@ -89,4 +91,69 @@ test "a run ends even if every message is lost at first" {
   history = run([take_roll], 0, Rates { loss: 100 })
   expect response(history, "room", 1) == accepted
   expect times_sent(history, :record) == [10m + 1s + 20ms]
+}
+
+test "a run that's still busy at its deadline is stopped" {
+  history = run_until(5s, [:offline(:record, 1m), take_roll], 0, Rates {})
+  expect not history.has_settled and times_sent(history, room) == [0s, 1s, 3s]
+}
+
+test "a long chain of planned faults is given time to settle" {
+  fault = each(
+    Step.mishap(room, :lose),
+    :mishap(:record, :lose),
+    :crash(:record, Crash { point: :before_save, downtime: 61s }),
+  )
+  history = calm_run(List.filled(500, fault) + [take_roll])
+  expect history.has_settled and response(history, "room", 1) == accepted
+}
+
+// Generated scripts have few names and short times, so that their steps run into each other.
+type Actor = room | desk
+type Small = Int where 0 <= it <= 2
+
+table Span | length: Duration {
+  instant  | 0s
+  one_way  | 20ms
+  second   | 1s
+  minute   | 1m
+}
+
+type Move =
+  | submit(Actor, is_present: Bool)
+  | look(Actor)
+  | inject(Actor, number: Small, revision: Small, is_present: Bool)
+  | lose(Actor?)
+  | delay(Actor?, Span)
+  | repeat(Actor?, Span)
+  | offline(Actor?, Span)
+  | crash(Actor?, CrashPoint?, Span)
+  | wait(Span)
+
+fn node_of(actor: Actor?) -> Node {
+  if actor is some(who) { :device(who.name) } else { :record }
+}
+
+fn mark_ada(is_present: Bool) -> Str {
+  if is_present { "+ada" } else { "-ada" }
+}
+
+fn step_of(move: Move) -> Step {
+  match move {
+    :submit(actor, is_present) => :submit(actor.name, "4B", marks(mark_ada(is_present)))
+    :look(actor) => :look(actor.name, "4B")
+    :inject(actor, number, revision, is_present) => {
+      :inject(submission(actor.name, number, revision, mark_ada(is_present)))
+    }
+    :lose(actor) => :mishap(node_of(actor), :lose)
+    :delay(actor, span) => :mishap(node_of(actor), :delay(span.length))
+    :repeat(actor, span) => :mishap(node_of(actor), :repeat(span.length))
+    :offline(actor, span) => :offline(node_of(actor), span.length)
+    :crash(actor, point, span) => :crash(node_of(actor), Crash { point, downtime: span.length })
+    :wait(span) => :wait(span.length)
+  }
+}
+
+test "every rule holds for any script" (moves: List<Move>, seed: Int, rates: Rates?) {
+  expect audit.violations(run(moves.map(step_of), seed, rates else Rates {})) == []
 }
