@@ -25,6 +25,26 @@ pub fn RecordMachine.receive(
   request: Request,
   crash: CrashPoint?,
 ) -> Progress<record.Action> {
+  // What's saved is the right response, and takes effect even if the node then crashes.
+  claim if result.done is [:save(saved), ..] {
+    request is :submit(submission)
+      and identical(saved.submission, submission)
+      and record.is_right_response(
+        saved.response,
+        (old @record).roll(submission.roll_name),
+        submission,
+      )
+      and record.is_entered(saved, old @record, @record)
+  }
+
+  // Nobody is told of an acceptance or a conflict that isn't on the disk.
+  claim every action in result.done {
+    if action is :reply(:receipt(sent)) and sent.response is not :key_reused {
+      record.receipt_in(@journal, sent.submission.key) is some(saved)
+        and identical(saved.response, sent.response)
+    }
+  }
+
   actions = @record.handle(request)
   progress = interrupt(actions, actions.find_where(action => action.saved() is not none), crash)
   @journal.append(progress.done.filter_map(action => action.saved()))
