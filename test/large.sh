@@ -1,0 +1,20 @@
+#!/bin/sh
+# Plays large scripts through the built program, $PROGRAM, which exits with 1 if a rule breaks.
+set -eu
+
+# Fifty classes of thirty pupils each submit forty times, on a rough network.
+awk 'BEGIN {
+  for (pupil = 0; pupil < 30; pupil++) marks = marks " pupil" pupil "=present"
+  for (i = 0; i < 2000; i++) print "submit room" i % 50 " class" i % 50 marks "\nwait 1s"
+}' > school
+"$PROGRAM" play school --loss 20 --delay 20 --repeat 20 --crash 5 > out
+[ "$(grep -c '^  class.* at revision' out)" = 50 ]
+
+# Twenty devices retry all through the longest outage, and then race for one roll.
+awk 'BEGIN {
+  print "offline record 24h"
+  for (i = 0; i < 20; i++) print "submit room" i " 4B ada=present"
+}' > outage
+"$PROGRAM" play outage > out
+[ "$(grep -c 'learns .* accepted' out)" = 1 ]
+[ "$(grep -c 'learns .* in conflict' out)" = 19 ]
