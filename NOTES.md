@@ -12,3 +12,17 @@
 4. If I'm told that my submission was accepted, my marks went into the official record, nobody else's marks were touched, and no crash takes that back.
 5. Once my device has saved a submission, it keeps sending that same one until it's answered, and shows me the true answer. It never gives two submissions one key.
 6. My device never goes back to an older roll than one that it has shown me.
+
+## Other rules that a user would notice
+- There can be many rolls, each with its own revision. One that nobody has taken is empty, and at revision 0. There's no class list, so any pupil can be marked on any roll.
+- A submission changes only the pupils that it names. It raises the revision even if it changes no mark.
+- A submission's contents are its roll, its revision and its marks, in any order.
+- Keys are shared by all rolls. A key belongs to the first contents that the record saves under it, even if those were a conflict. Nothing checks that a key comes from the device that it names.
+- A revision that the roll hasn't reached yet is a conflict too.
+- A retry's response shows the roll as it was at the first try, which may since have been corrected.
+- A roll counts as seen as soon as it reaches the device, whether by `look`, an acceptance or a conflict.
+- `look` isn't retried.
+- A submission is lost if its device crashes before saving it. If a device is down, its `submit`, `look` and `inject` steps are skipped, as is an immediate `crash` of any node that's down. The trace says so.
+- A message takes 20 ms. Faults that are planned for one node's messages, or for its saves, strike one at a time, in the script's order.
+- A random delay, repeat or crash lasts up to two minutes. Random faults stop ten minutes after the script ends, and the run goes on until all is quiet. One that's still busy an hour after its faults could have ended is stopped, and counts as a broken rule.
+- A sweep stops at the first day that breaks a rule, and prints the seed to give to `day`.
