@@ -17,6 +17,8 @@ pub table Violation | message: Str {
   wrong_answer      | "a device shows a response that the record didn't give its submission"
   unanswered        | "a submission was lost or never answered"
   invented_roll     | "a device shows a roll that the record never held"
+  went_back         | "a device went back to an older roll than one that it had shown"
+  wrong_basis       | "a submission doesn't carry the revision that its device last saw"
   never_settled     | "the nodes were still busy long after the last fault"
 }
 
@@ -30,25 +32,40 @@ pub fn violations(history: History) -> List<Violation> {
 
 data Made { submission: Submission, position: Int }
 
+// One roll on one device.
+data View { device: Text, roll_name: Text }
+
 type Model {
   versions: Map<Text, List<Roll>> = Map(),  // Each roll at revision 1, 2 and so on.
   receipts: Map<RequestKey, Receipt> = Map(),
   made: Map<RequestKey, Made> = Map(),
   last_accepted: Map<Text, Int> = Map(),  // For each roll, a position among the events.
+  shown: Map<View, Int> = Map(),          // The highest revision that has been on the screen.
   found: List<Violation> = [],
 }
 
 fn Model.follow(edit self, position: Int, event: Event) {
   match event {
-    :device_saved(_, :made(submission)) => {
-      @demand(not @made.has(submission.key), :key_made_twice)
-      @made[submission.key] = Made { submission, position }
-    }
+    :device_saved(name, :made(submission)) => @check_made(position, name, submission)
+    :showed(name, roll_name, revision) => @check_shown(View { device: name, roll_name }, revision)
     :record_saved(receipt) => @check_save(position, receipt)
     :sent(:to_device(_, :receipt(receipt)), _) => @check_reply(receipt)
     :sent(:to_device(_, :roll(name, roll)), _) => @demand(roll == @current(name), :wrong_roll_sent)
     else => {}
   }
+}
+
+fn Model.check_made(edit self, position: Int, name: Str, submission: Submission) {
+  view = View { device: name, roll_name: submission.roll_name }
+  @demand(not @made.has(submission.key), :key_made_twice)
+  @demand(submission.seen_revision == (@shown.get(view) else 0), :wrong_basis)
+  @made[submission.key] = Made { submission, position }
+}
+
+fn Model.check_shown(edit self, view: View, revision: Int) {
+  highest = @shown.get(view) else 0
+  @demand(revision >= highest, :went_back)
+  @shown[view] = max(highest, revision)
 }
 
 fn Model.check_save(edit self, position: Int, receipt: Receipt) {
@@ -100,6 +117,10 @@ fn Model.check_ending(edit self, history: History) {
       some(shown) => @demand(@true_answer(made.submission) == shown, :wrong_answer)
       none => @demand(false, :unanswered)
     }
+  }
+
+  for view in @shown.keys() {
+    @check_shown(view, devices.get(view.device)?.rolls.get(view.roll_name)?.revision else 0)
   }
 
   for device in history.devices { @demand(@has_held_all_rolls_of(device), :invented_roll) }

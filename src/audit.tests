@@ -58,7 +58,7 @@ test "it notices a late roll that undoes a correction, even if its revision look
   var history = good_run()
   history.events.insert(0, TimedEvent { at: 0s, event: :device_saved("lab", :made(late)) })
   history.events.push(TimedEvent { at: 1h, event: save(late, :accepted(roll(3, "-ada +ben"))) })
-  expect violations(history) == [:undid_later_work, :wrong_final_rolls, :unanswered]
+  expect violations(history) == [:wrong_basis, :undid_later_work, :wrong_final_rolls, :unanswered]
 }
 
 test "it notices a record that has forgotten its rolls" {
@@ -73,6 +73,29 @@ test "it notices faulty devices" {
   var history = good_run()
   history.devices.push(Device.recover("lab", [:saw("4B", roll(2, "-ada"))]))
   expect violations(history) == [:invented_roll]
+}
+
+test "it notices a device that goes back to an older roll, even if it catches up again" {
+  var history = good_run()
+  for revision in [each(0, 1), 2] {
+    history.events.push(TimedEvent { at: 1h, event: :showed("desk", "4B", revision) })
+  }
+
+  expect violations(history) == [:went_back]
+}
+
+test "it notices a device that ends on an older roll than it had shown" {
+  var history = good_run()
+  edit desk = history.devices[1]
+  own = desk.submissions.values()[0]
+  desk = Device.recover("desk", [:made(own), :saw("4B", roll(1, "-ada +ben"))])
+  expect violations(history) == [:unanswered, :went_back]
+}
+
+test "it notices a submission from any revision but the one that its device last saw" {
+  // The room has seen revision 1, though the record is at 2.
+  forged = submission("room", 2, each(0, 2), "+cy")
+  expect found_after(:device_saved("room", :made(forged))) == [:wrong_basis, :unanswered]
 }
 
 test "it notices a run that had to be stopped" {

@@ -27,6 +27,9 @@ pub type Event =
   | missed(Message)  // Its receiver was down or offline.
   | record_saved(Receipt)
   | device_saved(name: Text, Entry)
+  // The revision on a device's screen has changed. This is read from the device's memory, so it
+  // doesn't depend on what the device saved.
+  | showed(name: Text, roll_name: Text, revision: Int)
   | crashed(Node, Crash)
   | restarted(Node)
   | went_offline(Node, Duration)

@@ -33,3 +33,10 @@ pub type Request = submit(Submission) | look(roll_name: Text)
 
 // A message from the record node to a device.
 pub type Reply = receipt(Receipt) | roll(name: Text, Roll)
+
+pub fn Reply.roll_name(self) -> Str {
+  match self {
+    :receipt(receipt) => receipt.submission.roll_name
+    :roll(name, _) => name
+  }
+}

@@ -6,9 +6,9 @@ import ./history { Event, History, Message, TimedEvent }
 import ./protocol { Marks, Receipt, RequestKey, Response, Roll, Submission }
 import ./tally { Incident, Tally }
 
-// A line such as "   1:02.020  record  gets room#1".
+// A line such as "   1:02.020  record  gets room#1", or nothing for an event that's only audited.
 pub fn trace_line(timed: TimedEvent) -> Text {
-  (node, deed) = describe_event(timed.event)
+  (node, deed) = describe_event(timed.event) else return ""
   ms = timed.at.ms()
   clock = "{ms / 60_000}:{(ms / 1000 % 60).zero_pad(2)}.{(ms % 1000).zero_pad(3)}"
   "{clock.pad_start(10)}  {node.text().pad_end(6)}  {deed}\n"
@@ -34,7 +34,7 @@ pub fn verdict(violations: [Violation]) -> Text {
   violations.map(violation => "BROKEN: {violation.message}\n").join("")
 }
 
-fn describe_event(event: Event) -> (Node, Text) {
+fn describe_event(event: Event) -> (Node, Text)? {
   match event {
     :sent(message, travel_times) => {
       verb = if message is :to_device(name, _) { "tells {name}:" } else { "sends" }
@@ -44,6 +44,7 @@ fn describe_event(event: Event) -> (Node, Text) {
     :missed(message) => (message.receiver(), "misses {describe_message(message)}")
     :record_saved(receipt) => (:record, "saves {describe_receipt(receipt)}")
     :device_saved(name, entry) => (:device(name), describe_entry(entry))
+    :showed(_, _, _) => none  // The trace already says what the device learns.
     :crashed(node, crash) => (node, "crashes{describe_point(crash)}")
     :restarted(node) => (node, "restarts")
     :went_offline(node, span) => (node, "goes offline for {span}")

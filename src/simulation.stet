@@ -70,7 +70,8 @@ type World {
   agenda: Heap<Appointment> = Heap(),
   appointments_made: Int = 0,
   record: RecordMachine = RecordMachine(),
-  devices: Map<Text, DeviceMachine> = Map(),  // Each is added when it's first used.
+  devices: Map<Text, DeviceMachine> = Map(),   // Each is added when it's first used.
+  screens: Map<Text, Map<Text, Int>> = Map(),  // What each device last showed of each roll.
   down: Set<Node> = Set(),
   planned_crashes: Map<Node, Deque<Crash>> = Map(),  // Each waits for a save.
   events: List<TimedEvent> = [],
@@ -145,7 +146,10 @@ fn World.deliver(edit self, message: Message) {
   @log(:received(message))
   match message {
     :from_device(name, request) => @run_record(name, request)
-    :to_device(name, reply) => @run_device(name, :reply(reply))
+    :to_device(name, reply) => {
+      @run_device(name, :reply(reply))
+      @watch(name, reply.roll_name())
+    }
   }
 }
 
@@ -222,6 +226,16 @@ fn World.take_down(edit self, node: Node, crash: Crash) {
   @down.add(node)
   @schedule(crash.downtime, :restart(node))
   @log(:crashed(node, crash))
+  if node is :device(name) and @screens.get(name) is some(screen) {
+    for roll_name in screen.keys() { @watch(name, roll_name) }
+  }
+}
+
+// Logs the revision that the device is showing, if that has changed.
+fn World.watch(edit self, name: Str, roll_name: Str) {
+  revision = @machine_of(name).device.rolls.get(roll_name)?.revision else 0
+  edit shown = @screens.get_or_insert(name, Map()).get_or_insert(roll_name, 0)
+  if replace(edit shown, revision) != revision { @log(:showed(name, roll_name, revision)) }
 }
 
 fn World.machine_of(edit self, name: Str) -> edit DeviceMachine {

@@ -55,6 +55,14 @@ test "a device's crash drops its timers, and its restart begins the retries agai
   expect times_sent(history, room) == [0s, 1s, 2500ms, 3500ms, 5500ms, 9500ms]
 }
 
+test "each change of the revision on a device's screen is logged, and a crash makes none" {
+  crash = Step.crash(room, Crash { point: each(none, CrashPoint.after_save), downtime: 1s })
+  history =
+    calm_run([take_roll, :wait(1s), :look("room", "4B"), :wait(1s), crash, :wait(2s), take_roll])
+  expect history.events.map(timed => timed.event).filter(event => event is :showed(_, _, _))
+    == [:showed("room", "4B", 1), :showed("room", "4B", 2)]
+}
+
 test "a device that's down takes no submission" {
   history = calm_run([:crash(room, Crash { point: none, downtime: 1s }), take_roll])
   expect history.events.any(timed => timed.event == :ignored_step(room))
