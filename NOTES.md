@@ -20,7 +20,7 @@
 - Keys are shared by all rolls. A key belongs to the first contents that the record saves under it, even if those were a conflict. Nothing checks that a key comes from the device that it names.
 - A revision that the roll hasn't reached yet is a conflict too.
 - A retry's response shows the roll as it was at the first try, which may since have been corrected.
-- A roll counts as seen as soon as it reaches the device, whether by `look`, an acceptance or a conflict.
+- A roll counts as seen as soon as it reaches the device, whether by `look`, an acceptance or a conflict, unless the device crashes before saving it. The answer to an injected message is ignored, roll and all, unless the device made that very submission too.
 - `look` isn't retried.
 - A submission is lost if its device crashes before saving it. If a device is down, its `submit`, `look` and `inject` steps are skipped, as is an immediate `crash` of any node that's down. The trace says so.
 - A message takes 20 ms. Faults that are planned for one node's messages, or for its saves, strike one at a time, in the script's order.

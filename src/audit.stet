@@ -2,7 +2,7 @@
 // of its own. Keep it apart from the nodes' code, or one slip could change both.
 import ./device { Device }
 import ./history { Event, History }
-import ./protocol { Receipt, RequestKey, Response, Roll, Submission }
+import ./protocol { Receipt, Reply, RequestKey, Response, Roll, Submission }
 
 pub table Violation | message: Str {
   saved_twice       | "the record saved two responses for one key"
@@ -13,21 +13,36 @@ pub table Violation | message: Str {
   undid_later_work  | "a submission was accepted on top of one that came in after it was made"
   wrong_roll_sent   | "the record sent a roll that wasn't the current one"
   wrong_final_rolls | "the final rolls aren't what the accepted submissions add up to"
+  wrong_final_keys  | "the final responses aren't those that the record saved"
   key_made_twice    | "a device gave two submissions one key"
   wrong_answer      | "a device shows a response that the record didn't give its submission"
   unanswered        | "a submission was lost or never answered"
   invented_roll     | "a device shows a roll that the record never held"
   went_back         | "a device went back to an older roll than one that it had shown"
   wrong_basis       | "a submission doesn't carry the revision that its device last saw"
+  missed_roll       | "a device didn't take in a roll that reached it"
+  sent_unsaved      | "a device sent a submission that isn't one that it had saved"
+  answered_twice    | "a device saved two responses for one submission"
   never_settled     | "the nodes were still busy long after the last fault"
 }
 
 // Returns each kind of violation that the run has, in the order they were found.
 pub fn violations(history: History) -> List<Violation> {
   var model = Model {}
-  for position, timed in history.events { model.follow(position, timed.event) }
+  for position, timed in history.events {
+    if not is_cut_short(history, position) { model.follow(position, timed.event) }
+  }
+
   model.check_ending(history)
   model.found
+}
+
+// A reply doesn't count as having reached a device that crashes before it can save it.
+fn is_cut_short(history: History, position: Int) -> Bool {
+  history.events[position].event is :received(:to_device(name, _))
+    and history.events.get(position + 1)?.event is some(:crashed(:device(victim), crash))
+    and victim == name
+    and crash.point == :before_save
 }
 
 data Made { submission: Submission, position: Int }
@@ -41,12 +56,22 @@ type Model {
   made: Map<RequestKey, Made> = Map(),
   last_accepted: Map<Text, Int> = Map(),  // For each roll, a position among the events.
   shown: Map<View, Int> = Map(),          // The highest revision that has been on the screen.
+  reached: Map<View, Int> = Map(),        // The highest that has come in a reply.
+  answered: Set<RequestKey> = Set(),
+  is_injecting: Bool = false,  // The next submission that's sent is the script's, not a device's.
   found: List<Violation> = [],
 }
 
 fn Model.follow(edit self, position: Int, event: Event) {
   match event {
     :device_saved(name, :made(submission)) => @check_made(position, name, submission)
+    :device_saved(_, :answered(receipt)) => @check_answer(receipt)
+    :misbehaved(_) => @is_injecting = true
+    :sent(:from_device(name, :submit(submission)), _) => {
+      is_injected = replace(edit @is_injecting, false)
+      @demand(is_injected or @has_made(name, submission), :sent_unsaved)
+    }
+    :received(:to_device(name, reply)) => @note_arrival(name, reply)
     :showed(name, roll_name, revision) => @check_shown(View { device: name, roll_name }, revision)
     :record_saved(receipt) => @check_save(position, receipt)
     :sent(:to_device(_, :receipt(receipt)), _) => @check_reply(receipt)
@@ -59,7 +84,31 @@ fn Model.check_made(edit self, position: Int, name: Str, submission: Submission)
   view = View { device: name, roll_name: submission.roll_name }
   @demand(not @made.has(submission.key), :key_made_twice)
   @demand(submission.seen_revision == (@shown.get(view) else 0), :wrong_basis)
+  @check_taken_in(view)
   @made[submission.key] = Made { submission, position }
+}
+
+fn Model.check_answer(edit self, receipt: Receipt) {
+  @demand(not @answered.has(receipt.submission.key), :answered_twice)
+  @demand(@true_answer(receipt.submission) == receipt.response, :wrong_answer)
+  @answered.add(receipt.submission.key)
+}
+
+fn Model.note_arrival(edit self, name: Str, reply: Reply) {
+  (roll_name, revision) = match reply {
+    :roll(roll_name, roll) => (roll_name, roll.revision)
+    :receipt(Receipt { submission, response: :accepted(roll) | :conflict(roll) })
+      if @has_made(name, submission) => (submission.roll_name, roll.revision)
+    :receipt(_) => return
+  }
+
+  view = View { device: name, roll_name }
+  @check_taken_in(view)
+  @reached[view] = max(@reached.get(view) else 0, revision)
+}
+
+fn Model.check_taken_in(edit self, view: View) {
+  @demand((@shown.get(view) else 0) >= (@reached.get(view) else 0), :missed_roll)
 }
 
 fn Model.check_shown(edit self, view: View, revision: Int) {
@@ -109,6 +158,7 @@ fn Model.check_ending(edit self, history: History) {
 
   rolls = Map.of(@versions.keys(), name => (name, @current(name)))
   @demand(history.record.rolls == rolls, :wrong_final_rolls)
+  @demand(history.record.receipts == @receipts, :wrong_final_keys)
 
   devices = Map.of(history.devices, device => (device.name, device))
   for made in @made.values() {
@@ -123,7 +173,12 @@ fn Model.check_ending(edit self, history: History) {
     @check_shown(view, devices.get(view.device)?.rolls.get(view.roll_name)?.revision else 0)
   }
 
+  for view in @reached.keys() { @check_taken_in(view) }
   for device in history.devices { @demand(@has_held_all_rolls_of(device), :invented_roll) }
+}
+
+fn Model.has_made(self, name: Str, submission: Submission) -> Bool {
+  submission.key.device == name and @made.get(submission.key)?.submission == submission
 }
 
 fn Model.true_answer(self, submission: Submission) -> Response? {

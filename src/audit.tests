@@ -1,7 +1,8 @@
 // The real nodes never break a rule, so these tests forge the histories of nodes that do.
 import ./helpers { marks, roll, submission }
-import ./faults { Rates }
+import ./faults { Crash, Rates }
 import ./history { TimedEvent }
+import ./machines { CrashPoint }
 import ./record { Record }
 import ./simulation
 
@@ -19,9 +20,11 @@ fn good_run() -> History {
   simulation.run(steps, 0, Rates {})
 }
 
-fn found_after(forged: Event) -> List<Violation> {
+fn found_after(forged: Event) -> List<Violation> { found_after_all([forged]) }
+
+fn found_after_all(forged: [Event]) -> List<Violation> {
   var history = good_run()
-  history.events.push(TimedEvent { at: 1h, event: forged })
+  for event in forged { history.events.push(TimedEvent { at: 1h, event }) }
   violations(history)
 }
 
@@ -47,10 +50,12 @@ test "it notices wrong replies" {
 
 test "it notices wrong saves" {
   corrected = roll(2, "+ada +ben")
-  expect found_after(save(morning, :conflict(corrected))) == [:saved_twice, :wrong_answer]
-  expect found_after(save(submission("lab", 1, 2, "+cy"), :conflict(corrected))) == [:misjudged]
+  expect found_after(save(morning, :conflict(corrected)))
+    == [:saved_twice, :wrong_final_keys, :wrong_answer]
+  expect found_after(save(submission("lab", 1, 2, "+cy"), :conflict(corrected)))
+    == [:misjudged, :wrong_final_keys]
   expect found_after(save(submission("lab", 1, 0, "-ada"), :accepted(roll(3, "-ada +ben"))))
-    == [:misjudged, :wrong_final_rolls]
+    == [:misjudged, :wrong_final_rolls, :wrong_final_keys]
 }
 
 test "it notices a late roll that undoes a correction, even if its revision looks right" {
@@ -58,11 +63,13 @@ test "it notices a late roll that undoes a correction, even if its revision look
   var history = good_run()
   history.events.insert(0, TimedEvent { at: 0s, event: :device_saved("lab", :made(late)) })
   history.events.push(TimedEvent { at: 1h, event: save(late, :accepted(roll(3, "-ada +ben"))) })
-  expect violations(history) == [:wrong_basis, :undid_later_work, :wrong_final_rolls, :unanswered]
+  expect violations(history)
+    == [:wrong_basis, :undid_later_work, :wrong_final_rolls, :wrong_final_keys, :unanswered]
 }
 
 test "it notices a record that has forgotten its rolls" {
-  expect violations(History { ..good_run(), record: Record() }) == [:wrong_final_rolls]
+  expect violations(History { ..good_run(), record: Record() })
+    == [:wrong_final_rolls, :wrong_final_keys]
 }
 
 test "it notices faulty devices" {
@@ -76,12 +83,8 @@ test "it notices faulty devices" {
 }
 
 test "it notices a device that goes back to an older roll, even if it catches up again" {
-  var history = good_run()
-  for revision in [each(0, 1), 2] {
-    history.events.push(TimedEvent { at: 1h, event: :showed("desk", "4B", revision) })
-  }
-
-  expect violations(history) == [:went_back]
+  expect found_after_all([:showed("desk", "4B", each(0, 1)), :showed("desk", "4B", 2)])
+    == [:went_back]
 }
 
 test "it notices a device that ends on an older roll than it had shown" {
@@ -96,6 +99,38 @@ test "it notices a submission from any revision but the one that its device last
   // The room has seen revision 1, though the record is at 2.
   forged = submission("room", 2, each(0, 2), "+cy")
   expect found_after(:device_saved("room", :made(forged))) == [:wrong_basis, :unanswered]
+}
+
+const news = Event.received(:to_device("room", :roll("4B", roll(2, "+ada +ben"))))
+
+test "it notices a device that doesn't take in a roll, even if it takes in the next" {
+  expect found_after(news) == [:missed_roll]
+  expect found_after_all([news, news, :showed("room", "4B", 2)]).has(:missed_roll)
+
+  var history = good_run()
+  history.events.retain(timed => timed.event is not :showed("room", _, _))
+  expect violations(history) == [:missed_roll]
+}
+
+test "only its own crash before saving excuses a device from taking in a roll" {
+  (name, point) = (each("room", "desk"), each(CrashPoint.before_save, :after_save))
+  found = found_after_all([news, :crashed(:device(name), Crash { point, downtime: 1s })])
+  expect found == if name == "room" and point == :before_save { [] } else { [:missed_roll] }
+}
+
+test "it notices a device that sends anything but a submission that it saved" {
+  sent = each(Submission { ..morning, seen_revision: 1 }, submission("room", 2, 1, "+cy"))
+  sending = Event.sent(:from_device("room", :submit(sent)), [])
+  expect found_after(sending) == [:sent_unsaved]
+  expect found_after_all([:misbehaved(:device("room")), sending]) == []
+  expect found_after_all([:misbehaved(:device("room")), sending, sending]) == [:sent_unsaved]
+}
+
+test "it notices a device that forgets an answer, or shows a wrong one for a while" {
+  right = Receipt { submission: morning, response: :accepted(roll(1, "-ada +ben")) }
+  expect found_after(:device_saved("room", :answered(right))) == [:answered_twice]
+  expect found_after(:device_saved("room", :answered(Receipt { ..right, response: :key_reused })))
+    == [:answered_twice, :wrong_answer]
 }
 
 test "it notices a run that had to be stopped" {
