@@ -8,7 +8,7 @@ import ./history { History }
 import ./report
 import ./school_day
 import ./script
-import ./simulation
+import ./simulation { Step }
 import ./tally { Tally }
 
 // The rates for made-up days, unless options say otherwise.
@@ -48,12 +48,27 @@ fn Options.rates(self, usual: Rates) -> Rates {
   }
 }
 
+// The real nodes never break a rule, so this is a port, where a test can put in a run that does.
+port Simulator {
+  run(steps: [Step], seed: Int, rates: Rates) -> History
+}
+
+type RealNodes {}
+
+RealNodes is Simulator {
+  fn run(self, steps: [Step], seed: Int, rates: Rates) -> History {
+    simulation.run(steps, seed, rates)
+  }
+}
+
+default Simulator = RealNodes {}
+
 // Returns whether every rule held.
 fn run(options: Options) -> Bool {
   match options.command {
     :play(file) => {
       steps = script.parse(io.reader_or_stdin(file.path()).read_all())
-      print_run(simulation.run(steps, options.seed, options.rates(Rates {})))
+      print_run(Simulator.run(steps, options.seed, options.rates(Rates {})))
     }
     :day => print_run(run_day(options.seed, options.rates(rough_rates)))
     :sweep(days) => sweep(options.seed, days, options.rates(rough_rates))
@@ -61,7 +76,7 @@ fn run(options: Options) -> Bool {
 }
 
 fn run_day(seed: Int, rates: Rates) -> History {
-  simulation.run(school_day.generate(seed), seed, rates)
+  Simulator.run(school_day.generate(seed), seed, rates)
 }
 
 fn print_run(history: History) -> Bool {

@@ -1,5 +1,7 @@
 // These tests run the real main on a simulated machine.
 import server/scenarios { CommandResult, run_command }
+import ./device { Device }
+import ./helpers { roll }
 
 fn with_tool(scene: fn()) { scenarios.run(main, autostart: false, scene) }
 
@@ -57,6 +59,41 @@ test "a sweep runs the very days that day prints" with scenarios {
     expect totals.exit_code == 0 and totals.stdout.starts_with("In 2 days:\n")
     expect totals.stdout.contains(" {crashes}  crashes\n")
   })
+}
+
+// A run with nothing in it, which breaks two rules unless it's sound.
+fn forged_run(is_sound: Bool) -> History {
+  var history = simulation.run([], 0, Rates {})
+  if is_sound { return history }
+  history.has_settled = false
+  history.devices.push(Device.recover("lab", [:saw("4B", roll(1, "+ada"))]))
+  history
+}
+
+const broken_rules = """
+  BROKEN: the nodes were still busy long after the last fault
+  BROKEN: a device shows a roll that the record never held
+
+  """
+
+test "a run that breaks rules names each of them, and exits with 1" with scenarios {
+  command = each("play -", "day")
+  Simulator.run.answer_next(forged_run(false))
+  with_tool(() => {
+    expect run_command(command)
+      == CommandResult { exit_code: 1, stdout: "\nThe official record is empty.\n{broken_rules}" }
+  })
+}
+
+test "a sweep stops at the first day that breaks a rule, and gives its seed" with scenarios {
+  good_days = each(0..3)
+  for day in 0..=good_days { Simulator.run.answer_next(forged_run(day < good_days)) }
+  with_tool(() => {
+    stdout = "On the day with --seed {7 + good_days}:\n{broken_rules}"
+    expect run_command("sweep 3 --seed 7") == CommandResult { exit_code: 1, stdout }
+  })
+
+  expect Simulator.run.calls.map(call => call.args.seed) == [7, 8, 9][..good_days + 1]
 }
 
 test "bad input runs nothing, and exits with 2" with scenarios {

@@ -23,3 +23,13 @@ echo dance | "$PROGRAM" play - > out 2> err || code=$?
 [ "$code" = 2 ]
 [ ! -s out ]
 grep -q 'line 1: expected submit' err
+
+# A verdict that couldn't be written mustn't look like a pass. Not every system has a full device.
+if [ -c /dev/full ]; then
+  for command in 'play -' day 'sweep 1'; do
+    code=0
+    "$PROGRAM" $command < /dev/null > /dev/full 2> err || code=$?
+    [ "$code" = 2 ]
+    grep -q 'the disk is full' err
+  done
+fi
