@@ -109,6 +109,17 @@ fn sweep(first_seed: Int, days: Days, rates: Rates) -> Bool {
 }
 
 fn main() -> u8 {
+  // It only exits with 0 if every run was audited, and the audit found nothing.
+  claim if result == 0 {
+    after Simulator.run(_, _, _) returned history {
+      any audit.violations(audited) returned found {
+        identical(audited, history) and found.is_empty()
+      }
+    }
+  }
+
+  claim never uses simulation.run except [Simulator.run]
+
   options = cli.read<Options>("rollcall") catch e { return cli.report(e) }
   has_rules_held = run(options) catch e {
     return match e {
