@@ -31,12 +31,97 @@ pub fn Device.new(name: Str) -> Device { Device { name } }
 
 // Rebuilds the device after a crash, which only the journal survives. Call `resume` next.
 pub fn Device.recover(name: Str, journal: [Entry]) -> Device {
+  claim result.name == name and result.agrees_with(journal)
+
   var device = Device { name }
-  for entry in journal { device.enter(entry) }
+  for at, entry in journal {
+    invariant device.name == name and device.agrees_with(journal[..at])
+
+    device.enter(entry)
+  }
+
   device
 }
 
-pub fn Device.roll(self, name: Str) -> Roll { @rolls.get(name) else Roll {} }
+// The device knows all that the journal holds, and nothing else.
+pub spec fn Device.agrees_with(self, journal: [Entry]) -> Bool {
+  has_submissions = every key: RequestKey {
+    identical(@submissions.get(key), submission_in(journal, key))
+  }
+
+  has_responses = every key: RequestKey {
+    identical(@responses.get(key), response_in(journal, key))
+  }
+
+  has_rolls = every name: Text { identical(@roll(name), newest_roll_in(journal, name)) }
+  has_submissions and has_responses and has_rolls
+}
+
+pub spec fn submission_in(journal: [Entry], key: RequestKey) -> Submission? {
+  last = try journal.last()
+  if last is :made(made) and made.key == key { return made }
+  submission_in(journal[..journal.size - 1], key)
+}
+
+pub spec fn response_in(journal: [Entry], key: RequestKey) -> Response? {
+  last = try journal.last()
+  if last is :answered(receipt) and receipt.submission.key == key { return receipt.response }
+  response_in(journal[..journal.size - 1], key)
+}
+
+pub spec fn newest_roll_in(journal: [Entry], name: Str) -> Roll {
+  last = journal.last() else return Roll {}
+  newer(newest_roll_in(journal[..journal.size - 1], name), roll_in_entry(last, name))
+}
+
+pub spec fn roll_in_entry(entry: Entry, name: Str) -> Roll? {
+  match entry {
+    :saw(seen_name, roll) if seen_name == name => roll
+    :answered(Receipt { submission, response: :accepted(roll) | :conflict(roll) })
+      if submission.roll_name == name => roll
+    else => none
+  }
+}
+
+pub spec fn newer(shown: Roll, offered: Roll?) -> Roll {
+  if offered is some(roll) and roll.revision > shown.revision { roll } else { shown }
+}
+
+// The device has gained what's in the entry, and all else is as it was.
+pub spec fn is_entered(entry: Entry, before: Device, after: Device) -> Bool {
+  has_submissions = every key: RequestKey {
+    if entry is :made(made) and made.key == key {
+      identical(after.submissions.get(key), some(made))
+    } else {
+      identical(after.submissions.get(key), before.submissions.get(key))
+    }
+  }
+
+  has_responses = every key: RequestKey {
+    if entry is :answered(receipt) and receipt.submission.key == key {
+      identical(after.responses.get(key), some(receipt.response))
+    } else {
+      identical(after.responses.get(key), before.responses.get(key))
+    }
+  }
+
+  has_rolls = every name: Text {
+    identical(after.roll(name), newer(before.roll(name), roll_in_entry(entry, name)))
+  }
+
+  after.name == before.name and has_submissions and has_responses and has_rolls
+}
+
+pub fn Device.roll(self, name: Str) -> Roll {
+  // The other claims rely on this function, so it has one of its own.
+  claim if @rolls.get(name) is some(roll) {
+    identical(result, roll)
+  } else {
+    result.revision == 0 and result.marks.is_empty()
+  }
+
+  @rolls.get(name) else Roll {}
+}
 
 // Submits marks on top of the roll that the device is showing.
 pub fn Device.submit(edit self, roll_name: Str, marks: Marks) -> List<Action> {
@@ -50,6 +135,7 @@ pub fn Device.submit(edit self, roll_name: Str, marks: Marks) -> List<Action> {
     and made.roll_name == roll_name
     and made.seen_revision == (old self).roll(roll_name).revision
     and identical(made.marks, marks)
+    and is_entered(:made(made), old self, self)
   claim only_learns(old self, self)
 
   key = RequestKey { device: @name, number: @last_number + 1 }
@@ -109,12 +195,35 @@ pub fn Device.receive(edit self, reply: Reply) -> List<Action> {
     }
   }
 
-  claim result.all(action => action is :save(_))
+  // It takes in the roll that comes with that receipt, or with the answer to a look, if it's newer.
+  claim every name: Text {
+    identical(@roll(name), newer((old self).roll(name), roll_offered(reply, old self, name)))
+  }
+
+  // Whatever it learns, it saves, and it does nothing else.
+  claim match result {
+    [] => identical(self, old self)
+    [:save(entry)] => entry is not :made(_) and is_entered(entry, old self, self)
+    else => false
+  }
+
   claim only_learns(old self, self)
 
   entry = @news_in(reply) else return []
   @enter(entry)
   [:save(entry)]
+}
+
+// Returns none for a receipt that the device isn't waiting for.
+pub spec fn roll_offered(reply: Reply, device: Device, name: Str) -> Roll? {
+  match reply {
+    :roll(offered_name, roll) if offered_name == name => roll
+    :receipt(receipt)
+      if device.submissions.get(receipt.submission.key) == receipt.submission
+        and not device.responses.has(receipt.submission.key) =>
+          roll_in_entry(:answered(receipt), name)
+    else => none
+  }
 }
 
 // No submission or response is lost or altered, and a roll is only replaced by a newer one.
@@ -151,6 +260,8 @@ fn Device.is_waiting_for(self, submission: Submission) -> Bool {
 fn Device.is_newer(self, name: Str, roll: Roll) -> Bool { roll.revision > @roll(name).revision }
 
 fn Device.enter(edit self, entry: Entry) {
+  claim is_entered(entry, old self, self)
+
   match entry {
     :made(submission) => {
       @last_number = max(@last_number, submission.key.number)

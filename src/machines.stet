@@ -55,6 +55,8 @@ pub fn RecordMachine.receive(
 pub fn RecordMachine.restart(edit self) { @record = Record.recover(@journal) }
 
 pub type DeviceMachine { pub readonly device: Device, pub readonly journal: List<Entry> = [] }
+  // Whatever the device shows between two inputs, it would still show after a crash.
+  claim @device.agrees_with(@journal)
 
 pub type DeviceInput =
   | submit(roll_name: Text, Marks)
@@ -81,7 +83,7 @@ pub fn DeviceMachine.receive(
 
   progress = interrupt(actions, actions.find_where(action => action.saved() is not none), crash)
   @journal.append(progress.done.filter_map(action => action.saved()))
-  if progress.has_crashed { @restart() }
+  if progress.has_crashed { @device = Device.recover(@device.name, @journal) }
   progress
 }
 
