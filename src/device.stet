@@ -26,6 +26,7 @@ pub type Device {
   last_number: Int = 0,
 }
   claim every key, _ in @submissions { key.number <= @last_number }
+  claim every key, made in @submissions { made.key == key }
 
 pub fn Device.new(name: Str) -> Device { Device { name } }
 
@@ -130,6 +131,7 @@ pub fn Device.submit(edit self, roll_name: Str, marks: Marks) -> List<Action> {
     and identical(made, sent)
     and identical(@submissions.get(made.key), some(made))
     and timer.key == made.key
+    and timer.wait <= 30s
     and made.key.device == @name
     and not (old @submissions).has(made.key)
     and made.roll_name == roll_name
@@ -158,6 +160,7 @@ pub fn Device.retry(self, timer: Timer) -> List<Action> {
     result is [:send(:submit(sent)), :set_timer(next)]
       and identical(sent, made)
       and next.key == timer.key
+      and next.wait <= 30s
   } else {
     result.is_empty()
   }
@@ -167,7 +170,30 @@ pub fn Device.retry(self, timer: Timer) -> List<Action> {
 
 // Starts again on every unanswered submission, since a crash has lost their timers.
 pub fn Device.resume(self) -> List<Action> {
+  claim every key, made in @submissions { @responses.has(key) or keeps_trying(result, made) }
+
+  // It sends nothing else, and saves nothing.
+  claim every action in result {
+    match action {
+      :send(:submit(sent)) => {
+        identical(@submissions.get(sent.key), some(sent)) and not @responses.has(sent.key)
+      }
+      :set_timer(_) => true
+      :send(:look(_)) | :save(_) => false
+    }
+  }
+
   @submissions.keys().flat_map(key => @send_if_unanswered(Timer { key, wait: first_wait }))
+}
+
+// The submission is sent just as it was made, and a timer will try it again within 30 seconds.
+pub spec fn keeps_trying(actions: [Action], made: Submission) -> Bool {
+  is_sent = any action in actions { action is :send(:submit(sent)) and identical(sent, made) }
+  is_timed = any action in actions {
+    action is :set_timer(timer) and timer.key == made.key and timer.wait <= 30s
+  }
+
+  is_sent and is_timed
 }
 
 // Never bring the submission's revision up to date here. Its marks would then overwrite a
@@ -183,22 +209,7 @@ fn Device.send_if_unanswered(self, timer: Timer) -> List<Action> {
 // A conflict is kept for the user to see, along with the newer roll. Only the user can decide to
 // submit again.
 pub fn Device.receive(edit self, reply: Reply) -> List<Action> {
-  // A submission is settled by the first receipt for those very contents, and by nothing else.
-  claim every key: RequestKey {
-    if reply is :receipt(receipt)
-        and receipt.submission.key == key
-        and (old @submissions).get(key) == receipt.submission
-        and not (old @responses).has(key) {
-      identical(@responses.get(key), some(receipt.response))
-    } else {
-      identical(@responses.get(key), (old @responses).get(key))
-    }
-  }
-
-  // It takes in the roll that comes with that receipt, or with the answer to a look, if it's newer.
-  claim every name: Text {
-    identical(@roll(name), newer((old self).roll(name), roll_offered(reply, old self, name)))
-  }
+  claim takes_in(reply, old self, self)
 
   // Whatever it learns, it saves, and it does nothing else.
   claim match result {
@@ -212,6 +223,31 @@ pub fn Device.receive(edit self, reply: Reply) -> List<Action> {
   entry = @news_in(reply) else return []
   @enter(entry)
   [:save(entry)]
+}
+
+pub spec fn takes_in(reply: Reply, before: Device, after: Device) -> Bool {
+  // A submission is settled by the first receipt for those very contents, and by nothing else.
+  has_responses = every key: RequestKey {
+    if reply is :receipt(receipt)
+        and receipt.submission.key == key
+        and before.submissions.get(key) == receipt.submission
+        and not before.responses.has(key) {
+      identical(after.responses.get(key), some(receipt.response))
+    } else {
+      identical(after.responses.get(key), before.responses.get(key))
+    }
+  }
+
+  // The roll that comes with that receipt, or with the answer to a look, is shown if it's newer.
+  has_rolls = every name: Text {
+    identical(after.roll(name), newer(before.roll(name), roll_offered(reply, before, name)))
+  }
+
+  has_submissions = every key: RequestKey {
+    identical(after.submissions.get(key), before.submissions.get(key))
+  }
+
+  has_responses and has_rolls and has_submissions
 }
 
 // Returns none for a receipt that the device isn't waiting for.
@@ -242,6 +278,16 @@ pub spec fn only_learns(before: Device, after: Device) -> Bool {
   }
 
   keeps_submissions and keeps_responses and keeps_rolls
+}
+
+pub spec fn knows_the_same(before: Device, after: Device) -> Bool {
+  has_keys = every key: RequestKey {
+    identical(after.submissions.get(key), before.submissions.get(key))
+      and identical(after.responses.get(key), before.responses.get(key))
+  }
+
+  has_rolls = every name: Text { identical(after.roll(name), before.roll(name)) }
+  after.name == before.name and has_keys and has_rolls
 }
 
 // Returns none for a reply that's repeated or outdated, or is about some other use of a key.

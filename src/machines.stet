@@ -73,6 +73,45 @@ pub fn DeviceMachine.receive(
   input: DeviceInput,
   crash: CrashPoint?,
 ) -> Progress<device.Action> {
+  // No input and no crash loses a submission or a response, or brings back an older roll.
+  claim device.only_learns(old @device, @device) and @device.name == old @device.name
+
+  // No submission is sent unless that very one is on the disk.
+  claim every action in result.done {
+    if action is :send(:submit(sent)) {
+      identical(device.submission_in(@journal, sent.key), some(sent))
+    }
+  }
+
+  // Unless a crash stops the save, the user's marks are kept under a new key, with the revision
+  // that was on the screen.
+  claim if input is :submit(roll_name, marks) and crash != :before_save {
+    result.done is [:save(:made(made)), ..]
+      and made.key.device == @device.name
+      and not (old @device).submissions.has(made.key)
+      and made.roll_name == roll_name
+      and made.seen_revision == (old @device).roll(roll_name).revision
+      and identical(made.marks, marks)
+      and device.is_entered(:made(made), old @device, @device)
+      and (result.has_crashed or device.keeps_trying(result.done, made))
+  }
+
+  // Likewise, a reply is taken in.
+  claim if input is :reply(reply) and crash != :before_save {
+    device.takes_in(reply, old @device, @device)
+  }
+
+  // Nothing else changes what the device knows.
+  claim if input is not :submit(_, _) | :reply(_) or crash == :before_save {
+    device.knows_the_same(old @device, @device)
+  }
+
+  // An unanswered submission is tried again when its timer fires, and after a restart.
+  claim every key, made in @device.submissions {
+    is_due = input is :resume or (input is :timer(timer) and timer.key == key)
+    if is_due and not @device.responses.has(key) { device.keeps_trying(result.done, made) }
+  }
+
   actions = match input {
     :submit(roll_name, marks) => @device.submit(roll_name, marks)
     :look(roll_name) => @device.look(roll_name)
@@ -87,7 +126,11 @@ pub fn DeviceMachine.receive(
   progress
 }
 
-pub fn DeviceMachine.restart(edit self) { @device = Device.recover(@device.name, @journal) }
+pub fn DeviceMachine.restart(edit self) {
+  claim device.knows_the_same(old @device, @device)
+
+  @device = Device.recover(@device.name, @journal)
+}
 
 fn interrupt<A: Copy>(actions: [A], first_save: Int?, crash: CrashPoint?) -> Progress<A> {
   match (first_save, crash) {
