@@ -27,10 +27,14 @@ pub fn live_through(edit machine: RecordMachine, happenings: [Happening]) {
   for happening in happenings {
     invariant only_moves_on((old machine).record, machine.record)
 
-    match happening {
-      :request(request, crash) => { _ = machine.receive(request, crash) }
-      :restart => machine.restart()
-    }
+    undergo(edit machine, happening)
+  }
+}
+
+fn undergo(edit machine: RecordMachine, happening: Happening) {
+  match happening {
+    :request(request, crash) => { _ = machine.receive(request, crash) }
+    :restart => machine.restart()
   }
 }
 
@@ -95,6 +99,39 @@ pub fn late_roll_never_undoes_correction(
   before = machine.record.roll(late.roll_name)
   _ = machine.receive(:submit(late), crashes.1)
   proof_only(identical(machine.record.roll(late.roll_name), before))
+}
+
+// The harm that a crash or a retry could do. A mark that was accepted stays in the record for as
+// long as nobody makes another submission about that pupil, however often this one comes again.
+pub fn accepted_mark_stays(
+  edit machine: RecordMachine,
+  submission: Submission,
+  crash: CrashPoint?,
+  later: [Happening],
+  pupil: Str,
+) -> ProofOnly<Bool> {
+  require submission.marks.has(pupil)
+  proved require every happening in later {
+    if happening is :request(:submit(other), _) and other.key != submission.key {
+      other.roll_name != submission.roll_name or not other.marks.has(pupil)
+    }
+  }
+
+  claim result
+
+  first_try = machine.receive(:submit(submission), crash)
+  [:save(Receipt { response: :accepted(_), .. }), ..] = first_try.done else return proof_only(true)
+  for happening in later {
+    invariant machine.record.receipts.has(submission.key)
+    invariant machine.record.roll(submission.roll_name).marks.get(pupil)
+      == submission.marks.get(pupil)
+
+    undergo(edit machine, happening)
+  }
+
+  proof_only(
+    machine.record.roll(submission.roll_name).marks.get(pupil) == submission.marks.get(pupil)
+  )
 }
 
 spec fn only_replies(progress: Progress<Action>, response: Response) -> Bool {

@@ -45,6 +45,28 @@ pub fn RecordMachine.receive(
     }
   }
 
+  // Unless it crashes, the node answers the very request that it was given.
+  claim if not result.has_crashed {
+    result.done.last() is some(:reply(reply)) and match request {
+      :submit(asked) => reply is :receipt(sent) and identical(sent.submission, asked)
+      :look(asked) => {
+        reply is :roll(name, roll) and name == asked and identical(roll, @record.roll(name))
+      }
+    }
+  }
+
+  // A request that isn't saved changes nothing.
+  claim if result.done is not [:save(_), ..] { record.holds_the_same(old @record, @record) }
+
+  // A crash strikes when it's meant to, or the claims about crashes would say nothing.
+  claim result.has_crashed
+    == (crash is not none
+      and request is :submit(submission)
+      and not (old @record).receipts.has(submission.key))
+  claim if result.has_crashed {
+    result.done.size == if crash == :after_save { 1 } else { 0 }
+  }
+
   actions = @record.handle(request)
   progress = interrupt(actions, actions.find_where(action => action.saved() is not none), crash)
   @journal.append(progress.done.filter_map(action => action.saved()))
@@ -52,7 +74,11 @@ pub fn RecordMachine.receive(
   progress
 }
 
-pub fn RecordMachine.restart(edit self) { @record = Record.recover(@journal) }
+pub fn RecordMachine.restart(edit self) {
+  claim record.holds_the_same(old @record, @record)
+
+  @record = Record.recover(@journal)
+}
 
 pub type DeviceMachine { pub readonly device: Device, pub readonly journal: List<Entry> = [] }
   // Whatever the device shows between two inputs, it would still show after a crash.

@@ -50,7 +50,16 @@ pub spec fn roll_in(journal: [Receipt], name: Str) -> Roll {
   roll_in(journal[..journal.size - 1], name)
 }
 
-pub fn Record.roll(self, name: Str) -> Roll { @rolls.get(name) else Roll {} }
+pub fn Record.roll(self, name: Str) -> Roll {
+  // The other claims rely on this function, so it has one of its own.
+  claim if @rolls.get(name) is some(roll) {
+    identical(result, roll)
+  } else {
+    result.revision == 0 and result.marks.is_empty()
+  }
+
+  @rolls.get(name) else Roll {}
+}
 
 pub fn Record.handle(edit self, request: Request) -> List<Action> {
   match request {
@@ -134,6 +143,15 @@ pub spec fn is_entered(receipt: Receipt, before: Record, after: Record) -> Bool 
   }
 
   is_filed and is_applied
+}
+
+pub spec fn holds_the_same(before: Record, after: Record) -> Bool {
+  has_receipts = every key: RequestKey {
+    identical(after.receipts.get(key), before.receipts.get(key))
+  }
+
+  has_rolls = every name: Text { identical(after.roll(name), before.roll(name)) }
+  has_receipts and has_rolls
 }
 
 fn judge(current: Roll, submission: Submission) -> Response {
