@@ -1,0 +1,21 @@
+// A school in which nothing ever arrived would keep its claims too, so this shows that things do.
+import ./helpers { marks, roll, submission }
+
+test "the device learns of a conflict, whatever order the replies come in" {
+  morning = submission("room", 1, 0, "-ada +ben")
+  turns: List<Turn> = [
+    :submit("4B", morning.marks, :after_save),
+    :request(:submit(submission("desk", 1, 0, "+ada")), none),
+    :request(:submit(morning), :after_save),
+    :request(:submit(morning), none),
+    :deliver(each(0, 1), none),
+    :restart_device,
+    :deliver(1, none),
+    :deliver(0, none),
+  ]
+  var school = School("room")
+  for turn in turns { school.take_turn(turn) }
+  shown = school.device_node.device
+  expect shown.responses.values() == [:conflict(roll(1, "+ada"))]
+  expect shown.roll("4B").marks == marks("+ada")
+}
