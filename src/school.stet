@@ -97,9 +97,7 @@ pub fn School.take_turn(edit self, turn: Turn) {
   match turn {
     :request(request, crash) => { _ = @send(request, crash) }
     :restart_record => @record_node.restart()
-    :submit(roll_name, marks, crash) => {
-      _ = @device_node.receive(:submit(roll_name, marks), crash)
-    }
+    :submit(roll_name, marks, crash) => { _ = @submit(roll_name, marks, crash) }
     :look(roll_name) => { _ = @device_node.receive(:look(roll_name), none) }
     :deliver(position, crash) => if @replies.get(position) is some(reply) { @deliver(reply, crash) }
     :timer(timer) => { _ = @device_node.receive(:timer(timer), none) }
@@ -110,6 +108,8 @@ pub fn School.take_turn(edit self, turn: Turn) {
 
 // Returns the record's replies, which the network keeps too.
 fn School.send(edit self, request: Request, crash: CrashPoint?) -> List<Reply> {
+  claim every reply in result { is_true(@record_node.record, reply) }
+
   done = @record_node.receive(request, crash).done
   replies = done.filter_map(action => if action is :reply(reply) { reply } else { none })
   @replies.append(replies)
@@ -131,4 +131,91 @@ fn School.deliver(edit self, reply: Reply, crash: CrashPoint?) {
 
 proof fn equal_contents_compare_alike(a: Submission, b: Submission, other: Submission) {
   claim if a == b { (other == a) == (other == b) }
+}
+
+pub fn School.live_through(edit self, turns: [Turn]) {
+  claim only_moves_on(old @record_node.record, @record_node.record)
+  claim device.only_learns(old @device_node.device, @device_node.device)
+
+  for turn in turns {
+    invariant only_moves_on(old @record_node.record, @record_node.record)
+    invariant device.only_learns(old @device_node.device, @device_node.device)
+
+    @take_turn(turn)
+  }
+}
+
+// Returns the submission, unless a crash stops the device from saving it.
+fn School.submit(edit self, roll_name: Str, marks: Marks, crash: CrashPoint?) -> Submission? {
+  progress = @device_node.receive(:submit(roll_name, marks), crash)
+  if progress.done is [:save(:made(made)), ..] { made } else { none }
+}
+
+// Whatever comes between them, two submissions that a device saves have different keys.
+pub fn keys_are_never_shared(
+  edit school: School,
+  first: (Text, Marks, CrashPoint?),
+  meanwhile: [Turn],
+  second: (Text, Marks, CrashPoint?),
+) -> ProofOnly<Bool> {
+  require first.2 != :before_save and second.2 != :before_save
+  claim result
+
+  earlier = school.submit(first.0, first.1, first.2) else return proof_only(false)
+  school.live_through(meanwhile)
+  later = school.submit(second.0, second.1, second.2) else return proof_only(false)
+  proof_only(earlier.key != later.key)
+}
+
+// The harm, without a word about revisions: nobody overwrites a mark that they hadn't seen. However
+// late a submission arrives, it can only change the very roll that was on its maker's screen.
+pub fn only_changes_the_roll_that_was_shown(
+  edit school: School,
+  roll_name: Str,
+  marks: Marks,
+  meanwhile: [Turn],
+  crashes: (CrashPoint?, CrashPoint?),
+) -> ProofOnly<Bool> {
+  require crashes.0 != :before_save
+  claim result
+
+  shown = school.device_node.device.roll(roll_name)
+  made = school.submit(roll_name, marks, crashes.0) else return proof_only(false)
+  school.live_through(meanwhile)
+  before = school.record_node.record.roll(roll_name)
+  _ = school.send(:submit(made), crashes.1)
+  proof_only(
+    identical(before, shown) or identical(school.record_node.record.roll(roll_name), before)
+  )
+}
+
+// A saved submission is never stuck. Whatever has happened since, it has been answered, or else its
+// timer or a restart sends it again, and one round trip with no fault gets its answer.
+pub fn one_round_trip_answers(
+  edit school: School,
+  roll_name: Str,
+  marks: Marks,
+  crash: CrashPoint?,
+  meanwhile: [Turn],
+  wait: Duration?,  // That of the timer that fires, or none for a restart.
+) -> ProofOnly<Bool> {
+  require crash != :before_save
+  claim result
+
+  made = school.submit(roll_name, marks, crash) else return proof_only(false)
+  school.live_through(meanwhile)
+  if school.device_node.device.responses.has(made.key) { return proof_only(true) }
+
+  prompt: DeviceInput = if wait is some(over) {
+    :timer(Timer { key: made.key, wait: over })
+  } else {
+    :resume
+  }
+
+  tried = school.device_node.receive(prompt, none)
+  spec is_sent_again = device.keeps_trying(tried.done, made)
+  key = copy made.key
+  reply = school.send(:submit(made), none).last() else return proof_only(false)
+  school.deliver(reply, none)
+  proof_only(is_sent_again and school.device_node.device.responses.has(key))
 }

@@ -14,7 +14,7 @@ test "the device learns of a conflict, whatever order the replies come in" {
     :deliver(0, none),
   ]
   var school = School("room")
-  for turn in turns { school.take_turn(turn) }
+  school.live_through(turns)
   shown = school.device_node.device
   expect shown.responses.values() == [:conflict(roll(1, "+ada"))]
   expect shown.roll("4B").marks == marks("+ada")
