@@ -109,6 +109,9 @@ pub fn School.take_turn(edit self, turn: Turn) {
 // Returns the record's replies, which the network keeps too.
 fn School.send(edit self, request: Request, crash: CrashPoint?) -> List<Reply> {
   claim every reply in result { is_true(@record_node.record, reply) }
+  claim if request is :submit(asked) and crash is none {
+    result.last() is some(:receipt(sent)) and identical(sent.submission, asked)
+  }
 
   done = @record_node.receive(request, crash).done
   replies = done.filter_map(action => if action is :reply(reply) { reply } else { none })
@@ -183,6 +186,9 @@ pub fn only_changes_the_roll_that_was_shown(
   made = school.submit(roll_name, marks, crashes.0) else return proof_only(false)
   school.live_through(meanwhile)
   before = school.record_node.record.roll(roll_name)
+
+  // If the revision hasn't moved on, then neither has the roll.
+  prove if made.seen_revision == before.revision { identical(before, shown) }
   _ = school.send(:submit(made), crashes.1)
   proof_only(
     identical(before, shown) or identical(school.record_node.record.roll(roll_name), before)
