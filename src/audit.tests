@@ -106,6 +106,8 @@ const news = Event.received(:to_device("room", :roll("4B", roll(2, "+ada +ben"))
 test "it notices a device that doesn't take in a roll, even if it takes in the next" {
   expect found_after(news) == [:missed_roll]
   expect found_after_all([news, news, :showed("room", "4B", 2)]).has(:missed_roll)
+  stale = Event.device_saved("room", :made(submission("room", 2, 1, "+cy")))
+  expect found_after_all([news, stale, :showed("room", "4B", 2)]).has(:missed_roll)
 
   var history = good_run()
   history.events.retain(timed => timed.event is not :showed("room", _, _))

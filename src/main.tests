@@ -40,6 +40,15 @@ test "each rate reaches its own fault" with scenarios {
   })
 }
 
+test "the seed decides which faults strike a script" with scenarios {
+  with_tool(() => {
+    traces_of_runs = [5, 5, 6].map(
+      seed => run_command("play - --delay 100 --seed {seed}", input: "look room 4B").stdout
+    )
+    expect traces_of_runs[0] == traces_of_runs[1] and traces_of_runs[0] != traces_of_runs[2]
+  })
+}
+
 test "a made-up day is rough, unless the options calm it" with scenarios {
   with_tool(() => {
     rough = run_command("day --seed 3")

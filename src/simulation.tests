@@ -63,6 +63,18 @@ test "each change of the revision on a device's screen is logged, and a crash ma
     == [:showed("room", "4B", 1), :showed("room", "4B", 2)]
 }
 
+test "a device that lost a roll in a crash would be seen going back" {
+  var world = World { faults: Faults(0, Rates {}, 0s) }
+  world.screens["room"] = Map.of_pairs([("4B", 1)])  // The device itself knows nothing of it.
+  world.follow(:crash(room, Crash {
+    point: each(none, CrashPoint.before_save, :after_save),
+    downtime: 1s,
+  }))
+
+  world.follow(take_roll)
+  expect world.events.any(timed => timed.event == :showed("room", "4B", 0))
+}
+
 test "a device that's down takes no submission" {
   history = calm_run([:crash(room, Crash { point: none, downtime: 1s }), take_roll])
   expect history.events.any(timed => timed.event == :ignored_step(room))
