@@ -1,6 +1,6 @@
 # rollcall
 
-Classroom and office devices submit attendance to one record node, over a simulated network that loses, delays and repeats messages while nodes crash. Retries are safe, and a late roll can't undo a correction. Every run is audited against the rules in [NOTES.md](NOTES.md), and the same seed always gives the same run.
+Classroom and office devices submit attendance to one record node, over a simulated network that loses, delays and repeats messages while nodes crash. Retries are safe, and a late roll can't undo a correction. Every run is audited against the six rules that must always hold, in [NOTES.md](NOTES.md), and the same seed always gives the same run.
 
 ## Running it
 
@@ -9,7 +9,7 @@ Classroom and office devices submit attendance to one record node, over a simula
     tmp/main day --seed 7                          # the same, for a made-up school day
     tmp/main sweep 1000 --loss 50                  # audit many days, and print totals
 
-`--loss`, `--delay`, `--repeat` and `--crash` are percentages for random faults. They're 0 for `play`, and 20, 20, 20 and 5 for `day` and `sweep`. `play -` reads standard input. The exit code is 0 if every rule held, 1 if one broke, and 2 for bad input or lost output.
+`--loss`, `--delay`, `--repeat` and `--crash` are percentages for random faults. They're 0 for `play`, and 20, 20, 20 and 5 for `day` and `sweep`. `play -` reads standard input. The exit code is 0 if every rule held, 1 if one broke, and 2 for bad input or lost output. If the reader of a trace stops early, as `head` does, it's the usual 141.
 
 A script has a step on each line, and a word that begins with `#` starts a comment. A NODE is `record` or a device, and devices and rolls exist as soon as they're named. A MARK is `present` or `absent`, and a TIME is like `250ms` or `1m30s`, up to `24h`. [stories/](stories) has three scripts, and [test/traces/](test/traces) has what they print.
 
@@ -37,24 +37,42 @@ It's meant for small runs, since it keeps the whole history in memory and replay
 
 ## What's proved
 
-For the record node, under that model of a crash, and for any requests and crashes in between ([src/guarantees.stet](src/guarantees.stet)):
+For the record node, under that model of a crash, and for any requests and crashes in between ([src/guarantees.stet](src/guarantees.stet), [src/machines.stet](src/machines.stet)):
 - A retry gets the response that was saved the first time and changes nothing, even if the node crashed before replying.
 - Once a key is saved, different contents under it fail and change nothing.
 - A new key is accepted just if it carries the current revision. That sets its marks, leaves all others alone and adds one to the revision. Otherwise it's a conflict, and no roll changes.
 - Once a correction is accepted, no submission from an earlier revision can change that roll.
+- An accepted mark stays for as long as no other submission names that pupil on that roll.
 - No acceptance or conflict is sent unless it's on the disk, and a crash loses nothing that was saved.
+- Unless it crashes, the node answers each request. A `look` gets the current roll and changes nothing.
 
-For a device, between one crash and the next:
-- A submission has a key that the device hasn't used and the revision that it last saw, and is saved before it's sent.
-- When its timer fires, an unanswered submission is sent unchanged, and the timer is set again.
-- Only the first receipt for those very contents settles a submission.
-- A roll is only ever replaced by one with a higher revision.
+For a device, under the same model, and for any inputs and crashes ([src/device.stet](src/device.stet), [src/machines.stet](src/machines.stet)):
+- It saves all that it learns, and comes back from a crash with the same submissions, responses and rolls.
+- A submission has the user's marks, a key that the device hasn't used and the revision that it's showing. It's never sent unless that very one is on the disk.
+- When its timer fires, and when the device resumes after a crash, an unanswered submission is sent unchanged, and a timer is set for at most 30 seconds.
+- The first receipt for those very contents settles a submission, and nothing else does. The roll that comes with it, or with the answer to a `look`, is shown if it's newer. A reply that a crash stops from being saved counts as lost.
+- A roll is only ever replaced by one with a higher revision, and no submission or response is lost or altered.
+
+For a device and the record together, whatever other devices send and whichever replies are lost, delayed, repeated or misdirected ([src/school.stet](src/school.stet)):
+- The response that a device shows is the one that the record holds for that submission, or a failure if the record holds other contents under its key.
+- A device only shows rolls that the record has held.
+- A submission can only change the very roll that its device was showing when it was made. So nobody overwrites a mark that they hadn't seen.
+- No two submissions that a device saves have one key.
+- A saved submission is never stuck. Whatever has happened, one retry that meets no fault gets it answered.
+
+For the command ([src/main.stet](src/main.stet)): it only exits with 0 if the audit was given every run, and found nothing.
+
+## Where the proofs stop
+
+- They're about the machines, and not the simulator that drives them. That it sends their messages, fires their timers and resumes a device after a crash is only tested.
+- They assume that the network never forges or alters a reply, and that a disk never fails or tears an entry.
+- They're about calls that return. That a revision or a key's number doesn't overflow is checked at run time.
 
 ## What's only tested
 
-- That a device comes back from a crash knowing all that it had saved, and resumes its retries.
-- That `look` returns the current roll, and that a device only holds rolls that the record really had.
 - That every submission is answered once the faults stop.
-- The retry timing, the simulated network, the script reader, the printed output and the audit itself.
+- That a device's `look` sends its request.
+- That a broken rule is printed, that it gives exit code 1, and that a sweep stops there with the right seed.
+- The exact retry timing, the simulated network, the script reader, the printed output and the audit itself.
 
-The audit ([src/audit.stet](src/audit.stet)) follows each run with a separate model, and the tests put thousands of made-up days and generated scripts through it.
+The audit ([src/audit.stet](src/audit.stet)) follows each run with a separate model, and the tests put thousands of made-up days and generated scripts through it. It sees all that's saved and sent, and the revision that a device shows after each reply and each crash. It compares the marks that a device shows only at the end of the run.
