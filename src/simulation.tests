@@ -81,6 +81,11 @@ test "a device that's down takes no submission" {
   expect history.record.receipts.is_empty()
 }
 
+test "a device that restarts at once takes the next submission" {
+  history = calm_run([:crash(room, Crash { point: none, downtime: 0s }), take_roll])
+  expect response(history, "room", 1) == accepted
+}
+
 test "a planned crash waits for a save" {
   crash = Step.crash(:record, Crash { point: :after_save, downtime: 1s })
   history = calm_run([crash, :look("room", "4B"), :wait(5s), take_roll])
