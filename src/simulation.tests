@@ -182,3 +182,19 @@ fn step_of(move: Move) -> Step {
 test "every rule holds for any script" (moves: List<Move>, seed: Int, rates: Rates?) {
   expect audit.violations(run(moves.map(step_of), seed, rates else Rates {})) == []
 }
+
+test "a crashed node is down for just its downtime" (moves: List<Move>, seed: Int, rates: Rates?) {
+  var back_at = Map<Node, Duration>()  // For each node that's down.
+  for timed in run(moves.map(step_of), seed, rates else Rates {}).events {
+    match timed.event {
+      :crashed(node, crash) => back_at[node] = timed.at + crash.downtime
+      :restarted(node) => { expect back_at.swap_remove(node) == timed.at }
+      :ignored_step(node) => { expect back_at.get(node) is some(end) and timed.at < end }
+      :sent(message, _) => { expect not back_at.has(message.sender()) }
+      :received(message) => { expect not back_at.has(message.receiver()) }
+      else => {}
+    }
+  }
+
+  expect back_at.is_empty()
+}
