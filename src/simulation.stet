@@ -78,6 +78,7 @@ type World {
 }
 
 fn World.follow(edit self, step: Step) {
+  @advance_to(@now)  // The last step may have crashed a node that restarts at once.
   if needed_node(step) is some(node) and @down.has(node) {
     @log(:ignored_step(node))
     return
