@@ -93,6 +93,12 @@ test "a planned crash waits for a save" {
   expect crashes.map(timed => timed.at) == [5s + 20ms]
 }
 
+test "a node that a planned crash is waiting for still crashes at random" {
+  crash = Step.crash(:record, Crash { point: :after_save, downtime: 1s })
+  history = run([crash, :look("room", "4B")], 0, Rates { crash: 100 })
+  expect history.events.any(timed => timed.event is :crashed(:record, _))
+}
+
 test "of devices that submit from one revision at once, just one is accepted" (seed: Int) {
   names = ["room", "desk", "nurse"]
   steps = names.map(name => Step.submit(name, "4B", marks("+{name}")))
