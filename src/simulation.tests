@@ -204,3 +204,24 @@ test "a crashed node is down for just its downtime" (moves: List<Move>, seed: In
 
   expect back_at.is_empty()
 }
+
+// Returns the node that's given an input by this event, if there is one.
+fn prompted_node(event: Event) -> Node? {
+  match event {
+    :received(message) => message.receiver()
+    :restarted(:device(name)) | :sent(:from_device(name, :look(_)), _) => :device(name)
+    else => none
+  }
+}
+
+test "at 100%, every input ends in a crash, whatever is planned" (moves: List<Move>, seed: Int) {
+  events = run(moves.map(step_of), seed, Rates { crash: 100 }).events
+  for position, timed in events {
+    if timed.at < rough_tail and prompted_node(timed.event) is some(node) {
+      outcome = events[position + 1..].first_where(
+        later => later.event is not :record_saved(_) | :device_saved(_, _) | :sent(_, _)
+      )
+      expect outcome?.event is some(:crashed(victim, _)) and victim == node
+    }
+  }
+}
