@@ -196,16 +196,18 @@ fn World.threat_to(edit self, node: Node) -> Threat {
   if @faults.random_crash(@now) is some(crash) { :random(crash) } else { :safe }
 }
 
-// If the node saved nothing, a planned crash goes on waiting, but a random one strikes now.
+// If the node saved nothing, a planned crash goes on waiting and leaves this input to chance, but a
+// random one strikes now.
 fn World.settle(edit self, node: Node, threat: Threat, was_interrupted: Bool) {
   match threat {
     :planned(crash) if was_interrupted => {
       _ = @planned_crashes[node].pop_front()
       @take_down(node, crash)
     }
+    :planned(_) => if @faults.random_crash(@now) is some(crash) { @crash_now(node, crash.downtime) }
     :random(crash) if was_interrupted => @take_down(node, crash)
     :random(crash) => @crash_now(node, crash.downtime)
-    :planned(_) | :safe => {}
+    :safe => {}
   }
 }
 
