@@ -17,6 +17,14 @@ test "each story prints its trace" with scenarios {
   })
 }
 
+test "a script that was saved on Windows plays the same" with scenarios {
+  story = stories[each(0..stories.size)].1.utf8_lossy()
+  with_tool(() => {
+    scenarios.write_file("story", "\u{feff}" + story.replace("\n", "\r\n"))
+    expect run_command("play story") == run_command("play -", input: story)
+  })
+}
+
 test "an empty script leaves the record empty" with scenarios {
   with_tool(() => {
     expect run_command("play -")
