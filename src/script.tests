@@ -39,10 +39,12 @@ expect parse("look room class#4 #note") == [:look("room", "class#4")]
 expect parse("wait 1s\n\nwait") fails BadLine { number: 3, problem: :wait_usage }
 expect parse([0xff]) fails BadLine { number: 1, problem: :not_utf8 }
 
-fn problem_in(line: Str) -> Problem? {
-  _ = parse(line) catch bad { return bad.problem }
+fn mistake_in(script: Str) -> BadLine? {
+  _ = parse(script) catch bad { return bad }
   none
 }
+
+fn problem_in(line: Str) -> Problem? { mistake_in(line)?.problem }
 
 test problem_in {
   "dance room"                            => :unknown_step
@@ -64,4 +66,32 @@ test problem_in {
   "wait 5"                                => :bad_span
   "wait -1s"                              => :bad_span
   "wait 24h1s"                            => :bad_span
+}
+
+table SampleLine | words: Str {
+  blank          | ""
+  comment        | "# A note."
+  submit         | "submit room 4B zoë=absent"
+  wait           | "wait 1s # A note."
+  mistake        | "wait"
+}
+
+// The ways in which editors differ when they save the same lines.
+data Layout { has_byte_order_mark: Bool, has_crlf: Bool, has_tabs: Bool, has_last_ending: Bool }
+
+fn saved_as(lines: [SampleLine], layout: Layout) -> Text {
+  ending = if layout.has_crlf { "\r\n" } else { "\n" }
+  var text = lines.map(line => line.words).join(ending)
+  if layout.has_tabs { text = text.replace(" ", "\t") }
+  if layout.has_last_ending { text.add(ending) }
+  if layout.has_byte_order_mark { "\u{feff}{text}" } else { text }
+}
+
+test "a script means what its lines do, in any layout" (lines: List<SampleLine>, layout: Layout) {
+  script = saved_as(lines, layout)
+  if lines.find(:mistake) is some(index) {
+    expect mistake_in(script) == BadLine { number: index + 1, problem: :wait_usage }
+  } else {
+    expect parse(script) == lines.flat_map(line => parse(line.words))
+  }
 }
