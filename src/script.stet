@@ -8,6 +8,8 @@ import ./simulation { Step }
 // Devices retry all through an outage, so an endless one would make an endless run.
 const longest_span = 24h
 
+const byte_order_mark = "\u{feff}"  // Some editors begin a file with this.
+
 pub table Problem  | message: Str {
   not_utf8         | "the line isn't UTF-8"
   unknown_step     | "expected submit, look, inject, lose, delay, repeat, offline, crash or wait"
@@ -30,7 +32,7 @@ pub data BadLine { number: Int, problem: Problem }
 
 pub fn parse(script: [u8]) -> List<Step> {
   var steps = List<Step>()
-  for index, line in script.split('\n').list() {
+  for index, line in (script.strip_prefix(byte_order_mark) else script).lines() {
     step = parse_line(line) catch problem { fail BadLine { number: index + 1, problem } }
     if step is some(found) { steps.push(found) }
   }
