@@ -138,6 +138,15 @@ pub fn DeviceMachine.receive(
     if is_due and not @device.responses.has(key) { device.keeps_trying(result.done, made) }
   }
 
+  // A crash strikes just when it's meant to, or a device could meet the claims above by crashing
+  // instead of sending, or by never crashing.
+  claim if crash is none { not result.has_crashed }
+  claim if input is :submit(_, _) and crash is not none { result.has_crashed }
+  claim if not result.has_crashed and crash is not none { @journal.size == (old @journal).size }
+  claim if result.has_crashed {
+    result.done.size == if crash == :after_save { 1 } else { 0 }
+  }
+
   actions = match input {
     :submit(roll_name, marks) => @device.submit(roll_name, marks)
     :look(roll_name) => @device.look(roll_name)
