@@ -26,7 +26,7 @@ A script has a step on each line, and a word that begins with `#` starts a comme
 | `crash NODE TIME` | It crashes, and restarts after this time |
 | `crash NODE TIME before-save` or `after-save` | It crashes at its next save, before it sends anything |
 
-It's meant for small runs, since it keeps the whole history in memory and replays a journal at each crash. On a rough network, 20,000 submissions of 30 marks take about 40 seconds and 5 GB.
+It's meant for small runs, since it keeps the whole history in memory and replays a journal at each crash. On a rough network, 20,000 submissions of 30 marks take about 40 seconds and 5 GB. Every retry is kept too, so 200 that wait through a 24-hour outage take 3 GB.
 
 ## How it works
 
@@ -56,7 +56,7 @@ For a device, under the same model, and for any inputs and crashes ([src/device.
 For a device and the record together, whatever other devices send and whichever replies are lost, delayed, repeated or misdirected ([src/school.stet](src/school.stet)):
 - The response that a device shows is the one that the record holds for that submission, or a failure if the record holds other contents under its key.
 - A device only shows rolls that the record has held.
-- A submission can only change the very roll that its device was showing when it was made. So nobody overwrites a mark that they hadn't seen.
+- The device's submission can only change the very roll that it was showing when that was made. So it never overwrites a mark that it hadn't shown.
 - No two submissions that a device saves have one key.
 - A saved submission is never stuck. Whatever has happened, one retry that meets no fault gets it answered.
 
@@ -66,12 +66,14 @@ For the command ([src/main.stet](src/main.stet)): it only exits with 0 if the au
 
 - They're about the machines, and not the simulator that drives them. That it sends their messages, fires their timers and resumes a device after a crash is only tested.
 - They assume that the network never forges or alters a reply, and that a disk never fails or tears an entry.
+- A device that ignores its rules, as with `inject`, can undo a correction by claiming a revision that it hasn't seen. [NOTES.md](NOTES.md) asks whether that should be stopped.
 - They're about calls that return. That a revision or a key's number doesn't overflow is checked at run time.
 
 ## What's only tested
 
 - That every submission is answered once the faults stop.
 - That a device's `look` sends its request.
+- That the command plays the script or the days that it was asked to, with the faults that were asked for.
 - That a broken rule is printed, that it gives exit code 1, and that a sweep stops there with the right seed.
 - The exact retry timing, the simulated network, the script reader, the printed output and the audit itself.
 
