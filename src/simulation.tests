@@ -112,6 +112,11 @@ test "of devices that submit from one revision at once, just one is accepted" (s
   expect names.all(name => name == winner or response(history, name, 1) == :conflict(official))
 }
 
+test "a teacher's correction of her own roll is what's recorded" {
+  history = calm_run([take_roll, :submit("room", "4B", marks("+ada"))])
+  expect history.record.roll("4B") == roll(2, "+ada +ben")
+}
+
 test "a submission whose key was taken by other contents is reported as failed" {
   history = calm_run([:inject(submission("room", 1, 0, "+cy")), take_roll])
   expect response(history, "room", 1) == :key_reused
