@@ -23,6 +23,8 @@ pub table Violation | message: Str {
   missed_roll       | "a device didn't take in a roll that reached it"
   sent_unsaved      | "a device sent a submission that isn't one that it had saved"
   answered_twice    | "a device saved two responses for one submission"
+  out_of_turn       | "a device sent a submission before an earlier one for that roll was answered"
+  lost_to_itself    | "a submission was a conflict, though nobody else had changed the roll"
   never_settled     | "the nodes were still busy long after the last fault"
 }
 
@@ -45,7 +47,8 @@ fn is_cut_short(history: History, position: Int) -> Bool {
     and crash.point == :before_save
 }
 
-data Made { submission: Submission, position: Int }
+// A submission, and the position among the events at which it was entered or accepted.
+data Placed { submission: Submission, position: Int }
 
 // One roll on one device.
 data View { device: Text, roll_name: Text }
@@ -53,10 +56,11 @@ data View { device: Text, roll_name: Text }
 type Model {
   versions: Map<Text, List<Roll>> = Map(),  // Each roll at revision 1, 2 and so on.
   receipts: Map<RequestKey, Receipt> = Map(),
-  made: Map<RequestKey, Made> = Map(),
-  last_accepted: Map<Text, Int> = Map(),  // For each roll, a position among the events.
-  shown: Map<View, Int> = Map(),          // The highest revision that has been on the screen.
-  reached: Map<View, Int> = Map(),        // The highest that has come in a reply.
+  made: Map<RequestKey, Placed> = Map(),
+  queues: Map<Text, Map<Text, Deque<Placed>>> = Map(),  // What's unanswered, by device and roll.
+  last_accepted: Map<Text, Placed> = Map(),  // For each roll.
+  shown: Map<View, Int> = Map(),  // The highest revision that has been on the screen.
+  reached: Map<View, Int> = Map(),  // The highest that has come in a reply.
   answered: Set<RequestKey> = Set(),
   is_injecting: Bool = false,  // The next submission that's sent is the script's, not a device's.
   found: List<Violation> = [],
@@ -65,11 +69,11 @@ type Model {
 fn Model.follow(edit self, position: Int, event: Event) {
   match event {
     :device_saved(name, :made(submission)) => @check_made(position, name, submission)
-    :device_saved(_, :answered(receipt)) => @check_answer(receipt)
+    :device_saved(name, :answered(receipt)) => @check_answer(name, receipt)
     :misbehaved(_) => @is_injecting = true
     :sent(:from_device(name, :submit(submission)), _) => {
       is_injected = replace(edit @is_injecting, false)
-      @demand(is_injected or @has_made(name, submission), :sent_unsaved)
+      if not is_injected { @check_sent(name, submission) }
     }
     :received(:to_device(name, reply)) => @note_arrival(name, reply)
     :showed(name, roll_name, revision) => @check_shown(View { device: name, roll_name }, revision)
@@ -85,13 +89,22 @@ fn Model.check_made(edit self, position: Int, name: Str, submission: Submission)
   @demand(not @made.has(submission.key), :key_made_twice)
   @demand(submission.seen_revision == (@shown.get(view) else 0), :wrong_basis)
   @check_taken_in(view)
-  @made[submission.key] = Made { submission, position }
+  @made[submission.key] = Placed { submission, position }
+  @queue(name, submission.roll_name).push_back(Placed { submission, position })
 }
 
-fn Model.check_answer(edit self, receipt: Receipt) {
+fn Model.check_sent(edit self, name: Str, submission: Submission) {
+  @demand(@has_made(name, submission), :sent_unsaved)
+  if @queue(name, submission.roll_name).first() is some(first) {
+    @demand(submission.key.number <= first.submission.key.number, :out_of_turn)
+  }
+}
+
+fn Model.check_answer(edit self, name: Str, receipt: Receipt) {
   @demand(not @answered.has(receipt.submission.key), :answered_twice)
   @demand(@true_answer(receipt.submission) == receipt.response, :wrong_answer)
   @answered.add(receipt.submission.key)
+  @queue(name, receipt.submission.roll_name).pop_front()
 }
 
 fn Model.note_arrival(edit self, name: Str, reply: Reply) {
@@ -123,16 +136,25 @@ fn Model.check_save(edit self, position: Int, receipt: Receipt) {
   @demand(not @receipts.has(submission.key), :saved_twice)
   @demand(receipt.response == fair_response(@current(name), submission), :misjudged)
   @receipts[submission.key] = receipt
-  :accepted(roll) = receipt.response else return
-
-  // This goes by the order of events, so it would catch a flaw in the revisions themselves.
   if @made.get(submission.key) is some(made) and made.submission == submission {
-    is_late = @last_accepted.get(name) is some(accepted_at) and accepted_at > made.position
-    @demand(not is_late, :undid_later_work)
+    @check_harm(made, receipt.response)
   }
 
-  @last_accepted[name] = position
+  :accepted(roll) = receipt.response else return
+  @last_accepted[name] = Placed { submission, position }
   @versions.get_or_insert(name, []).push(roll)
+}
+
+// This goes by who did what, and in what order, so it would catch a flaw in the revisions
+// themselves.
+fn Model.check_harm(edit self, made: Placed, response: Response) {
+  last = @last_accepted.get(made.submission.roll_name) else return
+  is_own = @has_made(made.submission.key.device, last.submission)
+  match response {
+    :accepted(_) => @demand(last.position < made.position, :undid_later_work)
+    :conflict(_) => @demand(not is_own, :lost_to_itself)
+    :key_reused => {}
+  }
 }
 
 fn fair_response(current: Roll, submission: Submission) -> Response {
@@ -179,6 +201,10 @@ fn Model.check_ending(edit self, history: History) {
 
 fn Model.has_made(self, name: Str, submission: Submission) -> Bool {
   submission.key.device == name and @made.get(submission.key)?.submission == submission
+}
+
+fn Model.queue(edit self, name: Str, roll_name: Str) -> edit Deque<Placed> {
+  @queues.get_or_insert(name, Map()).get_or_insert(roll_name, Deque())
 }
 
 fn Model.true_answer(self, submission: Submission) -> Response? {

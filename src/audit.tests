@@ -32,6 +32,8 @@ fn reply(answered: Submission, response: Response) -> Event {
   :sent(:to_device("room", :receipt(Receipt { submission: answered, response })), [])
 }
 
+fn sending(sent: Submission) -> Event { :sent(:from_device("room", :submit(sent)), []) }
+
 fn save(answered: Submission, response: Response) -> Event {
   :record_saved(Receipt { submission: answered, response })
 }
@@ -122,10 +124,10 @@ test "only its own crash before saving excuses a device from taking in a roll" {
 
 test "it notices a device that sends anything but a submission that it saved" {
   sent = each(Submission { ..morning, seen_revision: 1 }, submission("room", 2, 1, "+cy"))
-  sending = Event.sent(:from_device("room", :submit(sent)), [])
-  expect found_after(sending) == [:sent_unsaved]
-  expect found_after_all([:misbehaved(:device("room")), sending]) == []
-  expect found_after_all([:misbehaved(:device("room")), sending, sending]) == [:sent_unsaved]
+  injection = Event.misbehaved(:device("room"))
+  expect found_after(sending(sent)) == [:sent_unsaved]
+  expect found_after_all([injection, sending(sent)]) == []
+  expect found_after_all([injection, sending(sent), sending(sent)]) == [:sent_unsaved]
 }
 
 test "it notices a device that forgets an answer, or shows a wrong one for a while" {
@@ -133,6 +135,23 @@ test "it notices a device that forgets an answer, or shows a wrong one for a whi
   expect found_after(:device_saved("room", :answered(right))) == [:answered_twice]
   expect found_after(:device_saved("room", :answered(Receipt { ..right, response: :key_reused })))
     == [:answered_twice, :wrong_answer]
+}
+
+test "it notices a device that sends a submission ahead of an earlier one" {
+  (second, third) = (submission("room", 2, 1, "+cy"), submission("room", 3, 1, "-cy"))
+  saves = [second, third].map(made => Event.device_saved("room", :made(made)))
+  expect not found_after_all(saves + [sending(second)]).has(:out_of_turn)
+  expect found_after_all(saves + [sending(third)]).has(:out_of_turn)
+}
+
+test "it notices a device that loses to itself, but lets it lose to another" {
+  name = each("desk", "room")  // The desk made the last change.
+  stale = submission(name, 2, 1, "+cy")
+  found = found_after_all([
+    :device_saved(name, :made(stale)),
+    save(stale, :conflict(roll(2, "+ada +ben"))),
+  ])
+  expect found.has(:lost_to_itself) == (name == "desk")
 }
 
 test "it notices a run that had to be stopped" {

@@ -1,7 +1,7 @@
 import ./audit
 import ./helpers { marks, roll, submission }
 import ./machines { CrashPoint }
-import ./protocol { RequestKey, Response }
+import ./protocol { RequestKey, Response, Roll }
 
 const room = Node.device("room")
 const take_roll = Step.submit("room", "4B", marks("-ada +ben"))
@@ -192,6 +192,34 @@ fn step_of(move: Move) -> Step {
 
 test "every rule holds for any script" (moves: List<Move>, seed: Int, rates: Rates?) {
   expect audit.violations(run(moves.map(step_of), seed, rates else Rates {})) == []
+}
+
+// Gives each device a roll of its own, and leaves its keys to it.
+fn kept_apart(step: Step) -> Step? {
+  match step {
+    :submit(name, _, entered) => :submit(name, name, entered)
+    :look(name, _) => :look(name, name)
+    :inject(_) => none
+    else => step
+  }
+}
+
+test "left alone, a device has all that it saves accepted, in order" (
+  moves: List<Move>,
+  seed: Int,
+  rates: Rates?,
+) {
+  history = run(moves.map(step_of).filter_map(kept_apart), seed, rates else Rates {})
+  var latest = Map<Text, Roll>()
+  for timed in history.events {
+    if timed.event is :device_saved(name, :made(entered)) {
+      edit expected = latest.get_or_insert(name, Roll {})
+      expected = Roll { revision: expected.revision + 1, marks: entered.marks }
+      expect response(history, name, entered.key.number) == :accepted(expected)
+    }
+  }
+
+  expect history.record.rolls == latest
 }
 
 test "a crashed node is down for just its downtime" (moves: List<Move>, seed: Int, rates: Rates?) {
