@@ -2,7 +2,6 @@
 
 ## Open questions about the spec
 - **Should a conflict turn away the whole roll, even if it's about other children?** I took the spec at its word, so it does. If the office marks one child before the morning roll arrives, none of that roll is recorded, and the teacher has to submit it again.
-- **Should a device's second submission wait for its first?** It doesn't. Two that are made before either is answered carry the same revision, so at most one is accepted, and the other comes back as a conflict. Whichever arrives first wins, so a teacher who marks a child absent and then present while offline may find the child still absent. The alternative is to hold the second back, and base it on the first's acceptance.
 - **May a key ever be forgotten?** No. The spec puts no age on a retry, so the record keeps every response for good.
 - **Should the record guard against a faulty device?** It trusts each submission's revision and key. One that claims a revision that the roll only reaches while it's on its way is accepted, and can undo a correction. One that's sent under a key that a device hasn't used yet makes that device's own submission fail. Only `inject` can do either. The alternative is revisions that can't be guessed, and keys that are tied to their sender.
 - **Does a roll count as seen once it's on the device, or only once a person has read it?** Once it's on the device. If a correction arrives just before the teacher submits, her marks overwrite it with no conflict. The alternative is to use the revision from when she began marking.
@@ -13,8 +12,10 @@
 2. A key that was used for one submission always fails for a different one, and changes nothing.
 3. A submission that isn't based on the roll's current revision is turned away as a conflict. So a late morning roll never undoes the office's correction.
 4. If I'm told that my submission was accepted, my marks went into the official record, nobody else's marks were touched, and no crash takes that back.
-5. Once my device has saved a submission, it keeps sending that same one until it's answered, and shows me the true answer. It never gives two submissions one key.
+5. Once my device has saved a submission, no crash loses it. From the time that its turn comes, the device keeps sending that same one until it's answered, and shows me the true answer. It never gives two submissions one key.
 6. My device never goes back to an older roll than one that it has shown me.
+7. My device sends my submissions for one roll one at a time, in the order I entered them. If nobody else submits to that roll or uses my keys, all that it saved are accepted, whatever is lost, delayed, repeated or crashes.
+8. My marks never overwrite anybody else's that my device hadn't shown when I entered them.
 
 ## Other rules that a user would notice
 - There can be many rolls, each with its own revision. One that nobody has taken is empty, and at revision 0. There's no class list, so any pupil can be marked on any roll.
@@ -23,7 +24,9 @@
 - Keys are shared by all rolls. A key belongs to the first contents that the record saves under it, even if those were a conflict.
 - A revision that the roll hasn't reached yet is a conflict too.
 - A retry's response shows the roll as it was at the first try, which may since have been corrected.
-- A roll counts as seen as soon as it reaches the device, whether by `look`, an acceptance or a conflict, unless the device crashes before saving it. The answer to an injected message is ignored, roll and all, unless the device made that very submission too.
+- A roll counts as seen as soon as it reaches the device, whether by `look`, an acceptance or a conflict, unless the device crashes before saving it. The answer to an injected message is ignored, roll and all, unless the device made that very submission too, and isn't holding it.
+- A held submission takes its key at once. Holding it is a save, which a crash can strike, but releasing it takes no save of its own. The trace names the submission just ahead of it. `look`, `inject` and other rolls never wait.
+- After a restart, a device sends its unanswered submissions that aren't held, in the order of their keys.
 - `look` isn't retried.
 - A submission is lost if its device crashes before saving it. If a device is down, its `submit`, `look` and `inject` steps are skipped, as is an immediate `crash` of any node that's down. The trace says so.
 - Things that are due at the same instant happen in the order they were set off, and before the script's next step. So a node that crashes for `0s` is back for that step.

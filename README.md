@@ -1,6 +1,6 @@
 # rollcall
 
-Classroom and office devices submit attendance to one record node, over a simulated network that loses, delays and repeats messages while nodes crash. Retries are safe, and a late roll can't undo a correction. Every run is audited against the six rules that must always hold, in [NOTES.md](NOTES.md), and the same seed always gives the same run.
+Classroom and office devices submit attendance to one record node, over a simulated network that loses, delays and repeats messages while nodes crash. Retries are safe, and a late roll can't undo a correction. Every run is audited against the eight rules that must always hold, in [NOTES.md](NOTES.md), and the same seed always gives the same run.
 
 ## Running it
 
@@ -15,7 +15,7 @@ A script has a step on each line, and a word that begins with `#` starts a comme
 
 | Step | What happens |
 |-|-|
-| `submit DEVICE ROLL PUPIL=MARK...` | The device submits these marks, with a new key and the revision that it last saw |
+| `submit DEVICE ROLL PUPIL=MARK...` | The device submits these marks, with a new key and the revision that it last saw. They're held while it has an unanswered submission for that roll |
 | `look DEVICE ROLL` | It asks for the current roll |
 | `inject DEVICE NUMBER ROLL REVISION PUPIL=MARK...` | It ignores its rules, and sends this once under the key DEVICE#NUMBER |
 | `wait TIME` | Time passes. No other step takes any |
@@ -32,6 +32,7 @@ It's meant for small runs, since it keeps the whole history in memory and replay
 
 - **The record node** ([src/record.stet](src/record.stet)) looks a submission's key up first. A known key gets its recorded response, or fails if the contents differ. A new key is accepted if it carries the roll's current revision, and is otherwise a conflict. Either response is saved before it's sent.
 - **A device** ([src/device.stet](src/device.stet)) saves a submission, sends it, and retries it unchanged after 1, 2, 4, 8 and 16 seconds, and then every 30, until it's answered.
+- **A held submission** is sent as soon as the device learns the answer to the one just ahead of it, whatever that is, and no reply settles it before then. It carries the revision that the device was showing when the marks were entered, or the latest as which one of the device's own submissions for that roll was accepted, if that's higher. What a `look` or a conflict brings in the meantime doesn't count.
 - **A conflict** comes back with the newer roll, and the device keeps both for its user. It never resubmits by itself.
 - **A crash** ([src/machines.stet](src/machines.stet)) loses a node's memory and timers. Its journal survives, and each entry is saved whole or not at all. Disks never fail.
 

@@ -56,11 +56,13 @@ data View { device: Text, roll_name: Text }
 type Model {
   versions: Map<Text, List<Roll>> = Map(),  // Each roll at revision 1, 2 and so on.
   receipts: Map<RequestKey, Receipt> = Map(),
-  made: Map<RequestKey, Placed> = Map(),
+  keys: Set<RequestKey> = Set(),  // Those of all that the devices have saved.
+  made: Map<RequestKey, Placed> = Map(),  // Those that aren't held, as they have to be sent.
   queues: Map<Text, Map<Text, Deque<Placed>>> = Map(),  // What's unanswered, by device and roll.
   last_accepted: Map<Text, Placed> = Map(),  // For each roll.
   shown: Map<View, Int> = Map(),  // The highest revision that has been on the screen.
   reached: Map<View, Int> = Map(),  // The highest that has come in a reply.
+  own_accepted: Map<View, Int> = Map(),  // The latest as which the device's own work was accepted.
   answered: Set<RequestKey> = Set(),
   is_injecting: Bool = false,  // The next submission that's sent is the script's, not a device's.
   found: List<Violation> = [],
@@ -68,8 +70,12 @@ type Model {
 
 fn Model.follow(edit self, position: Int, event: Event) {
   match event {
-    :device_saved(name, :made(submission)) => @check_made(position, name, submission)
-    :device_saved(name, :answered(receipt)) => @check_answer(name, receipt)
+    :device_saved(name, :made(submission)) => {
+      @check_entered(position, name, submission)
+      @made[submission.key] = Placed { submission, position }
+    }
+    :device_saved(name, :held(submission, _)) => @check_entered(position, name, submission)
+    :device_saved(name, :answered(receipt, _)) => @check_answer(name, receipt)
     :misbehaved(_) => @is_injecting = true
     :sent(:from_device(name, :submit(submission)), _) => {
       is_injected = replace(edit @is_injecting, false)
@@ -84,12 +90,12 @@ fn Model.follow(edit self, position: Int, event: Event) {
   }
 }
 
-fn Model.check_made(edit self, position: Int, name: Str, submission: Submission) {
+fn Model.check_entered(edit self, position: Int, name: Str, submission: Submission) {
   view = View { device: name, roll_name: submission.roll_name }
-  @demand(not @made.has(submission.key), :key_made_twice)
+  @demand(not @keys.has(submission.key), :key_made_twice)
   @demand(submission.seen_revision == (@shown.get(view) else 0), :wrong_basis)
   @check_taken_in(view)
-  @made[submission.key] = Placed { submission, position }
+  @keys.add(submission.key)
   @queue(name, submission.roll_name).push_back(Placed { submission, position })
 }
 
@@ -104,7 +110,17 @@ fn Model.check_answer(edit self, name: Str, receipt: Receipt) {
   @demand(not @answered.has(receipt.submission.key), :answered_twice)
   @demand(@true_answer(receipt.submission) == receipt.response, :wrong_answer)
   @answered.add(receipt.submission.key)
-  @queue(name, receipt.submission.roll_name).pop_front()
+  view = View { device: name, roll_name: receipt.submission.roll_name }
+  if receipt.response is :accepted(roll) { @own_accepted[view] = roll.revision }
+  @release_next(view)
+}
+
+fn Model.release_next(edit self, view: View) {
+  edit queue = @queue(view.device, view.roll_name)
+  queue.pop_front()
+  Placed { submission: held, position } = queue.first() else return
+  seen_revision = max(held.seen_revision, @own_accepted.get(view) else 0)
+  @made[held.key] = Placed { submission: Submission { ..held, seen_revision }, position }
 }
 
 fn Model.note_arrival(edit self, name: Str, reply: Reply) {
@@ -146,12 +162,13 @@ fn Model.check_save(edit self, position: Int, receipt: Receipt) {
 }
 
 // This goes by who did what, and in what order, so it would catch a flaw in the revisions
-// themselves.
+// themselves. A submission may follow its device's own, since that one was entered before it, and
+// was checked in the same way.
 fn Model.check_harm(edit self, made: Placed, response: Response) {
   last = @last_accepted.get(made.submission.roll_name) else return
   is_own = @has_made(made.submission.key.device, last.submission)
   match response {
-    :accepted(_) => @demand(last.position < made.position, :undid_later_work)
+    :accepted(_) => @demand(is_own or last.position < made.position, :undid_later_work)
     :conflict(_) => @demand(not is_own, :lost_to_itself)
     :key_reused => {}
   }

@@ -132,8 +132,9 @@ test "it notices a device that sends anything but a submission that it saved" {
 
 test "it notices a device that forgets an answer, or shows a wrong one for a while" {
   right = Receipt { submission: morning, response: :accepted(roll(1, "-ada +ben")) }
-  expect found_after(:device_saved("room", :answered(right))) == [:answered_twice]
-  expect found_after(:device_saved("room", :answered(Receipt { ..right, response: :key_reused })))
+  expect found_after(:device_saved("room", :answered(right, none))) == [:answered_twice]
+  wrong = Receipt { ..right, response: :key_reused }
+  expect found_after(:device_saved("room", :answered(wrong, none)))
     == [:answered_twice, :wrong_answer]
 }
 

@@ -6,7 +6,22 @@ const first_wait = 1s
 pub const longest_wait = 30s
 
 // A line of the device's journal.
-pub type Entry = made(Submission) | answered(Receipt) | saw(roll_name: Text, Roll)
+pub type Entry =
+  | made(Submission)
+  | held(Submission, behind: RequestKey)  // It has the revision that the device was showing.
+  // One entry has both an answer and the submission that was held for it, as that's to be sent, so
+  // no crash can keep one of them and lose the other.
+  | answered(Receipt, released: Submission?)
+  | saw(roll_name: Text, Roll)
+
+// Returns the submission that may be sent once this entry is saved.
+pub fn Entry.ready(self) -> Submission? {
+  match self {
+    :made(submission) => submission
+    :answered(_, released) => released
+    :held(_, _) | :saw(_, _) => none
+  }
+}
 
 // When the wait is over, the host passes this to `Device.retry`. A crash loses it.
 pub data Timer { key: RequestKey, wait: Duration }
@@ -20,9 +35,11 @@ pub fn Action.saved(self) -> Entry? {
 // The device's user can see all of this.
 pub type Device {
   pub readonly name: Text,
-  pub readonly submissions: Map<RequestKey, Submission> = Map(),
+  pub readonly submissions: Map<RequestKey, Submission> = Map(),  // All but those that are held.
   pub readonly responses: Map<RequestKey, Response> = Map(),
   pub readonly rolls: Map<Text, Roll> = Map(),  // The newest revision that it has seen of each.
+  // Each roll's unanswered submissions, as they were entered. All but the first are held.
+  pub readonly queues: Map<Text, Deque<Submission>> = Map(),
   last_number: Int = 0,
 }
   claim every key, _ in @submissions { key.number <= @last_number }
@@ -66,7 +83,7 @@ pub spec fn submission_in(journal: [Entry], key: RequestKey) -> Submission? {
 
 pub spec fn response_in(journal: [Entry], key: RequestKey) -> Response? {
   last = try journal.last()
-  if last is :answered(receipt) and receipt.submission.key == key { return receipt.response }
+  if last is :answered(receipt, _) and receipt.submission.key == key { return receipt.response }
   response_in(journal[..journal.size - 1], key)
 }
 
@@ -78,7 +95,7 @@ pub spec fn newest_roll_in(journal: [Entry], name: Str) -> Roll {
 pub spec fn roll_in_entry(entry: Entry, name: Str) -> Roll? {
   match entry {
     :saw(seen_name, roll) if seen_name == name => roll
-    :answered(Receipt { submission, response: :accepted(roll) | :conflict(roll) })
+    :answered(Receipt { submission, response: :accepted(roll) | :conflict(roll) }, _)
       if submission.roll_name == name => roll
     else => none
   }
@@ -99,7 +116,7 @@ pub spec fn is_entered(entry: Entry, before: Device, after: Device) -> Bool {
   }
 
   has_responses = every key: RequestKey {
-    if entry is :answered(receipt) and receipt.submission.key == key {
+    if entry is :answered(receipt, _) and receipt.submission.key == key {
       identical(after.responses.get(key), some(receipt.response))
     } else {
       identical(after.responses.get(key), before.responses.get(key))
@@ -124,7 +141,8 @@ pub fn Device.roll(self, name: Str) -> Roll {
   @rolls.get(name) else Roll {}
 }
 
-// Submits marks on top of the roll that the device is showing.
+// Submits marks on top of the roll that the device is showing. They're held if an earlier
+// submission for that roll is unanswered, since the two would otherwise race.
 pub fn Device.submit(edit self, roll_name: Str, marks: Marks) -> List<Action> {
   // It has a new key and the revision last seen, and it's saved before it's sent.
   claim result is [:save(:made(made)), :send(:submit(sent)), :set_timer(timer)]
@@ -142,12 +160,11 @@ pub fn Device.submit(edit self, roll_name: Str, marks: Marks) -> List<Action> {
 
   key = RequestKey { device: @name, number: @last_number + 1 }
   submission = Submission { key, roll_name, seen_revision: @roll(roll_name).revision, marks }
-  @enter(:made(submission))
-  [
-    :save(:made(submission)),
-    :send(:submit(submission)),
-    :set_timer(Timer { key, wait: first_wait }),
-  ]
+  if @queues.get(roll_name)?.last() is some(ahead) {
+    @commit(:held(submission, ahead.key))
+  } else {
+    @commit(:made(submission))
+  }
 }
 
 // Asks for the current roll, just once. If the answer is lost, the worst that follows is a
@@ -168,7 +185,7 @@ pub fn Device.retry(self, timer: Timer) -> List<Action> {
   @send_if_unanswered(Timer { key: timer.key, wait: min(timer.wait * 2, longest_wait) })
 }
 
-// Starts again on every unanswered submission, since a crash has lost their timers.
+// Starts again on every unanswered submission that isn't held, since a crash has lost their timers.
 pub fn Device.resume(self) -> List<Action> {
   claim every key, made in @submissions { @responses.has(key) or keeps_trying(result, made) }
 
@@ -183,7 +200,8 @@ pub fn Device.resume(self) -> List<Action> {
     }
   }
 
-  @submissions.keys().flat_map(key => @send_if_unanswered(Timer { key, wait: first_wait }))
+  keys = @submissions.keys().sorted_by(key => key.number)
+  keys.flat_map(key => @send_if_unanswered(Timer { key, wait: first_wait }))
 }
 
 // The submission is sent just as it was made, and a timer will try it again within 30 seconds.
@@ -221,8 +239,7 @@ pub fn Device.receive(edit self, reply: Reply) -> List<Action> {
   claim only_learns(old self, self)
 
   entry = @news_in(reply) else return []
-  @enter(entry)
-  [:save(entry)]
+  @commit(entry)
 }
 
 pub spec fn takes_in(reply: Reply, before: Device, after: Device) -> Bool {
@@ -257,7 +274,7 @@ pub spec fn roll_offered(reply: Reply, device: Device, name: Str) -> Roll? {
     :receipt(receipt)
       if device.submissions.get(receipt.submission.key) == receipt.submission
         and not device.responses.has(receipt.submission.key) =>
-          roll_in_entry(:answered(receipt), name)
+          roll_in_entry(:answered(receipt, none), name)
     else => none
   }
 }
@@ -293,10 +310,25 @@ pub spec fn knows_the_same(before: Device, after: Device) -> Bool {
 // Returns none for a reply that's repeated or outdated, or is about some other use of a key.
 fn Device.news_in(self, reply: Reply) -> Entry? {
   match reply {
-    :receipt(receipt) if @is_waiting_for(receipt.submission) => :answered(receipt)
+    :receipt(receipt) if @is_waiting_for(receipt.submission) =>
+      :answered(receipt, @released_by(receipt))
     :roll(name, roll) if @is_newer(name, roll) => :saw(name, roll)
     :receipt(_) | :roll(_, _) => none
   }
+}
+
+// Returns the submission that's held just behind the answered one. It builds on the device's own
+// accepted work, but never on a roll that a look or a conflict brought, which its maker hadn't
+// seen.
+fn Device.released_by(self, receipt: Receipt) -> Submission? {
+  held = try @queues.get(receipt.submission.roll_name)?.get(1)
+  own_revision = match receipt.response {
+    :accepted(roll) => roll.revision
+    // The answered one already built on all that had been accepted, and on no more than `held` saw.
+    :conflict(_) | :key_reused => receipt.submission.seen_revision
+  }
+
+  Submission { ..held, seen_revision: max(held.seen_revision, own_revision) }
 }
 
 fn Device.is_waiting_for(self, submission: Submission) -> Bool {
@@ -305,16 +337,25 @@ fn Device.is_waiting_for(self, submission: Submission) -> Bool {
 
 fn Device.is_newer(self, name: Str, roll: Roll) -> Bool { roll.revision > @roll(name).revision }
 
+// Takes in the entry and saves it, and only then sends any submission that it makes ready.
+fn Device.commit(edit self, entry: Entry) -> List<Action> {
+  @enter(entry)
+  ready = entry.ready() else return [:save(entry)]
+  [:save(entry), :send(:submit(ready)), :set_timer(Timer { key: ready.key, wait: first_wait })]
+}
+
 fn Device.enter(edit self, entry: Entry) {
   claim is_entered(entry, old self, self)
 
+  if entry.ready() is some(ready) { @submissions[ready.key] = ready }
   match entry {
-    :made(submission) => {
+    :made(submission) | :held(submission, _) => {
       @last_number = max(@last_number, submission.key.number)
-      @submissions[submission.key] = submission
+      @queues.get_or_insert(submission.roll_name, Deque()).push_back(submission)
     }
-    :answered(Receipt { submission, response }) => {
+    :answered(Receipt { submission, response }, _) => {
       @responses[submission.key] = response
+      if edit @queues.get(submission.roll_name) is some(queue) { queue.pop_front() }
       if response is :accepted(roll) | :conflict(roll) { @see(submission.roll_name, roll) }
     }
     :saw(name, roll) => @see(name, roll)

@@ -39,7 +39,7 @@ test "any response ends the retries, and a repeat of it is ignored" {
   var device = after_morning_roll()
   response = each(Response.accepted(roll(1, "-ada +ben")), :conflict(roll(1, "+ada")), :key_reused)
   expect device.receive(receipt(morning, response))
-    == [:save(:answered(Receipt { submission: morning, response }))]
+    == [:save(:answered(Receipt { submission: morning, response }, none))]
   expect device.responses.get(morning.key) == response
   expect device.retry(first_timer).is_empty() and device.resume().is_empty()
   expect device.receive(receipt(morning, response)).is_empty()
@@ -70,5 +70,40 @@ test "late replies don't bring back an older roll" {
 test "after a crash, it sends what's unanswered and goes on to a new key" {
   var device = Device.recover("room", [:made(morning)])
   expect device.resume() == [:send(:submit(morning)), :set_timer(first_timer)]
-  expect device.submit("4B", marks("+cy"))[0] == :save(:made(submission("room", 2, 0, "+cy")))
+  expect device.submit("4B", marks("+cy"))
+    == [:save(:held(submission("room", 2, 0, "+cy"), morning.key))]
+}
+
+const correction = submission("room", 2, 0, "+ada")
+
+fn holding_correction() -> Device {
+  var device = after_morning_roll()
+  expect device.submit("4B", correction.marks) == [:save(:held(correction, morning.key))]
+  device
+}
+
+test "any answer releases a held submission, but only an acceptance moves its revision" {
+  (response, revision) = each(
+    (Response.accepted(roll(1, "-ada +ben")), 1),
+    (:conflict(roll(1, "+cy")), 0),
+    (:key_reused, 0),
+  )
+  var device = holding_correction()
+  _ = device.receive(:roll("4B", roll(2, "+cy +dee")))
+  released = submission("room", 2, revision, "+ada")
+  timer = Timer { key: released.key, wait: 1s }
+  expect device.receive(receipt(morning, response)) == [
+    :save(:answered(Receipt { submission: morning, response }, released)),
+    :send(:submit(released)),
+    :set_timer(timer),
+  ]
+  expect device.retry(timer)[0] == :send(:submit(released))
+}
+
+test "a held submission isn't sent, and no reply settles it" {
+  var device = holding_correction()
+  expect device.resume() == [:send(:submit(morning)), :set_timer(first_timer)]
+  expect device.retry(Timer { key: correction.key, wait: 1s }) == []
+  expect device.receive(receipt(correction, :accepted(roll(1, "+ada")))) == []
+  expect device == holding_correction()
 }

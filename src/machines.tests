@@ -44,6 +44,15 @@ test "a device that crashes before saving a submission has sent nothing, so its 
   expect machine.receive(:submit("4B", morning.marks), none).done[1] == :send(:submit(morning))
 }
 
+test "a crash can strike as a submission is held, and only loses it before the save" {
+  point = each(CrashPoint.before_save, :after_save)
+  var machine = DeviceMachine("room")
+  _ = machine.receive(:submit("4B", morning.marks), none)
+  expect machine.receive(:submit("4B", marks("+ada")), point).has_crashed
+  done = machine.receive(:reply(:receipt(accepted)), none).done
+  expect done.has(:send(:submit(submission("room", 2, 1, "+ada")))) == (point == :after_save)
+}
+
 test "a device that crashes before saving a response asks again" {
   var machine = DeviceMachine("room")
   _ = machine.receive(:submit("4B", morning.marks), none)

@@ -71,7 +71,11 @@ fn describe_fate(travel_times: [Duration]) -> Text {
 fn describe_entry(entry: Entry) -> Text {
   match entry {
     :made(submission) => "saves {describe_submission(submission)}"
-    :answered(receipt) => "learns {describe_receipt(receipt)}"
+    :held(held, ahead) => {
+      contents = "{held.roll_name}: {describe_marks(held.marks)}"
+      "holds {describe_key(held.key)} ({contents}) behind {describe_key(ahead)}"
+    }
+    :answered(receipt, _) => "learns {describe_receipt(receipt)}"
     :saw(name, roll) => "learns {name} {describe_roll(roll)}"
   }
 }

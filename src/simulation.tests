@@ -212,7 +212,7 @@ test "left alone, a device has all that it saves accepted, in order" (
   history = run(moves.map(step_of).filter_map(kept_apart), seed, rates else Rates {})
   var latest = Map<Text, Roll>()
   for timed in history.events {
-    if timed.event is :device_saved(name, :made(entered)) {
+    if timed.event is :device_saved(name, :made(entered) | :held(entered, _)) {
       edit expected = latest.get_or_insert(name, Roll {})
       expected = Roll { revision: expected.revision + 1, marks: entered.marks }
       expect response(history, name, entered.key.number) == :accepted(expected)
