@@ -31,5 +31,5 @@
 - A submission is lost if its device crashes before saving it. If a device is down, its `submit`, `look` and `inject` steps are skipped, as is an immediate `crash` of any node that's down. The trace says so.
 - Things that are due at the same instant happen in the order they were set off, and before the script's next step. So a node that crashes for `0s` is back for that step.
 - A message takes 20 ms. Faults that are planned for one node's messages, or for its saves, strike one at a time, in the script's order. Each takes the place of chance for just the message or save that it strikes. What a node tries to send while it's offline doesn't use one up.
-- A random delay, repeat or crash lasts up to two minutes. Random faults stop ten minutes after the script ends, and the run goes on until all is quiet. One that's still busy an hour after its faults could have ended is stopped, and counts as a broken rule.
+- A random delay, repeat or crash lasts up to two minutes. Random faults stop ten minutes after the script ends, and the run goes on until all is quiet. One that's still busy an hour after its faults could have ended, and after a round trip for each `submit`, is stopped, and counts as a broken rule.
 - A sweep stops at the first day that breaks a rule, and prints the seed to give to `day`.

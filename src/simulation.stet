@@ -33,7 +33,8 @@ fn time_to_settle(steps: [Step]) -> Duration {
       :mishap(_, :delay(span) | :repeat(span)) | :offline(_, span) => span + device.longest_wait
       :mishap(_, :lose) => device.longest_wait
       :crash(_, crash) => crash.downtime + device.longest_wait
-      :submit(_, _, _) | :look(_, _) | :inject(_) => 0s
+      :submit(_, _, _) => faults.latency * 2  // It may hold up the next for a round trip.
+      :look(_, _) | :inject(_) => 0s
     }
   }
 

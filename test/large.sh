@@ -18,3 +18,8 @@ awk 'BEGIN {
 "$PROGRAM" play outage > out
 [ "$(grep -c 'learns .* accepted' out)" = 1 ]
 [ "$(grep -c 'learns .* in conflict' out)" = 19 ]
+
+# One device's submissions take their turns, which lasts for longer than the run's hour of grace.
+awk 'BEGIN { for (i = 0; i < 110000; i++) print "submit room 4B ada=present" }' > queue
+"$PROGRAM" play queue > out
+grep -qx '  4B at revision 110000: ada=present' out
