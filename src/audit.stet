@@ -24,6 +24,10 @@ pub table Violation | message: Str {
   sent_unsaved      | "a device sent a submission that isn't one that it had saved"
   answered_twice    | "a device saved two responses for one submission"
   out_of_turn       | "a device sent a submission before an earlier one for that roll was answered"
+  wrongly_held      | "a submission wasn't held behind just the one that was ahead of it"
+  wrongly_released  | "a device didn't release the next held submission, with the right revision"
+  answered_early    | "a device took a reply as the answer to a submission that it wasn't sending"
+  not_sent_at_once  | "what an answer or a restart made due wasn't sent at once and in order"
   lost_to_itself    | "a submission was a conflict, though nobody else had changed the roll"
   never_settled     | "the nodes were still busy long after the last fault"
 }
@@ -56,26 +60,32 @@ data View { device: Text, roll_name: Text }
 type Model {
   versions: Map<Text, List<Roll>> = Map(),  // Each roll at revision 1, 2 and so on.
   receipts: Map<RequestKey, Receipt> = Map(),
-  keys: Set<RequestKey> = Set(),  // Those of all that the devices have saved.
-  made: Map<RequestKey, Placed> = Map(),  // Those that aren't held, as they have to be sent.
-  queues: Map<Text, Map<Text, Deque<Placed>>> = Map(),  // What's unanswered, by device and roll.
   last_accepted: Map<Text, Placed> = Map(),  // For each roll.
-  shown: Map<View, Int> = Map(),  // The highest revision that has been on the screen.
-  reached: Map<View, Int> = Map(),  // The highest that has come in a reply.
-  own_accepted: Map<View, Int> = Map(),  // The latest as which the device's own work was accepted.
+
+  keys: Set<RequestKey> = Set(),          // Those of all that the devices have saved.
+  made: Map<RequestKey, Placed> = Map(),  // Those that aren't held, as they have to be sent.
   answered: Set<RequestKey> = Set(),
+  queues: Map<Text, Map<Text, Deque<Placed>>> = Map(),  // What's unanswered, by device and roll.
+
+  shown: Map<View, Int> = Map(),         // The highest revision that has been on the screen.
+  reached: Map<View, Int> = Map(),       // The highest that has come in a reply.
+  own_accepted: Map<View, Int> = Map(),  // The latest as which the device's own work was accepted.
+
+  due: Deque<Submission> = Deque(),  // What has to be sent next, before anything else happens.
   is_injecting: Bool = false,  // The next submission that's sent is the script's, not a device's.
   found: List<Violation> = [],
 }
 
 fn Model.follow(edit self, position: Int, event: Event) {
+  @check_due(event)
   match event {
     :device_saved(name, :made(submission)) => {
-      @check_entered(position, name, submission)
+      @check_entered(position, name, submission, none)
       @made[submission.key] = Placed { submission, position }
     }
-    :device_saved(name, :held(submission, _)) => @check_entered(position, name, submission)
-    :device_saved(name, :answered(receipt, _)) => @check_answer(name, receipt)
+    :device_saved(name, :held(held, ahead)) => @check_entered(position, name, held, ahead)
+    :device_saved(name, :answered(receipt, released)) => @check_answer(name, receipt, released)
+    :restarted(:device(name)) => @due = Deque.of(@being_sent_by(name))
     :misbehaved(_) => @is_injecting = true
     :sent(:from_device(name, :submit(submission)), _) => {
       is_injected = replace(edit @is_injecting, false)
@@ -90,8 +100,26 @@ fn Model.follow(edit self, position: Int, event: Event) {
   }
 }
 
-fn Model.check_entered(edit self, position: Int, name: Str, submission: Submission) {
+// Only its own crash, just after the save that released it, excuses a device from sending one.
+fn Model.check_due(edit self, event: Event) {
+  next = @due.pop_front() else return
+  is_excused = event is :crashed(:device(name), crash)
+    and name == next.key.device
+    and crash.point == :after_save
+  is_sent = event is :sent(:from_device(_, :submit(sent)), _) and sent == next
+  @demand(is_sent or is_excused, :not_sent_at_once)
+}
+
+fn Model.check_entered(
+  edit self,
+  position: Int,
+  name: Str,
+  submission: Submission,
+  held_behind: RequestKey?,
+) {
   view = View { device: name, roll_name: submission.roll_name }
+  ahead = @queue(name, submission.roll_name).last()?.submission.key
+  @demand(held_behind == ahead, :wrongly_held)
   @demand(not @keys.has(submission.key), :key_made_twice)
   @demand(submission.seen_revision == (@shown.get(view) else 0), :wrong_basis)
   @check_taken_in(view)
@@ -106,21 +134,26 @@ fn Model.check_sent(edit self, name: Str, submission: Submission) {
   }
 }
 
-fn Model.check_answer(edit self, name: Str, receipt: Receipt) {
+fn Model.check_answer(edit self, name: Str, receipt: Receipt, released: Submission?) {
+  @demand(@has_made(name, receipt.submission), :answered_early)
   @demand(not @answered.has(receipt.submission.key), :answered_twice)
   @demand(@true_answer(receipt.submission) == receipt.response, :wrong_answer)
   @answered.add(receipt.submission.key)
   view = View { device: name, roll_name: receipt.submission.roll_name }
   if receipt.response is :accepted(roll) { @own_accepted[view] = roll.revision }
-  @release_next(view)
+  next = @release_next(view)
+  @demand(released == next, :wrongly_released)
+  if next is some(submission) { @due.push_back(submission) }
 }
 
-fn Model.release_next(edit self, view: View) {
+fn Model.release_next(edit self, view: View) -> Submission? {
   edit queue = @queue(view.device, view.roll_name)
   queue.pop_front()
-  Placed { submission: held, position } = queue.first() else return
+  Placed { submission: held, position } = try queue.first()
   seen_revision = max(held.seen_revision, @own_accepted.get(view) else 0)
-  @made[held.key] = Placed { submission: Submission { ..held, seen_revision }, position }
+  submission = Submission { ..held, seen_revision }
+  @made[held.key] = Placed { submission, position }
+  submission
 }
 
 fn Model.note_arrival(edit self, name: Str, reply: Reply) {
@@ -194,6 +227,7 @@ fn Model.check_reply(edit self, sent: Receipt) {
 
 fn Model.check_ending(edit self, history: History) {
   @demand(history.has_settled, :never_settled)
+  @demand(@due.is_empty(), :not_sent_at_once)
 
   rolls = Map.of(@versions.keys(), name => (name, @current(name)))
   @demand(history.record.rolls == rolls, :wrong_final_rolls)
@@ -222,6 +256,13 @@ fn Model.has_made(self, name: Str, submission: Submission) -> Bool {
 
 fn Model.queue(edit self, name: Str, roll_name: Str) -> edit Deque<Placed> {
   @queues.get_or_insert(name, Map()).get_or_insert(roll_name, Deque())
+}
+
+// In the order of their keys.
+fn Model.being_sent_by(self, name: Str) -> List<Submission> {
+  queues = @queues.get(name) else return []
+  keys = queues.filter_map((_, queue) => queue.first()?.submission.key)
+  keys.sorted_by(key => key.number).filter_map(key => @made.get(key)?.submission)
 }
 
 fn Model.true_answer(self, submission: Submission) -> Response? {

@@ -139,7 +139,6 @@ test "it notices a device that forgets an answer, or shows a wrong one for a whi
 }
 
 test "it notices a device that sends a submission ahead of an earlier one" {
-  (second, third) = (submission("room", 2, 1, "+cy"), submission("room", 3, 1, "-cy"))
   saves = [second, third].map(made => Event.device_saved("room", :made(made)))
   expect not found_after_all(saves + [sending(second)]).has(:out_of_turn)
   expect found_after_all(saves + [sending(third)]).has(:out_of_turn)
@@ -153,6 +152,67 @@ test "it notices a device that loses to itself, but lets it lose to another" {
     save(stale, :conflict(roll(2, "+ada +ben"))),
   ])
   expect found.has(:lost_to_itself) == (name == "desk")
+}
+
+// The room has seen revision 1, and holds its third submission behind its second.
+const second = submission("room", 2, 1, "+cy")
+const third = submission("room", 3, 1, "-cy")
+
+const holding: List<Event> = [
+  :device_saved("room", :made(second)),
+  :device_saved("room", :held(third, second.key)),
+]
+
+fn learning(answered: Submission, response: Response, released: Submission?) -> Event {
+  :device_saved("room", :answered(Receipt { submission: answered, response }, released))
+}
+
+test "it notices a submission that's held wrongly, or isn't held" {
+  expect found_after_all(holding) == [:unanswered]
+  expect found_after(:device_saved("room", :held(second, morning.key))) == [:wrongly_held]
+  fourth = submission("room", 4, 1, "+cy")
+  entry = each(device.Entry.made(fourth), :held(fourth, second.key))
+  expect found_after_all(holding + [:device_saved("room", entry)]) == [:wrongly_held, :unanswered]
+}
+
+test "it notices a held submission that shares a key, or is sent or settled" {
+  expect found_after_all(holding + [:device_saved("room", :held(third, third.key))])
+    == [:key_made_twice, :unanswered]
+  expect found_after_all(holding + [sending(third)]) == [:sent_unsaved, :out_of_turn, :unanswered]
+  expect found_after_all(holding + [learning(third, :key_reused, none)]).has(:answered_early)
+}
+
+test "it notices a release with any revision but the right one, or no release" {
+  (response, right) = each(
+    (Response.accepted(roll(2, "+cy")), 2),
+    (:conflict(roll(2, "+ada +ben")), 1),
+    (:key_reused, 1),
+  )
+  revision: Int? = each(none, 0, 1, 2, 3)
+  released = revision.map(seen_revision => Submission { ..third, seen_revision })
+  found = found_after_all(holding + [learning(second, response, released)])
+  expect found.has(:wrongly_released) == (revision != right)
+}
+
+fn is_release_late(next: [Event]) -> Bool {
+  found_after_all(holding + [learning(second, :key_reused, third)] + next).has(:not_sent_at_once)
+}
+
+test "it notices a released submission that isn't sent at once, unless its device crashes" {
+  expect not is_release_late([sending(third)])
+  expect is_release_late([]) and is_release_late([news, sending(third)])
+
+  (name, point) = (each("room", "desk"), each(none, CrashPoint.after_save))
+  expect is_release_late([:crashed(:device(name), Crash { point, downtime: 1s })])
+    == (name == "desk" or point is none)
+}
+
+test "it notices a restart that doesn't send what isn't held, in the order of the keys" {
+  other = Submission { ..submission("room", 4, 0, "+dee"), roll_name: "5C" }
+  sent: List<Submission> = each([second, other], [other, second], [second], [second, third, other])
+  restart: List<Event> = [:device_saved("room", :made(other)), :restarted(:device("room"))]
+  found = found_after_all(holding + restart + sent.map(sending))
+  expect found.has(:not_sent_at_once) == (sent != [second, other])
 }
 
 test "it notices a run that had to be stopped" {

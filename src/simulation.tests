@@ -157,6 +157,7 @@ table Span | length: Duration {
 
 type Move =
   | submit(Actor, is_present: Bool)
+  | submit_elsewhere(Actor)  // To a second roll.
   | look(Actor)
   | inject(Actor, number: Small, revision: Small, is_present: Bool)
   | lose(Actor?)
@@ -177,6 +178,7 @@ fn mark_ada(is_present: Bool) -> Str {
 fn step_of(move: Move) -> Step {
   match move {
     :submit(actor, is_present) => :submit(actor.name, "4B", marks(mark_ada(is_present)))
+    :submit_elsewhere(actor) => :submit(actor.name, "5C", marks("+ada"))
     :look(actor) => :look(actor.name, "4B")
     :inject(actor, number, revision, is_present) => {
       :inject(submission(actor.name, number, revision, mark_ada(is_present)))
