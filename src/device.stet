@@ -1,5 +1,6 @@
 // The rules of a device, in a classroom or in the office. Like the record node, it returns a list
 // of actions, which its host carries out in order, and a crash may cut that short.
+import ./order { is_kept, is_orderly }
 import ./protocol { Marks, Receipt, Reply, Request, RequestKey, Response, Roll, Submission }
 
 const first_wait = 1s
@@ -44,6 +45,9 @@ pub type Device {
 }
   claim every key, _ in @submissions { key.number <= @last_number }
   claim every key, made in @submissions { made.key == key }
+  claim every name: Text {
+    every entered in @queue(name) { entered.key.number <= @last_number }
+  }
 
 pub fn Device.new(name: Str) -> Device { Device { name } }
 
@@ -72,12 +76,13 @@ pub spec fn Device.agrees_with(self, journal: [Entry]) -> Bool {
   }
 
   has_rolls = every name: Text { identical(@roll(name), newest_roll_in(journal, name)) }
-  has_submissions and has_responses and has_rolls
+  has_queues = every name: Text { identical(@queue(name), queue_in(journal, name)) }
+  has_submissions and has_responses and has_rolls and has_queues
 }
 
 pub spec fn submission_in(journal: [Entry], key: RequestKey) -> Submission? {
   last = try journal.last()
-  if last is :made(made) and made.key == key { return made }
+  if last.ready() is some(made) and made.key == key { return made }
   submission_in(journal[..journal.size - 1], key)
 }
 
@@ -90,6 +95,19 @@ pub spec fn response_in(journal: [Entry], key: RequestKey) -> Response? {
 pub spec fn newest_roll_in(journal: [Entry], name: Str) -> Roll {
   last = journal.last() else return Roll {}
   newer(newest_roll_in(journal[..journal.size - 1], name), roll_in_entry(last, name))
+}
+
+pub spec fn queue_in(journal: [Entry], name: Str) -> [Submission] {
+  last = journal.last() else return []
+  queue_after(queue_in(journal[..journal.size - 1], name), last, name)
+}
+
+pub spec fn queue_after(queue: [Submission], entry: Entry, name: Str) -> [Submission] {
+  match entry {
+    :made(entered) | :held(entered, _) if entered.roll_name == name => queue + [entered]
+    :answered(receipt, _) if receipt.submission.roll_name == name and queue.size > 0 => queue[1..]
+    else => queue
+  }
 }
 
 pub spec fn roll_in_entry(entry: Entry, name: Str) -> Roll? {
@@ -108,7 +126,7 @@ pub spec fn newer(shown: Roll, offered: Roll?) -> Roll {
 // The device has gained what's in the entry, and all else is as it was.
 pub spec fn is_entered(entry: Entry, before: Device, after: Device) -> Bool {
   has_submissions = every key: RequestKey {
-    if entry is :made(made) and made.key == key {
+    if entry.ready() is some(made) and made.key == key {
       identical(after.submissions.get(key), some(made))
     } else {
       identical(after.submissions.get(key), before.submissions.get(key))
@@ -127,7 +145,15 @@ pub spec fn is_entered(entry: Entry, before: Device, after: Device) -> Bool {
     identical(after.roll(name), newer(before.roll(name), roll_in_entry(entry, name)))
   }
 
-  after.name == before.name and has_submissions and has_responses and has_rolls
+  has_queues = every name: Text {
+    identical(after.queue(name), queue_after(before.queue(name), entry, name))
+  }
+
+  after.name == before.name and has_submissions and has_responses and has_rolls and has_queues
+}
+
+pub spec fn Device.queue(self, name: Str) -> [Submission] {
+  if @queues.get(name) is some(queue) { queue.items() } else { [] }
 }
 
 pub fn Device.roll(self, name: Str) -> Roll {
@@ -144,19 +170,13 @@ pub fn Device.roll(self, name: Str) -> Roll {
 // Submits marks on top of the roll that the device is showing. They're held if an earlier
 // submission for that roll is unanswered, since the two would otherwise race.
 pub fn Device.submit(edit self, roll_name: Str, marks: Marks) -> List<Action> {
-  // It has a new key and the revision last seen, and it's saved before it's sent.
-  claim result is [:save(:made(made)), :send(:submit(sent)), :set_timer(timer)]
-    and identical(made, sent)
-    and identical(@submissions.get(made.key), some(made))
-    and timer.key == made.key
-    and timer.wait <= 30s
-    and made.key.device == @name
-    and not (old @submissions).has(made.key)
-    and made.roll_name == roll_name
-    and made.seen_revision == (old self).roll(roll_name).revision
-    and identical(made.marks, marks)
-    and is_entered(:made(made), old self, self)
+  proved require is_orderly(self)
+  claim result is [:save(entry), ..]
+    and is_right_entry(entry, old self, roll_name, marks)
+    and is_entered(entry, old self, self)
+    and saves_then_sends(result, entry)
   claim only_learns(old self, self)
+  claim is_orderly(self)
 
   key = RequestKey { device: @name, number: @last_number + 1 }
   submission = Submission { key, roll_name, seen_revision: @roll(roll_name).revision, marks }
@@ -164,6 +184,45 @@ pub fn Device.submit(edit self, roll_name: Str, marks: Marks) -> List<Action> {
     @commit(:held(submission, ahead.key))
   } else {
     @commit(:made(submission))
+  }
+}
+
+// It has the user's marks, a new key and the revision last seen. It's held just if the roll has an
+// unanswered submission, and names the last of those.
+pub spec fn is_right_entry(entry: Entry, before: Device, roll_name: Str, marks: Marks) -> Bool {
+  (:made(entered) | :held(entered, _)) = entry else return false
+  is_in_turn = match before.queue(roll_name).last() {
+    some(ahead) => entry is :held(_, behind) and behind == ahead.key
+    none => entry is :made(_)
+  }
+
+  is_after_ready = every key: RequestKey {
+    if before.submissions.has(key) { key.number < entered.key.number }
+  }
+
+  is_after_queued = every name: Text {
+    every queued in before.queue(name) { queued.key.number < entered.key.number }
+  }
+
+  is_in_turn
+    and is_after_ready
+    and is_after_queued
+    and entered.key.device == before.name
+    and entered.roll_name == roll_name
+    and entered.seen_revision == before.roll(roll_name).revision
+    and identical(entered.marks, marks)
+}
+
+// The entry is saved. Then any submission that it makes ready is sent, and nothing else is done.
+pub spec fn saves_then_sends(actions: [Action], entry: Entry) -> Bool {
+  if entry.ready() is some(ready) {
+    actions is [:save(saved), :send(:submit(sent)), :set_timer(timer)]
+      and identical(saved, entry)
+      and identical(sent, ready)
+      and timer.key == ready.key
+      and timer.wait <= 30s
+  } else {
+    actions is [:save(saved)] and identical(saved, entry)
   }
 }
 
@@ -227,16 +286,22 @@ fn Device.send_if_unanswered(self, timer: Timer) -> List<Action> {
 // A conflict is kept for the user to see, along with the newer roll. Only the user can decide to
 // submit again.
 pub fn Device.receive(edit self, reply: Reply) -> List<Action> {
+  proved require is_orderly(self)
   claim takes_in(reply, old self, self)
 
-  // Whatever it learns, it saves, and it does nothing else.
+  // Whatever it learns, it saves, and it does nothing else but send what that releases.
   claim match result {
     [] => identical(self, old self)
-    [:save(entry)] => entry is not :made(_) and is_entered(entry, old self, self)
+    [:save(entry), ..] => {
+      entry is :answered(_, _) | :saw(_, _)
+        and is_entered(entry, old self, self)
+        and saves_then_sends(result, entry)
+    }
     else => false
   }
 
   claim only_learns(old self, self)
+  claim is_orderly(self)
 
   entry = @news_in(reply) else return []
   @commit(entry)
@@ -260,11 +325,34 @@ pub spec fn takes_in(reply: Reply, before: Device, after: Device) -> Bool {
     identical(after.roll(name), newer(before.roll(name), roll_offered(reply, before, name)))
   }
 
-  has_submissions = every key: RequestKey {
-    identical(after.submissions.get(key), before.submissions.get(key))
+  // That receipt, and nothing else, takes the first from its roll's queue and releases the next.
+  has_queues = every name: Text {
+    if settling(reply, before) is some(receipt) and receipt.submission.roll_name == name {
+      before.queue(name).size > 0 and identical(after.queue(name), before.queue(name)[1..])
+    } else {
+      identical(after.queue(name), before.queue(name))
+    }
   }
 
-  has_responses and has_rolls and has_submissions
+  has_submissions = every key: RequestKey {
+    if settling(reply, before) is some(receipt)
+        and before.released_by(receipt) is some(released)
+        and released.key == key {
+      identical(after.submissions.get(key), some(released))
+    } else {
+      identical(after.submissions.get(key), before.submissions.get(key))
+    }
+  }
+
+  has_responses and has_rolls and has_queues and has_submissions
+}
+
+// Returns the reply's receipt, if it's one that the device is waiting for.
+pub spec fn settling(reply: Reply, device: Device) -> Receipt? {
+  :receipt(receipt) = reply else return none
+  key = receipt.submission.key
+  is_awaited = device.submissions.get(key) == receipt.submission and not device.responses.has(key)
+  if is_awaited { receipt } else { none }
 }
 
 // Returns none for a receipt that the device isn't waiting for.
@@ -294,7 +382,11 @@ pub spec fn only_learns(before: Device, after: Device) -> Bool {
       or identical(after.roll(name), before.roll(name))
   }
 
-  keeps_submissions and keeps_responses and keeps_rolls
+  keeps_queued = every name: Text {
+    every entered in before.queue(name) { is_kept(after, entered) }
+  }
+
+  keeps_submissions and keeps_responses and keeps_rolls and keeps_queued
 }
 
 pub spec fn knows_the_same(before: Device, after: Device) -> Bool {
@@ -304,7 +396,8 @@ pub spec fn knows_the_same(before: Device, after: Device) -> Bool {
   }
 
   has_rolls = every name: Text { identical(after.roll(name), before.roll(name)) }
-  after.name == before.name and has_keys and has_rolls
+  has_queues = every name: Text { identical(after.queue(name), before.queue(name)) }
+  after.name == before.name and has_keys and has_rolls and has_queues
 }
 
 // Returns none for a reply that's repeated or outdated, or is about some other use of a key.
@@ -347,7 +440,11 @@ fn Device.commit(edit self, entry: Entry) -> List<Action> {
 fn Device.enter(edit self, entry: Entry) {
   claim is_entered(entry, old self, self)
 
-  if entry.ready() is some(ready) { @submissions[ready.key] = ready }
+  if entry.ready() is some(ready) {
+    @last_number = max(@last_number, ready.key.number)
+    @submissions[ready.key] = ready
+  }
+
   match entry {
     :made(submission) | :held(submission, _) => {
       @last_number = max(@last_number, submission.key.number)

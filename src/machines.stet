@@ -1,7 +1,8 @@
 // The simulated computers that the nodes run on. This is the model of what survives a crash: each
 // has a journal on its disk, which keeps every entry that was saved, and all else is lost.
 import ./device { Device, Entry, Timer }
-import ./protocol { Marks, Receipt, Reply, Request }
+import ./order { is_orderly }
+import ./protocol { Marks, Receipt, Reply, Request, RequestKey }
 import ./record { Record }
 
 // Where a crash interrupts a node's actions. Actions that save nothing aren't interrupted.
@@ -83,6 +84,7 @@ pub fn RecordMachine.restart(edit self) {
 pub type DeviceMachine { pub readonly device: Device, pub readonly journal: List<Entry> = [] }
   // Whatever the device shows between two inputs, it would still show after a crash.
   claim @device.agrees_with(@journal)
+  claim is_orderly(@device)
 
 pub type DeviceInput =
   | submit(roll_name: Text, Marks)
@@ -102,24 +104,20 @@ pub fn DeviceMachine.receive(
   // No input and no crash loses a submission or a response, or brings back an older roll.
   claim device.only_learns(old @device, @device) and @device.name == old @device.name
 
-  // No submission is sent unless that very one is on the disk.
+  // No submission is sent unless that very one is on the disk, and is the first in its queue.
   claim every action in result.done {
     if action is :send(:submit(sent)) {
       identical(device.submission_in(@journal, sent.key), some(sent))
+        and @device.queue(sent.roll_name).first()?.key == sent.key
     }
   }
 
   // Unless a crash stops the save, the user's marks are kept under a new key, with the revision
-  // that was on the screen.
+  // that was on the screen, and are held just if the roll has an unanswered submission.
   claim if input is :submit(roll_name, marks) and crash != :before_save {
-    result.done is [:save(:made(made)), ..]
-      and made.key.device == @device.name
-      and not (old @device).submissions.has(made.key)
-      and made.roll_name == roll_name
-      and made.seen_revision == (old @device).roll(roll_name).revision
-      and identical(made.marks, marks)
-      and device.is_entered(:made(made), old @device, @device)
-      and (result.has_crashed or device.keeps_trying(result.done, made))
+    result.done is [:save(entry), ..]
+      and device.is_right_entry(entry, old @device, roll_name, marks)
+      and device.is_entered(entry, old @device, @device)
   }
 
   // Likewise, a reply is taken in.
@@ -130,6 +128,13 @@ pub fn DeviceMachine.receive(
   // Nothing else changes what the device knows.
   claim if input is not :submit(_, _) | :reply(_) or crash == :before_save {
     device.knows_the_same(old @device, @device)
+  }
+
+  // Unless the device crashes, a submission is sent as soon as it's made or released.
+  claim every key: RequestKey {
+    if @device.submissions.get(key) is some(made) and not (old @device).submissions.has(key) {
+      result.has_crashed or device.keeps_trying(result.done, made)
+    }
   }
 
   // An unanswered submission is tried again when its timer fires, and after a restart.
@@ -155,9 +160,25 @@ pub fn DeviceMachine.receive(
     :resume => @device.resume()
   }
 
+  spec handled = @device
+  prove device.only_learns(old @device, handled)
+  prove every action in actions {
+    if action is :send(:submit(sent)) {
+      identical(handled.submissions.get(sent.key), some(sent))
+        and not handled.responses.has(sent.key)
+    }
+  }
+
   progress = interrupt(actions, actions.find_where(action => action.saved() is not none), crash)
   @journal.append(progress.done.filter_map(action => action.saved()))
-  if progress.has_crashed { @device = Device.recover(@device.name, @journal) }
+  if progress.has_crashed {
+    @device = Device.recover(@device.name, @journal)
+    spec saved = if crash == :before_save { old @device } else { handled }
+    prove saved.agrees_with(@journal)
+    prove device.knows_the_same(saved, @device)
+    proof recovery_keeps_promises(old @device, saved, @device)
+  }
+
   progress
 }
 
@@ -165,6 +186,20 @@ pub fn DeviceMachine.restart(edit self) {
   claim device.knows_the_same(old @device, @device)
 
   @device = Device.recover(@device.name, @journal)
+}
+
+// A device that has recovered can stand in for the one whose journal it read.
+proof fn recovery_keeps_promises(before: Device, saved: Device, recovered: Device) {
+  require device.knows_the_same(saved, recovered)
+  claim if is_orderly(saved) { is_orderly(recovered) }
+  claim if device.only_learns(before, saved) { device.only_learns(before, recovered) }
+  claim every entry: Entry {
+    if device.is_entered(entry, before, saved) { device.is_entered(entry, before, recovered) }
+  }
+
+  claim every reply: Reply {
+    if device.takes_in(reply, before, saved) { device.takes_in(reply, before, recovered) }
+  }
 }
 
 fn interrupt<A: Copy>(actions: [A], first_save: Int?, crash: CrashPoint?) -> Progress<A> {
