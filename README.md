@@ -47,19 +47,22 @@ For the record node, under that model of a crash, and for any requests and crash
 - No acceptance or conflict is sent unless it's on the disk, and a crash loses nothing that was saved.
 - Unless it crashes, the node answers each request. A `look` gets the current roll and changes nothing.
 
-For a device, under the same model, and for any inputs and crashes ([src/device.stet](src/device.stet), [src/machines.stet](src/machines.stet)):
-- It saves all that it learns, and comes back from a crash with the same submissions, responses and rolls.
-- A submission has the user's marks, a key that the device hasn't used and the revision that it's showing. It's never sent unless that very one is on the disk.
-- When its timer fires, and when the device resumes after a crash, an unanswered submission is sent unchanged, and a timer is set for at most 30 seconds.
-- The first receipt for those very contents settles a submission, and nothing else does. The roll that comes with it, or with the answer to a `look`, is shown if it's newer. A reply that a crash stops from being saved counts as lost.
-- A roll is only ever replaced by one with a higher revision, and no submission or response is lost or altered.
+For a device, under the same model, and for any inputs and crashes ([src/device.stet](src/device.stet), [src/order.stet](src/order.stet), [src/machines.stet](src/machines.stet)):
+- It saves all that it learns, and comes back from a crash with the same submissions, held or not, and the same responses and rolls.
+- A submission is entered with the user's marks, a key that the device hasn't used and the revision that it's showing. It's held just if that roll has an unanswered submission.
+- Only the first of a roll's unanswered submissions is ever sent, and only if that very one is on the disk. Its answer releases the next, which is sent at once unless the device crashes.
+- When its timer fires, and when the device resumes after a crash, an unanswered submission that isn't held is sent unchanged, and a timer is set for at most 30 seconds.
+- The first receipt for those very contents settles a submission that isn't held, and nothing else settles any. The roll that comes with it, or with the answer to a `look`, is shown if it's newer. A reply that a crash stops from being saved counts as lost.
+- A roll is only ever replaced by one with a higher revision, and no submission or response is lost or altered, except that a held submission's revision may go up as it's released.
 
 For a device and the record together, whatever other devices send and whichever replies are lost, delayed, repeated or misdirected ([src/school.stet](src/school.stet)):
 - The response that a device shows is the one that the record holds for that submission, or a failure if the record holds other contents under its key.
 - A device only shows rolls that the record has held.
-- The device's submission can only change the very roll that it was showing when that was made. So it never overwrites a mark that it hadn't shown.
+- The later of two submissions for a roll is held until the earlier has been answered.
+- The device's submission can only change the very roll that it was showing when the marks were entered, or, if it was held, one that only the device's own submissions have changed since. So it never overwrites anybody else's mark that it hadn't shown.
+- The device never loses to itself. Its submission is only turned away as a conflict if the roll has moved on, and the latest change isn't the device's own.
 - No two submissions that a device saves have one key.
-- A saved submission is never stuck. Whatever has happened, one retry that meets no fault gets it answered.
+- A saved submission is never stuck. Whatever has happened, one retry that meets no fault gets an answer for the first in its roll's queue, and moves the rest up.
 
 For the command ([src/main.stet](src/main.stet)): it only exits with 0 if the audit was given every run, and found nothing.
 
@@ -72,7 +75,8 @@ For the command ([src/main.stet](src/main.stet)): it only exits with 0 if the au
 
 ## What's only tested
 
-- That every submission is answered once the faults stop.
+- That every submission is answered once the faults stop, and so that a device with a roll and its keys to itself has all of them accepted.
+- The exact revision that a held submission carries, and the order in which a restart sends submissions for different rolls.
 - That a device's `look` sends its request.
 - That the command plays the script or the days that it was asked to, with the faults that were asked for.
 - That a broken rule is printed, that it gives exit code 1, and that a sweep stops there with the right seed.

@@ -1,5 +1,5 @@
 // What it means for a device to keep each roll's submissions in order. Only proofs use this.
-import ./device { Device }
+import ./device { Device, only_learns }
 import ./protocol { RequestKey, Submission }
 
 pub spec fn is_orderly(device: Device) -> Bool {
@@ -95,4 +95,15 @@ pub spec fn is_ready(device: Device, entered: Submission) -> Bool {
 pub spec fn is_kept(device: Device, entered: Submission) -> Bool {
   (any queued in device.queue(entered.roll_name) { identical(queued, entered) })
     or (is_ready(device, entered) and device.responses.has(entered.key))
+}
+
+pub proof fn stays_kept(before: Device, after: Device, entered: Submission) {
+  require only_learns(before, after) and is_kept(before, entered)
+  claim is_kept(after, entered)
+}
+
+pub proof fn goes_in_key_order(device: Device, earlier: Submission, later: Submission) {
+  require is_orderly(device) and is_kept(device, earlier) and is_kept(device, later)
+  require earlier.roll_name == later.roll_name and earlier.key.number < later.key.number
+  claim device.responses.has(earlier.key) or not device.submissions.has(later.key)
 }

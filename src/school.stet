@@ -1,9 +1,10 @@
 // The promises that need both kinds of node, proved for one device and the record on a network that
 // may do anything but forge a reply. The record may get any request at all, which covers the other
 // devices, and the device may get any reply that was ever sent to anyone, late, twice or never.
-import ./device { Timer }
+import ./device { Device, Timer }
 import ./guarantees { only_moves_on }
 import ./machines { CrashPoint, DeviceInput, DeviceMachine, RecordMachine }
+import ./order { is_kept, is_orderly }
 import ./protocol { Marks, Receipt, Reply, Request, RequestKey, Response, Roll, Submission }
 import ./record { Record }
 
@@ -25,9 +26,15 @@ pub type School {
     has_held(@record_node.record, name, @device_node.device.roll(name))
   }
 
+  // What it's sending builds on all of its own accepted work, and on nobody else's that was unseen.
+  claim every name: Text {
+    is_well_based(@record_node.record, @device_node.device, name)
+  }
+
   // Those hold because all that the record says is true, and stays true.
   claim every reply in @replies { is_true(@record_node.record, reply) }
   claim is_sound(@record_node.record)
+  claim counts_acceptances(@record_node.record)
 
 pub fn School.new(device_name: Str) -> School { School { device_node: DeviceMachine(device_name) } }
 
@@ -80,6 +87,58 @@ pub spec fn is_sound(record: Record) -> Bool {
   has_real_rolls and has_real_receipts
 }
 
+// Each acceptance took its roll one revision further, so no two were based on the same one.
+pub spec fn counts_acceptances(record: Record) -> Bool {
+  every key: RequestKey {
+    if record.receipts.get(key) is some(Receipt { submission, response: :accepted(roll) }) {
+      roll.revision == submission.seen_revision + 1
+        and roll.revision <= record.roll(submission.roll_name).revision
+        and every other: RequestKey {
+          if revision_made_by(record, other, submission.roll_name) == roll.revision { other == key }
+        }
+    }
+  }
+}
+
+// Returns none unless the record has accepted a submission for that roll under this key.
+pub spec fn revision_made_by(record: Record, key: RequestKey, name: Str) -> Int? {
+  receipt = try record.receipts.get(key)
+  if receipt.submission.roll_name == name and receipt.response is :accepted(roll) {
+    roll.revision
+  } else {
+    none
+  }
+}
+
+// What the record holds under this key is the device's own submission, and not another's.
+pub spec fn is_own(record: Record, device: Device, key: RequestKey) -> Bool {
+  record.receipts.get(key) is some(receipt)
+    and device.submissions.get(key) is some(made)
+    and receipt.submission == made
+}
+
+// Nobody else changed the roll between these two revisions.
+pub spec fn is_all_own(record: Record, device: Device, name: Str, from: Int, to: Int) -> Bool {
+  every key: RequestKey {
+    if revision_made_by(record, key, name) is some(revision) and from < revision <= to {
+      is_own(record, device, key)
+    }
+  }
+}
+
+pub spec fn is_well_based(record: Record, device: Device, name: Str) -> Bool {
+  entered = device.queue(name).first() else return true
+  made = device.submissions.get(entered.key) else return false
+  follows_own_work = every key: RequestKey {
+    if device.submissions.get(key)?.roll_name == name
+        and device.responses.get(key) is some(:accepted(roll)) {
+      roll.revision <= made.seen_revision
+    }
+  }
+
+  follows_own_work and is_all_own(record, device, name, entered.seen_revision, made.seen_revision)
+}
+
 pub type Turn =
   | request(Request, CrashPoint?)
   | restart_record
@@ -113,6 +172,14 @@ fn School.send(edit self, request: Request, crash: CrashPoint?) -> List<Reply> {
     result.last() is some(:receipt(sent)) and identical(sent.submission, asked)
   }
 
+  // Only a first try from the current revision changes its roll.
+  claim if request is :submit(asked) {
+    before = (old @record_node.record).roll(asked.roll_name)
+    is_first_try = not (old @record_node.record).receipts.has(asked.key)
+    (is_first_try and asked.seen_revision == before.revision)
+      or identical(@record_node.record.roll(asked.roll_name), before)
+  }
+
   done = @record_node.receive(request, crash).done
   replies = done.filter_map(action => if action is :reply(reply) { reply } else { none })
   @replies.append(replies)
@@ -121,6 +188,9 @@ fn School.send(edit self, request: Request, crash: CrashPoint?) -> List<Reply> {
 
 fn School.deliver(edit self, reply: Reply, crash: CrashPoint?) {
   proved require is_true(@record_node.record, reply)
+  claim if crash is none {
+    device.takes_in(reply, old @device_node.device, @device_node.device)
+  }
 
   // The record compared one copy of the submission with its own, and the device compares another.
   proof if reply is :receipt(Receipt { submission, .. })
@@ -148,10 +218,23 @@ pub fn School.live_through(edit self, turns: [Turn]) {
   }
 }
 
-// Returns the submission, unless a crash stops the device from saving it.
+// Returns the submission as it was entered, unless a crash stops the device from saving it.
 fn School.submit(edit self, roll_name: Str, marks: Marks, crash: CrashPoint?) -> Submission? {
+  claim device.only_learns(old @device_node.device, @device_node.device)
+  claim (result is none) == (crash == :before_save)
+  claim if result is some(entered) {
+    is_kept(@device_node.device, entered)
+      and entered.roll_name == roll_name
+      and entered.seen_revision == (old @device_node.device).roll(roll_name).revision
+      and if (old @device_node.device).queue(roll_name).is_empty() {
+        identical(@device_node.device.submissions.get(entered.key), some(entered))
+      } else {
+        not @device_node.device.submissions.has(entered.key)
+      }
+  }
+
   progress = @device_node.receive(:submit(roll_name, marks), crash)
-  if progress.done is [:save(:made(made)), ..] { made } else { none }
+  if progress.done is [:save(:made(entered) | :held(entered, _)), ..] { entered } else { none }
 }
 
 // Whatever comes between them, two submissions that a device saves have different keys.
@@ -170,9 +253,37 @@ pub fn keys_are_never_shared(
   proof_only(earlier.key != later.key)
 }
 
-// The harm, without a word about revisions: nobody overwrites a mark that they hadn't seen. However
-// late a submission arrives, it can only change the very roll that was on its maker's screen.
-pub fn only_changes_the_roll_that_was_shown(
+// Whatever comes between or after them, the later of two submissions for a roll is held until the
+// earlier has been answered.
+pub fn later_waits_for_earlier(
+  edit school: School,
+  roll_name: Str,
+  first: (Marks, CrashPoint?),
+  meanwhile: [Turn],
+  second: (Marks, CrashPoint?),
+  afterward: [Turn],
+) -> ProofOnly<Bool> {
+  require first.1 != :before_save and second.1 != :before_save
+  claim result
+
+  earlier = school.submit(roll_name, first.0, first.1) else return proof_only(false)
+  school.live_through(meanwhile)
+  prove is_kept(school.device_node.device, earlier)
+  spec between = school.device_node.device
+  later = school.submit(roll_name, second.0, second.1) else return proof_only(false)
+  prove earlier.key.number < later.key.number
+  proof order.stays_kept(between, school.device_node.device, earlier)
+  school.live_through(afterward)
+  shown = school.device_node.device
+  prove is_kept(shown, earlier) and is_kept(shown, later)
+  proof order.goes_in_key_order(shown, earlier, later)
+  proof_only(shown.responses.has(earlier.key) or not shown.submissions.has(later.key))
+}
+
+// The harm: nobody overwrites another's mark that they hadn't seen. However late a submission
+// arrives, it can only change the very roll that was on its maker's screen, or, if it was held, one
+// that only its own device has changed since.
+pub fn only_overwrites_what_was_shown_or_own(
   edit school: School,
   roll_name: Str,
   marks: Marks,
@@ -183,20 +294,64 @@ pub fn only_changes_the_roll_that_was_shown(
   claim result
 
   shown = school.device_node.device.roll(roll_name)
-  made = school.submit(roll_name, marks, crashes.0) else return proof_only(false)
+  spec is_held = school.device_node.device.queue(roll_name).size > 0
+  entered = school.submit(roll_name, marks, crashes.0) else return proof_only(false)
   school.live_through(meanwhile)
+  prove is_kept(school.device_node.device, entered)
+  made = school.device_node.device.submissions.get(entered.key) else return proof_only(is_held)
+  prove made.roll_name == roll_name
+  prove school.record_node.record.receipts.has(made.key)
+    or identical(school.device_node.device.queue(roll_name).first(), some(entered))
+  prove if not is_held { made.seen_revision == entered.seen_revision }
   before = school.record_node.record.roll(roll_name)
+  spec has_only_own_changes = is_all_own(
+    school.record_node.record, school.device_node.device, roll_name, shown.revision,
+    before.revision,
+  )
 
   // If the revision hasn't moved on, then neither has the roll.
-  prove if made.seen_revision == before.revision { identical(before, shown) }
+  prove if entered.seen_revision == before.revision { identical(before, shown) }
+  spec can_be_accepted =
+    made.seen_revision == before.revision and not school.record_node.record.receipts.has(made.key)
+  prove if can_be_accepted { has_only_own_changes }
+  prove if can_be_accepted { before.revision >= shown.revision }
   _ = school.send(:submit(made), crashes.1)
+  prove can_be_accepted or identical(school.record_node.record.roll(roll_name), before)
   proof_only(
-    identical(before, shown) or identical(school.record_node.record.roll(roll_name), before)
+    identical(school.record_node.record.roll(roll_name), before)
+      or identical(before, shown)
+      or (is_held and before.revision > shown.revision and has_only_own_changes)
   )
 }
 
-// A saved submission is never stuck. Whatever has happened since, it has been answered, or else its
-// timer or a restart sends it again, and one round trip with no fault gets its answer.
+// The harm: a teacher never loses to herself. A submission is only turned away if the roll has
+// moved on, and its latest change isn't one of her own device's.
+pub fn never_loses_to_itself(
+  edit school: School,
+  key: RequestKey,
+  crash: CrashPoint?,
+) -> ProofOnly<Bool> {
+  claim result
+
+  made = school.device_node.device.submissions.get(key) else return proof_only(true)
+  spec record = school.record_node.record
+  spec latest = record.roll(made.roll_name).revision
+  spec is_anothers_latest = every other: RequestKey {
+    if revision_made_by(record, other, made.roll_name) == latest {
+      not is_own(record, school.device_node.device, other)
+    }
+  }
+
+  spec has_moved_on = made.seen_revision < latest
+  var machine = copy school.record_node
+  done = machine.receive(:submit(made), crash).done
+  is_conflict = done is [:save(Receipt { response: :conflict(_), .. }), ..]
+  proof_only(not is_conflict or (has_moved_on and is_anothers_latest))
+}
+
+// A saved submission is never stuck. Whatever has happened since, it has been answered, or else
+// it's in its roll's queue. A timer or a restart sends the first of those again, and one round trip
+// with no fault gets that one's answer, and moves the rest up.
 pub fn one_round_trip_answers(
   edit school: School,
   roll_name: Str,
@@ -208,10 +363,20 @@ pub fn one_round_trip_answers(
   require crash != :before_save
   claim result
 
-  made = school.submit(roll_name, marks, crash) else return proof_only(false)
+  spec is_held = school.device_node.device.queue(roll_name).size > 0
+  entered = school.submit(roll_name, marks, crash) else return proof_only(false)
   school.live_through(meanwhile)
-  if school.device_node.device.responses.has(made.key) { return proof_only(true) }
+  if school.device_node.device.responses.has(entered.key) { return proof_only(true) }
 
+  prove is_kept(school.device_node.device, entered)
+  spec queue = school.device_node.device.queue(roll_name)
+  first = school.device_node.device.queues.get(roll_name)?.first() else return proof_only(false)
+  key = copy first.key
+  made = school.device_node.device.submissions.get(key) else return proof_only(false)
+  spec is_queued =
+    key == entered.key or (is_held and any held in queue { identical(held, entered) })
+  prove is_queued
+  prove made.roll_name == roll_name and not school.device_node.device.responses.has(key)
   prompt: DeviceInput = if wait is some(over) {
     :timer(Timer { key: made.key, wait: over })
   } else {
@@ -220,8 +385,11 @@ pub fn one_round_trip_answers(
 
   tried = school.device_node.receive(prompt, none)
   spec is_sent_again = device.keeps_trying(tried.done, made)
-  key = copy made.key
+  prove is_sent_again
   reply = school.send(:submit(made), none).last() else return proof_only(false)
   school.deliver(reply, none)
-  proof_only(is_sent_again and school.device_node.device.responses.has(key))
+  spec has_moved_up = identical(school.device_node.device.queue(roll_name), queue[1..])
+  proof_only(
+    is_queued and is_sent_again and school.device_node.device.responses.has(key) and has_moved_up
+  )
 }

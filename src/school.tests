@@ -19,3 +19,19 @@ test "the device learns of a conflict, whatever order the replies come in" {
   expect shown.responses.values() == [:conflict(roll(1, "+ada"))]
   expect shown.roll("4B").marks == marks("+ada")
 }
+
+test "a held submission is accepted after the one ahead of it, whatever crashes" {
+  crash = each(none, CrashPoint.after_save)
+  turns: List<Turn> = [
+    :submit("4B", marks("-ada +ben"), crash),
+    :submit("4B", marks("+ada"), crash),
+    :request(:submit(submission("room", 1, 0, "-ada +ben")), none),
+    :deliver(0, crash),
+    :request(:submit(submission("room", 2, 1, "+ada")), none),
+    :deliver(1, crash),
+  ]
+  var school = School("room")
+  school.live_through(turns)
+  expect school.device_node.device.responses.values()
+    == [:accepted(roll(1, "-ada +ben")), :accepted(roll(2, "+ada +ben"))]
+}
