@@ -233,6 +233,12 @@ fn School.submit(edit self, roll_name: Str, marks: Marks, crash: CrashPoint?) ->
       }
   }
 
+  claim every earlier: Submission {
+    if result is some(entered) and is_kept(old @device_node.device, earlier) {
+      earlier.key.number < entered.key.number
+    }
+  }
+
   progress = @device_node.receive(:submit(roll_name, marks), crash)
   if progress.done is [:save(:made(entered) | :held(entered, _)), ..] { entered } else { none }
 }
@@ -249,6 +255,7 @@ pub fn keys_are_never_shared(
 
   earlier = school.submit(first.0, first.1, first.2) else return proof_only(false)
   school.live_through(meanwhile)
+  prove is_kept(school.device_node.device, earlier)
   later = school.submit(second.0, second.1, second.2) else return proof_only(false)
   proof_only(earlier.key != later.key)
 }
