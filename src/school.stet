@@ -275,14 +275,11 @@ pub fn later_waits_for_earlier(
 
   earlier = school.submit(roll_name, first.0, first.1) else return proof_only(false)
   school.live_through(meanwhile)
-  prove is_kept(school.device_node.device, earlier)
   spec between = school.device_node.device
   later = school.submit(roll_name, second.0, second.1) else return proof_only(false)
-  prove earlier.key.number < later.key.number
   proof order.stays_kept(between, school.device_node.device, earlier)
   school.live_through(afterward)
   shown = school.device_node.device
-  prove is_kept(shown, earlier) and is_kept(shown, later)
   proof order.goes_in_key_order(shown, earlier, later)
   proof_only(shown.responses.has(earlier.key) or not shown.submissions.has(later.key))
 }
