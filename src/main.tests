@@ -123,3 +123,11 @@ test "bad input runs nothing, and exits with 2" with scenarios {
     expect run_command("sweep 0").exit_code == 2
   })
 }
+
+test "a script that misspells a node plays nothing, and exits with 2" with scenarios {
+  with_tool(() => {
+    problem = "expected record, or the device of a submit, look or inject step, but found recrod"
+    expect run_command("play -", input: "lose room\nlose recrod\nsubmit room 4B ada=absent\n")
+      == CommandResult { exit_code: 2, stderr: "rollcall: line 2: {problem}\n" }
+  })
+}
