@@ -95,3 +95,52 @@ test "a script means what its lines do, in any layout" (lines: List<SampleLine>,
     expect parse(script) == lines.flat_map(line => parse(line.words))
   }
 }
+
+// Two of these differ only in case, and the last is also the roll's and the pupil's name.
+table SampleName | word: Str {
+  room           | "room"
+  capital        | "Room"
+  misspelt       | "recrod"
+  other          | "x"
+}
+
+table Deed | verb: Str | rest: Str {
+  submit   | "submit"  | "x x=absent"
+  look     | "look"    | "x"
+  inject   | "inject"  | "1 x 0 x=absent"
+}
+
+table Fault   | verb: Str | rest: Str {
+  lose        | "lose"    | ""
+  delay       | "delay"   | "1s"
+  repeat      | "repeat"  | "1s"
+  offline     | "offline" | "1s"
+  crash       | "crash"   | "1s"
+  before_save | "crash"   | "1s before-save"
+  after_save  | "crash"   | "1s after-save"
+}
+
+// A fault with no name is the record's.
+type NodeLine = deed(Deed, SampleName) | fault(Fault, SampleName?) | comment(SampleName)
+
+fn NodeLine.words(self) -> Text {
+  match self {
+    :deed(deed, name) => "{deed.verb} {name.word} {deed.rest}"
+    :fault(fault, name) => "{fault.verb} {name?.word else "record"} {fault.rest}"
+    :comment(name) => "# look {name.word} x"
+  }
+}
+
+test "a script is refused at its first fault for a node that takes no part" (
+  lines: List<NodeLine>,
+) {
+  script = lines.map(line => line.words()).join("\n")
+  index = lines.find_where(line => {
+    line is :fault(_, some(name)) and not Deed.all.any(deed => lines.has(:deed(deed, name)))
+  })
+
+  expect mistake_in(script)?.number == index.map(at => at + 1)
+
+  // A line that can't be read is reported first, though it comes later.
+  expect mistake_in("{script}\nwait")?.problem == :wait_usage
+}
