@@ -5,7 +5,7 @@
 - **May a key ever be forgotten?** No. The spec puts no age on a retry, so the record keeps every response for good.
 - **Should the record guard against a faulty device?** It trusts each submission's revision and key. One that claims a revision that the roll only reaches while it's on its way is accepted, and can undo a correction. One that's sent under a key that a device hasn't used yet makes that device's own submission fail. Only `inject` can do either. The alternative is revisions that can't be guessed, and keys that are tied to their sender.
 - **Does a roll count as seen once it's on the device, or only once a person has read it?** Once it's on the device. If a correction arrives just before the teacher submits, her marks overwrite it with no conflict. The alternative is to use the revision from when she began marking.
-- **Are names that look alike the same name?** No, they're compared byte for byte. `Zoë` and `zoë` are two pupils, as are the two ways to encode `ë`, so a correction to one leaves the other absent. The same goes for rolls and nodes, so `lose recrod` plans a fault that never strikes, with no warning. The alternative is to ignore case and encoding, or to declare names first and refuse any others.
+- **Are names that look alike the same name?** No, they're compared byte for byte. `Zoë` and `zoë` are two pupils, as are the two ways to encode `ë`, so a correction to one leaves the other absent. The same goes for rolls and nodes. The alternative is to ignore case and encoding, or to declare names first and refuse any others.
 
 ## What must always hold
 1. If I send a submission again, I get the very response that was recorded the first time, and nothing changes, even if the record node crashed before it replied.
@@ -28,6 +28,7 @@
 - A held submission takes its key at once. Holding it is a save, which a crash can strike, but releasing it takes no save of its own. The trace names the submission just ahead of it. `look`, `inject` and other rolls never wait.
 - After a restart, a device sends its unanswered submissions that aren't held, in the order of their keys.
 - `look` isn't retried.
+- A script that's refused plays nothing. The message gives its first line that can't be read, or if there's none, the first that names an unknown node, with that name. Made-up days are never refused.
 - A submission is lost if its device crashes before saving it. If a device is down, its `submit`, `look` and `inject` steps are skipped, as is an immediate `crash` of any node that's down. The trace says so.
 - Things that are due at the same instant happen in the order they were set off, and before the script's next step. So a node that crashes for `0s` is back for that step.
 - A message takes 20 ms. Faults that are planned for one node's messages, or for its saves, strike one at a time, in the script's order. Each takes the place of chance for just the message or save that it strikes. What a node tries to send while it's offline doesn't use one up.

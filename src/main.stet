@@ -124,7 +124,7 @@ fn main() -> u8 {
   has_rules_held = run(options) catch e {
     return match e {
       script.BadLine(bad) => {
-        io.report(2, "rollcall: line {bad.number}: {system.unquoted_line(bad.problem.message)}")
+        io.report(2, "rollcall: line {bad.number}: {system.unquoted_line(bad.message())}")
       }
       io.Error(reason) => io.report(2, "rollcall: {reason}")
     }

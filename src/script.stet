@@ -26,18 +26,52 @@ pub table Problem  | message: Str {
   repeated_pupil   | "a pupil is marked twice"
   bad_number       | "expected a whole number from 0 to 2^63 - 1"
   bad_span         | "expected a time from 0s to 24h, such as 250ms or 1m30s"
+  unknown_node     | "expected record, or the device of a submit, look or inject step"
 }
 
-pub data BadLine { number: Int, problem: Problem }
+pub data BadLine { number: Int, problem: Problem, found: Text? = none }
+
+pub fn BadLine.message(self) -> Text {
+  if @found is some(word) { "{@problem.message}, but found {word}" } else { @problem.message }
+}
+
+data Line { number: Int, step: Step }
 
 pub fn parse(script: [u8]) -> List<Step> {
-  var steps = List<Step>()
+  var lines = List<Line>()
   for index, line in (script.strip_prefix(byte_order_mark) else script).lines() {
-    step = parse_line(line) catch problem { fail BadLine { number: index + 1, problem } }
-    if step is some(found) { steps.push(found) }
+    number = index + 1
+    parsed = parse_line(line) catch problem { fail BadLine { number, problem } }
+    if parsed is some(step) { lines.push(Line { number, step }) }
   }
 
-  steps
+  check_nodes(lines)
+  lines.map(line => line.step)
+}
+
+// A fault for a device that does nothing would test nothing, so its name is taken to be misspelt.
+fn check_nodes(lines: [Line]) {
+  devices = Set.of(lines.filter_map(line => acting_device(line.step)))
+  for line in lines {
+    if faulted_node(line.step) is some(:device(name)) and not devices.has(name) {
+      fail BadLine { number: line.number, problem: :unknown_node, found: name }
+    }
+  }
+}
+
+fn acting_device(step: Step) -> Text? {
+  match step {
+    :submit(name, _, _) | :look(name, _) => name
+    :inject(submission) => submission.key.device
+    :mishap(_, _) | :offline(_, _) | :crash(_, _) | :wait(_) => none
+  }
+}
+
+fn faulted_node(step: Step) -> Node? {
+  match step {
+    :mishap(node, _) | :offline(node, _) | :crash(node, _) => node
+    :submit(_, _, _) | :look(_, _) | :inject(_) | :wait(_) => none
+  }
 }
 
 fn parse_line(line: [u8]) -> Step? {

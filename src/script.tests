@@ -36,8 +36,8 @@ test "it reads every kind of step" {
 
 expect parse("") == []
 expect parse("look room class#4 #note") == [:look("room", "class#4")]
-expect parse("wait 1s\n\nwait") fails BadLine { number: 3, problem: :wait_usage }
-expect parse([0xff]) fails BadLine { number: 1, problem: :not_utf8 }
+expect parse("wait 1s\n\nwait") fails BadLine { number: 3, problem: :wait_usage, found: none }
+expect parse([0xff]) fails BadLine { number: 1, problem: :not_utf8, found: none }
 
 fn mistake_in(script: Str) -> BadLine? {
   _ = parse(script) catch bad { return bad }
