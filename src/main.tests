@@ -25,6 +25,15 @@ test "a script that was saved on Windows plays the same" with scenarios {
   })
 }
 
+test "a script whose lines end in a bare CR plays as it does with line feeds" with scenarios {
+  with_tool(() => {
+    scenarios.write_file("morning.txt", "# morning\rlose room\r\nsubmit room 4B ada=absent\r")
+    result = run_command("play morning.txt")
+    expect result.stdout.ends_with("  4B at revision 1: ada=absent\nEvery rule held.\n")
+    expect result == run_command("play -", input: "lose room\nsubmit room 4B ada=absent\n")
+  })
+}
+
 test "an empty script leaves the record empty" with scenarios {
   with_tool(() => {
     expect run_command("play -")
