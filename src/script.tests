@@ -76,19 +76,33 @@ table SampleLine | words: Str {
   mistake        | "wait"
 }
 
-// The ways in which editors differ when they save the same lines.
-data Layout { has_byte_order_mark: Bool, has_crlf: Bool, has_tabs: Bool, has_last_ending: Bool }
+table Ending | chars: Str {
+  lf         | "\n"
+  cr         | "\r"
+  crlf       | "\r\n"
+}
 
-fn saved_as(lines: [SampleLine], layout: Layout) -> Text {
-  ending = if layout.has_crlf { "\r\n" } else { "\n" }
-  var text = lines.map(line => line.words).join(ending)
+// The other ways in which editors differ when they save the same lines.
+data Layout { has_byte_order_mark: Bool, has_tabs: Bool, has_last_ending: Bool }
+
+fn saved_as(lines: [(SampleLine, Ending)], layout: Layout) -> Text {
+  var text = ""
+  for index, (line, ending) in lines {
+    text.add(line.words)
+    if text.ends_with("\r") and ending == :lf { text.add(" ") }  // Or the two would be one CR LF.
+    if index < lines.size - 1 or layout.has_last_ending { text.add(ending.chars) }
+  }
+
   if layout.has_tabs { text = text.replace(" ", "\t") }
-  if layout.has_last_ending { text.add(ending) }
   if layout.has_byte_order_mark { "\u{feff}{text}" } else { text }
 }
 
-test "a script means what its lines do, in any layout" (lines: List<SampleLine>, layout: Layout) {
-  script = saved_as(lines, layout)
+test "a script means what its lines do, in any layout" (
+  ended: List<(SampleLine, Ending)>,
+  layout: Layout,
+) {
+  script = saved_as(ended, layout)
+  lines = ended.map(((line, _)) => line)
   if lines.find(:mistake) is some(index) {
     expect mistake_in(script) == BadLine { number: index + 1, problem: :wait_usage }
   } else {
