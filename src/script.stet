@@ -39,7 +39,7 @@ data Line { number: Int, step: Step }
 
 pub fn parse(script: [u8]) -> List<Step> {
   var lines = List<Line>()
-  for index, line in (script.strip_prefix(byte_order_mark) else script).lines() {
+  for index, line in tidied(script).lines() {
     number = index + 1
     parsed = parse_line(line) catch problem { fail BadLine { number, problem } }
     if parsed is some(step) { lines.push(Line { number, step }) }
@@ -47,6 +47,11 @@ pub fn parse(script: [u8]) -> List<Step> {
 
   check_nodes(lines)
   lines.map(line => line.step)
+}
+
+// Returns the script with no byte-order mark, and with LF for each CR LF or bare CR.
+fn tidied(script: [u8]) -> List<u8> {
+  (script.strip_prefix(byte_order_mark) else script).replace("\r\n", "\n").replace("\r", "\n")
 }
 
 // A fault for a device that does nothing would test nothing, so its name is taken to be misspelt.
