@@ -1,11 +1,7 @@
 # Notes
 
 ## Open questions about the spec
-- **Should a conflict turn away the whole roll, even if it's about other children?** I took the spec at its word, so it does. If the office marks one child before the morning roll arrives, none of that roll is recorded, and the teacher has to submit it again.
-- **May a key ever be forgotten?** No. The spec puts no age on a retry, so the record keeps every response for good.
-- **Should the record guard against a faulty device?** It trusts each submission's revision and key. One that claims a revision that the roll only reaches while it's on its way is accepted, and can undo a correction. One that's sent under a key that a device hasn't used yet makes that device's own submission fail. Only `inject` can do either. The alternative is revisions that can't be guessed, and keys that are tied to their sender.
-- **Does a roll count as seen once it's on the device, or only once a person has read it?** Once it's on the device. If a correction arrives just before the teacher submits, her marks overwrite it with no conflict. The alternative is to use the revision from when she began marking.
-- **Are names that look alike the same name?** No, they're compared byte for byte. `Zoë` and `zoë` are two pupils, as are the two ways to encode `ë`, so a correction to one leaves the other absent. The same goes for rolls and nodes. The alternative is to ignore case and encoding, or to declare names first and refuse any others.
+None.
 
 ## What must always hold
 1. If I send a submission again, I get the very response that was recorded the first time, and nothing changes, even if the record node crashed before it replied.
@@ -21,10 +17,14 @@
 - There can be many rolls, each with its own revision. One that nobody has taken is empty, and at revision 0. There's no class list, so any pupil can be marked on any roll.
 - A submission changes only the pupils that it names. It raises the revision even if it changes no mark.
 - A submission's contents are its roll, its revision and its marks, in any order.
+- A conflict turns away the whole submission, even if it's about other children. If the office marks one child before the morning roll arrives, none of that roll is recorded, and the teacher has to submit it again.
+- Keys are never forgotten, so a retry of any age gets its response.
+- The record trusts each submission's revision and key. One that claims a revision that the roll only reaches while it's on its way is accepted, and can undo a correction. One that's sent under a key that a device hasn't used yet makes that device's own submission fail. Only `inject` can do either.
+- Names of pupils, rolls and nodes are compared byte for byte. `Zoë` and `zoë` are two pupils, as are the two ways to encode `ë`.
 - Keys are shared by all rolls. A key belongs to the first contents that the record saves under it, even if those were a conflict.
 - A revision that the roll hasn't reached yet is a conflict too.
 - A retry's response shows the roll as it was at the first try, which may since have been corrected.
-- A roll counts as seen as soon as it reaches the device, whether by `look`, an acceptance or a conflict, unless the device crashes before saving it. The answer to an injected message is ignored, roll and all, unless the device made that very submission too, and isn't holding it.
+- A roll counts as seen as soon as it reaches the device, whether by `look`, an acceptance or a conflict, unless the device crashes before saving it. Nobody has to have read it, so marks that are entered just after a correction arrives overwrite it with no conflict. The answer to an injected message is ignored, roll and all, unless the device made that very submission too, and isn't holding it.
 - A held submission takes its key at once. Holding it is a save, which a crash can strike, but releasing it takes no save of its own. The trace names the submission just ahead of it. `look`, `inject` and other rolls never wait.
 - After a restart, a device sends its unanswered submissions that aren't held, in the order of their keys.
 - `look` isn't retried.

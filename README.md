@@ -70,7 +70,7 @@ For the command ([src/main.stet](src/main.stet)): it only exits with 0 if the au
 
 - They're about the machines, and not the simulator that drives them. That it sends their messages, fires their timers and resumes a device after a crash is only tested.
 - They assume that the network never forges or alters a reply, and that a disk never fails or tears an entry.
-- A device that ignores its rules, as with `inject`, can undo a correction by claiming a revision that it hasn't seen. [NOTES.md](NOTES.md) asks whether that should be stopped.
+- A device that ignores its rules, as with `inject`, can undo a correction by claiming a revision that it hasn't seen. It can also use up a key before its owner does. The record trusts each submission's revision and key.
 - They're about calls that return. That a revision or a key's number doesn't overflow is checked at run time.
 
 ## What's only tested
