@@ -26,7 +26,7 @@ A script has a step on each line, which ends with LF, CR or CR LF, and a word th
 | `crash NODE TIME` | It crashes, and restarts after this time |
 | `crash NODE TIME before-save` or `after-save` | It crashes at its next save, before it sends anything |
 
-It's meant for small runs, since it keeps the whole history in memory and replays a journal at each crash. On a rough network, 20,000 submissions of 30 marks take about 40 seconds and 5 GB. Every retry is kept too, so 200 that wait through a 24-hour outage take 3 GB.
+It's meant for small runs, since it keeps the whole history in memory and replays a journal at each crash. On a rough network, 20,000 submissions of 30 marks for 50 rolls take about 25 seconds and 2 GB, and more if fewer of them are held. Every retry is kept too, so 200 that are retried through a 24-hour outage take 3 GB.
 
 ## How it works
 
