@@ -12,12 +12,19 @@ None.
 6. My device never goes back to an older roll than one that it has shown me.
 7. My device sends my submissions for one roll one at a time, in the order I entered them. If nobody else submits to that roll or uses my keys, all that it saved are accepted, whatever is lost, delayed, repeated or crashes.
 8. My marks never overwrite anybody else's that my device hadn't shown when I entered them.
+9. A mark that I resolve never overwrites a later one of mine, or anybody else's that my device hadn't shown when I first entered it.
+10. Nothing goes missing unnoticed. When a run ends, the latest mark that my device saved for each pupil has been accepted, or has lost to somebody else's that I hadn't seen, or is listed as still to resolve.
 
 ## Other rules that a user would notice
 - There can be many rolls, each with its own revision. One that nobody has taken is empty, and at revision 0. There's no class list, so any pupil can be marked on any roll.
 - A submission changes only the pupils that it names. It raises the revision even if it changes no mark.
 - A submission's contents are its roll, its revision and its marks, in any order.
-- A conflict turns away the whole submission, even if it's about other children. If the office marks one child before the morning roll arrives, none of that roll is recorded, and the teacher has to submit it again.
+- A conflict turns away the whole submission, even if it's about other children. If the office marks one child before the morning roll arrives, none of that roll is recorded until the teacher resolves it.
+- A saved submission is open from when its device learns that it was a conflict or failed for its key, until it's resolved. Entering its marks again by hand doesn't close it, and no crash does. An injected message is never open, and its marks count as somebody else's, whatever its key.
+- `resolve` closes all of a device's open submissions for a roll, and takes each pupil's latest mark among them. It leaves that mark out if anybody's accepted submission has named the pupil since the revision that the mark's submission carried, even to confirm a mark, or if a later submission that the device saved for that roll names the pupil, even an unanswered or held one. It goes by the roll that the device is showing, and sends no `look`.
+- The marks that remain are one ordinary submission, which is open in its turn if it's turned away. If none remain, no key is taken and nothing is sent. Either way resolving is one save, and a sweep counts it among the `resolutions saved`. With nothing open, nothing is saved, so a planned crash goes on waiting.
+- The trace's `leaving out` lists only each pupil's latest open mark, and not the earlier ones that it replaced.
+- The ending lists, by device and then roll, the marks that `resolve` would submit if the device were showing the official roll. They break no rule, and don't change the exit code.
 - Keys are never forgotten, so a retry of any age gets its response.
 - The record trusts each submission's revision and key. One that claims a revision that the roll only reaches while it's on its way is accepted, and can undo a correction. One that's sent under a key that a device hasn't used yet makes that device's own submission fail. Only `inject` can do either.
 - Names of pupils, rolls and nodes are compared byte for byte. `Zoë` and `zoë` are two pupils, as are the two ways to encode `ë`.
@@ -28,9 +35,9 @@ None.
 - A held submission takes its key at once. Holding it is a save, which a crash can strike, but releasing it takes no save of its own. The trace names the submission just ahead of it. `look`, `inject` and other rolls never wait.
 - After a restart, a device sends its unanswered submissions that aren't held, in the order of their keys.
 - `look` isn't retried.
-- A script that's refused plays nothing. The message gives its first line that can't be read, or if there's none, the first that names an unknown node, with that name. Made-up days are never refused.
-- A submission is lost if its device crashes before saving it. If a device is down, its `submit`, `look` and `inject` steps are skipped, as is an immediate `crash` of any node that's down. The trace says so.
+- A script that's refused plays nothing. The message gives its first line that can't be read, or if there's none, the first that names an unknown node, with that name. A `resolve` doesn't make its device known. Made-up days are never refused.
+- A submission is lost if its device crashes before saving it. If a device is down, its `submit`, `resolve`, `look` and `inject` steps are skipped, as is an immediate `crash` of any node that's down. The trace says so.
 - Things that are due at the same instant happen in the order they were set off, and before the script's next step. So a node that crashes for `0s` is back for that step.
 - A message takes 20 ms. Faults that are planned for one node's messages, or for its saves, strike one at a time, in the script's order. Each takes the place of chance for just the message or save that it strikes. What a node tries to send while it's offline doesn't use one up.
-- A random delay, repeat or crash lasts up to two minutes. Random faults stop ten minutes after the script ends, and the run goes on until all is quiet. One that's still busy an hour after its faults could have ended, and after a round trip for each `submit`, is stopped, and counts as a broken rule.
+- A random delay, repeat or crash lasts up to two minutes. Random faults stop ten minutes after the script ends, and the run goes on until all is quiet. One that's still busy an hour after its faults could have ended, and after a round trip for each `submit` and `resolve`, is stopped, and counts as a broken rule.
 - A sweep stops at the first day that breaks a rule, and prints the seed to give to `day`.
