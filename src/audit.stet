@@ -2,7 +2,9 @@
 // of its own. Keep it apart from the nodes' code, or one slip could change both.
 import ./device { Device }
 import ./history { Event, History }
-import ./protocol { Receipt, Reply, RequestKey, Response, Roll, Submission }
+import ./protocol {
+  Receipt, RecordedMark, RecordedMarks, Reply, RequestKey, Response, Roll, Submission,
+}
 
 pub table Violation | message: Str {
   saved_twice       | "the record saved two responses for one key"
@@ -209,12 +211,14 @@ fn Model.check_harm(edit self, made: Placed, response: Response) {
 
 fn fair_response(current: Roll, submission: Submission) -> Response {
   if submission.seen_revision != current.revision { return :conflict(current) }
-  var marks = submission.marks
-  for pupil, mark in current.marks {
-    if not submission.marks.has(pupil) { marks[pupil] = mark }
+  revision = current.revision + 1
+  var marks: RecordedMarks = Map()
+  for pupil, mark in submission.marks { marks[pupil] = RecordedMark { mark, named_at: revision } }
+  for pupil, recorded in current.marks {
+    if not submission.marks.has(pupil) { marks[pupil] = recorded }
   }
 
-  :accepted(Roll { revision: current.revision + 1, marks })
+  :accepted(Roll { revision, marks })
 }
 
 fn Model.check_reply(edit self, sent: Receipt) {

@@ -41,7 +41,7 @@ fn save(answered: Submission, response: Response) -> Event {
 test "a good run passes" { expect violations(good_run()) == [] }
 
 test "it notices wrong replies" {
-  corrected = roll(2, "+ada +ben")
+  corrected = roll(2, "+ada +ben@1")
   expect found_after(reply(morning, :conflict(corrected))) == [:retry_differed]
   expect found_after(reply(submission("room", 1, 0, "+cy"), :conflict(corrected)))
     == [:reuse_allowed]
@@ -51,20 +51,26 @@ test "it notices wrong replies" {
 }
 
 test "it notices wrong saves" {
-  corrected = roll(2, "+ada +ben")
+  corrected = roll(2, "+ada +ben@1")
   expect found_after(save(morning, :conflict(corrected)))
     == [:saved_twice, :wrong_final_keys, :wrong_answer]
   expect found_after(save(submission("lab", 1, 2, "+cy"), :conflict(corrected)))
     == [:misjudged, :wrong_final_keys]
-  expect found_after(save(submission("lab", 1, 0, "-ada"), :accepted(roll(3, "-ada +ben"))))
+  expect found_after(save(submission("lab", 1, 0, "-ada"), :accepted(roll(3, "-ada +ben@1"))))
     == [:misjudged, :wrong_final_rolls, :wrong_final_keys]
+}
+
+test "it notices a roll that's wrong about when a pupil was last named" {
+  marked = each("+ada@2 +ben@3", "+ada@2 +ben@1", "+ada@3 +ben@3")
+  found = found_after(save(submission("lab", 1, 2, "+ben"), :accepted(roll(3, marked))))
+  expect found.has(:misjudged) == (marked != "+ada@2 +ben@3")
 }
 
 test "it notices a late roll that undoes a correction, even if its revision looks right" {
   late = submission("lab", 1, 2, "-ada")
   var history = good_run()
   history.events.insert(0, TimedEvent { at: 0s, event: :device_saved("lab", :made(late)) })
-  history.events.push(TimedEvent { at: 1h, event: save(late, :accepted(roll(3, "-ada +ben"))) })
+  history.events.push(TimedEvent { at: 1h, event: save(late, :accepted(roll(3, "-ada +ben@1"))) })
   expect violations(history)
     == [:wrong_basis, :undid_later_work, :wrong_final_rolls, :wrong_final_keys, :unanswered]
 }
@@ -103,7 +109,7 @@ test "it notices a submission from any revision but the one that its device last
   expect found_after(:device_saved("room", :made(forged))) == [:wrong_basis, :unanswered]
 }
 
-const news = Event.received(:to_device("room", :roll("4B", roll(2, "+ada +ben"))))
+const news = Event.received(:to_device("room", :roll("4B", roll(2, "+ada +ben@1"))))
 
 test "it notices a device that doesn't take in a roll, even if it takes in the next" {
   expect found_after(news) == [:missed_roll]
@@ -149,7 +155,7 @@ test "it notices a device that loses to itself, but lets it lose to another" {
   stale = submission(name, 2, 1, "+cy")
   found = found_after_all([
     :device_saved(name, :made(stale)),
-    save(stale, :conflict(roll(2, "+ada +ben"))),
+    save(stale, :conflict(roll(2, "+ada +ben@1"))),
   ])
   expect found.has(:lost_to_itself) == (name == "desk")
 }
@@ -185,7 +191,7 @@ test "it notices a held submission that shares a key, or is sent or settled" {
 test "it notices a release with any revision but the right one, or no release" {
   (response, right) = each(
     (Response.accepted(roll(2, "+cy")), 2),
-    (:conflict(roll(2, "+ada +ben")), 1),
+    (:conflict(roll(2, "+ada +ben@1")), 1),
     (:key_reused, 1),
   )
   revision: Int? = each(none, 0, 1, 2, 3)

@@ -61,10 +61,10 @@ test "the answer to other contents under the same key settles nothing" {
 
 test "late replies don't bring back an older roll" {
   var device = after_morning_roll()
-  _ = device.receive(:roll("4B", roll(2, "+ada +ben")))
+  _ = device.receive(:roll("4B", roll(2, "+ada +ben@1")))
   _ = device.receive(receipt(morning, :accepted(roll(1, "-ada +ben"))))
   expect device.receive(:roll("4B", roll(1, "-ada +ben"))).is_empty()
-  expect device.roll("4B") == roll(2, "+ada +ben")
+  expect device.roll("4B") == roll(2, "+ada +ben@1")
 }
 
 test "after a crash, it sends what's unanswered and goes on to a new key" {

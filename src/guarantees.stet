@@ -123,14 +123,14 @@ pub fn accepted_mark_stays(
   [:save(Receipt { response: :accepted(_), .. }), ..] = first_try.done else return proof_only(true)
   for happening in later {
     invariant machine.record.receipts.has(submission.key)
-    invariant machine.record.roll(submission.roll_name).marks.get(pupil)
+    invariant machine.record.roll(submission.roll_name).marks.get(pupil)?.mark
       == submission.marks.get(pupil)
 
     undergo(edit machine, happening)
   }
 
   proof_only(
-    machine.record.roll(submission.roll_name).marks.get(pupil) == submission.marks.get(pupil)
+    machine.record.roll(submission.roll_name).marks.get(pupil)?.mark == submission.marks.get(pupil)
   )
 }
 

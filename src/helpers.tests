@@ -1,5 +1,5 @@
 // Short ways for tests to write the protocol's values.
-import ./protocol { Mark, Marks, RequestKey, Roll, Submission }
+import ./protocol { Mark, Marks, RecordedMark, RequestKey, Roll, Submission }
 
 // Reads marks such as "+ada -ben", where Ada is present and Ben is absent.
 pub fn marks(text: Str) -> Marks {
@@ -11,7 +11,16 @@ pub fn marks(text: Str) -> Marks {
   all
 }
 
-pub fn roll(revision: Int, text: Str) -> Roll { Roll { revision, marks: marks(text) } }
+// In "+ada +ben@1", Ben was last named at revision 1, and Ada at the roll's own revision.
+pub fn roll(revision: Int, text: Str) -> Roll {
+  var made = Roll { revision }
+  for word, mark in marks(text) {
+    (pupil, digits) = word.cut('@')
+    made.marks[pupil] = RecordedMark { mark, named_at: digits?.to_int() else revision }
+  }
+
+  made
+}
 
 // A submission for the roll 4B.
 pub fn submission(device: Str, number: Int, seen_revision: Int, text: Str) -> Submission {

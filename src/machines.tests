@@ -29,7 +29,7 @@ test "a restart keeps the rolls, and the receipts for conflicts too" {
   before = copy machine
   machine.restart()
   expect machine == before
-  expect machine.record.roll("4B") == roll(2, "+ada +ben") and machine.record.receipts.size == 3
+  expect machine.record.roll("4B") == roll(2, "+ada +ben@1") and machine.record.receipts.size == 3
 }
 
 test "a device that crashes after saving a submission sends it when it resumes" {
@@ -60,7 +60,10 @@ test "a device that crashes before saving a response asks again" {
   expect machine.receive(:resume, none).done[0] == :send(:submit(morning))
 }
 
-type Prompt = submit(Marks) | answer(which: u8, Response) | show(revision: u8, Marks)
+type Prompt =
+  | submit(Marks)
+  | answer(which: u8, Response)
+  | show(revision: u8, protocol.RecordedMarks)
 
 test "a restart never changes what a device knows" (prompts: List<(Prompt, CrashPoint?)>) {
   var machine = DeviceMachine("room")

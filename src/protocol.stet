@@ -5,9 +5,15 @@ pub type Mark = present | absent
 // Each pupil's mark, by name. Two of these are equal whatever order the pupils are in.
 pub type Marks = Map<Text, Mark>
 
+// A pupil's mark on a roll. `named_at` is the revision that was made by the last submission to name
+// the pupil, even if that only confirmed the mark.
+pub data RecordedMark { mark: Mark, named_at: Int }
+
+pub type RecordedMarks = Map<Text, RecordedMark>
+
 // One class's attendance. Its revision counts the submissions that have been accepted for it, so a
 // roll that nobody has taken is empty, and at revision 0.
-pub data Roll { revision: Int = 0, marks: Marks = Map() }
+pub data Roll { revision: Int = 0, marks: RecordedMarks = Map() }
 
 // Identifies one attempt across all of its retries. Each device numbers its own, from 1.
 pub data RequestKey { device: Text, number: Int }

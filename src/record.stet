@@ -1,6 +1,8 @@
 // The rules of the node that holds the official record. It does no input or output itself. It
 // returns a list of actions, which its host carries out in order, and a crash may cut that short.
-import ./protocol { Marks, Receipt, Reply, Request, RequestKey, Response, Roll, Submission }
+import ./protocol {
+  Marks, Receipt, RecordedMark, Reply, Request, RequestKey, Response, Roll, Submission,
+}
 
 pub type Action =
   | save(Receipt)  // Add this to the journal. It's either saved whole, or not at all.
@@ -110,16 +112,20 @@ pub spec fn is_right_response(response: Response, before: Roll, submission: Subm
     :accepted(after) => {
       submission.seen_revision == before.revision
         and after.revision == before.revision + 1
-        and is_overlay(after.marks, before.marks, submission.marks)
+        and is_overlay(after, before, submission.marks)
     }
     :conflict(shown) => submission.seen_revision != before.revision and identical(shown, before)
     :key_reused => false
   }
 }
 
-pub spec fn is_overlay(after: Marks, before: Marks, changes: Marks) -> Bool {
+pub spec fn is_overlay(after: Roll, before: Roll, changes: Marks) -> Bool {
   every pupil: Text {
-    after.get(pupil) == if changes.has(pupil) { changes.get(pupil) } else { before.get(pupil) }
+    if changes.get(pupil) is some(mark) {
+      after.marks.get(pupil) == RecordedMark { mark, named_at: after.revision }
+    } else {
+      after.marks.get(pupil) == before.marks.get(pupil)
+    }
   }
 }
 
@@ -158,22 +164,23 @@ fn judge(current: Roll, submission: Submission) -> Response {
   claim is_right_response(result, current, submission)
 
   if submission.seen_revision != current.revision { return :conflict(current) }
+
+  // The revision goes up even if no mark has changed, since confirming a mark has to protect it.
+  revision = current.revision + 1
   var marks = current.marks
   for pupil, mark in submission.marks {
     invariant every name: Text {
-      marks.get(name)
-        == if submission.marks.has(name) and not _rest.has(name) {
-          submission.marks.get(name)
-        } else {
-          current.marks.get(name)
-        }
+      if submission.marks.get(name) is some(given) and not _rest.has(name) {
+        marks.get(name) == RecordedMark { mark: given, named_at: revision }
+      } else {
+        marks.get(name) == current.marks.get(name)
+      }
     }
 
-    marks[pupil] = mark
+    marks[pupil] = RecordedMark { mark, named_at: revision }
   }
 
-  // The revision goes up even if no mark has changed, since confirming a mark has to protect it.
-  :accepted(Roll { revision: current.revision + 1, marks })
+  :accepted(Roll { revision, marks })
 }
 
 fn Record.enter(edit self, receipt: Receipt) {

@@ -20,8 +20,8 @@ const morning = submission("room", 1, 0, "-ada +ben")
 test "a correction changes only the pupils that it names" {
   var record = Record {}
   expect record.first_try(morning) == :accepted(roll(1, "-ada +ben"))
-  expect record.first_try(submission("desk", 1, 1, "+ada")) == :accepted(roll(2, "+ada +ben"))
-  expect record.handle(:look("4B")) == [:reply(:roll("4B", roll(2, "+ada +ben")))]
+  expect record.first_try(submission("desk", 1, 1, "+ada")) == :accepted(roll(2, "+ada +ben@1"))
+  expect record.handle(:look("4B")) == [:reply(:roll("4B", roll(2, "+ada +ben@1")))]
 }
 
 test "a retry after a correction gets the first response" {
@@ -43,7 +43,7 @@ test "a late morning roll is a conflict, and its retry gets that same conflict" 
   expect record.first_try(morning) == :conflict(roll(1, "+ada"))
   _ = record.first_try(submission("desk", 2, 1, "-cy"))
   expect record.later_try(morning) == :conflict(roll(1, "+ada"))
-  expect record.roll("4B") == roll(2, "+ada -cy")
+  expect record.roll("4B") == roll(2, "+ada@1 -cy")
 }
 
 test "a key fails if any part of the contents differs, and still serves its own retry" {
@@ -79,6 +79,15 @@ test "confirming a mark protects it" {
   _ = record.first_try(submission("desk", 1, 0, "+ada"))
   _ = record.first_try(submission("desk", 2, 1, "+ada"))
   expect record.first_try(submission("room", 1, 1, "-ada")) == :conflict(roll(2, "+ada"))
+}
+
+test "a roll says when each pupil was last named, even if that changed nothing" {
+  var record = Record {}
+  _ = record.first_try(submission("room", 1, 0, "-ada +ben +cy"))
+  _ = record.first_try(submission("desk", 1, 1, "+ben"))
+  _ = record.first_try(submission("desk", 2, 2, "-cy"))
+  expect record.first_try(submission("lab", 1, 0, "+ada"))
+    == :conflict(roll(3, "-ada@1 +ben@2 -cy@3"))
 }
 
 test "each roll has its own revision" {

@@ -3,7 +3,7 @@ import ./audit { Violation }
 import ./device { Entry }
 import ./faults { Crash, Node, latency }
 import ./history { Event, History, Message, TimedEvent }
-import ./protocol { Marks, Receipt, RequestKey, Response, Roll, Submission }
+import ./protocol { Mark, Marks, Receipt, RequestKey, Response, Roll, Submission }
 import ./tally { Incident, Tally }
 
 // A line such as "   1:02.020  record  gets room#1", or nothing for an event that's only audited.
@@ -95,7 +95,7 @@ fn describe_submission(submission: Submission) -> Text {
 
 fn describe_receipt(receipt: Receipt) -> Text {
   match receipt.response {
-    :accepted(roll) | :conflict(roll) => "{describe_outcome(receipt)}: {describe_marks(roll.marks)}"
+    :accepted(roll) | :conflict(roll) => "{describe_outcome(receipt)}: {describe_recorded(roll)}"
     :key_reused => describe_outcome(receipt)
   }
 }
@@ -111,11 +111,15 @@ fn describe_outcome(receipt: Receipt) -> Text {
 
 fn describe_key(key: RequestKey) -> Text { "{key.device}#{key.number}" }
 
-fn describe_roll(roll: Roll) -> Text { "at revision {roll.revision}: {describe_marks(roll.marks)}" }
+fn describe_roll(roll: Roll) -> Text { "at revision {roll.revision}: {describe_recorded(roll)}" }
 
-fn describe_marks(marks: Marks) -> Text {
+fn describe_recorded(roll: Roll) -> Text { describe_each(roll.marks, recorded => recorded.mark) }
+
+fn describe_marks(marks: Marks) -> Text { describe_each(marks, mark => mark) }
+
+fn describe_each<T>(marks: Map<Text, T>, mark_of: fn(T) -> Mark) -> Text {
   if marks.is_empty() { return "no marks" }
-  marks.keys().sorted().map(pupil => "{pupil}={marks[pupil].name}").join(" ")
+  marks.keys().sorted().map(pupil => "{pupil}={mark_of(marks[pupil]).name}").join(" ")
 }
 
 expect verdict([:saved_twice]) == "BROKEN: the record saved two responses for one key\n"

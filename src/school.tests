@@ -17,7 +17,7 @@ test "the device learns of a conflict, whatever order the replies come in" {
   school.live_through(turns)
   shown = school.device_node.device
   expect shown.responses.values() == [:conflict(roll(1, "+ada"))]
-  expect shown.roll("4B").marks == marks("+ada")
+  expect shown.roll("4B") == roll(1, "+ada")
 }
 
 test "a held submission is accepted after the one ahead of it, whatever crashes" {
@@ -33,5 +33,5 @@ test "a held submission is accepted after the one ahead of it, whatever crashes"
   var school = School("room")
   school.live_through(turns)
   expect school.device_node.device.responses.values()
-    == [:accepted(roll(1, "-ada +ben")), :accepted(roll(2, "+ada +ben"))]
+    == [:accepted(roll(1, "-ada +ben")), :accepted(roll(2, "+ada +ben@1"))]
 }

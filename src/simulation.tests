@@ -114,7 +114,7 @@ test "of devices that submit from one revision at once, just one is accepted" (s
 
 test "a teacher's correction of her own roll is what's recorded" {
   history = calm_run([take_roll, :submit("room", "4B", marks("+ada"))])
-  expect history.record.roll("4B") == roll(2, "+ada +ben")
+  expect history.record.roll("4B") == roll(2, "+ada +ben@1")
 }
 
 test "a submission whose key was taken by other contents is reported as failed" {
@@ -216,7 +216,7 @@ test "left alone, a device has all that it saves accepted, in order" (
   for timed in history.events {
     if timed.event is :device_saved(name, :made(entered) | :held(entered, _)) {
       edit expected = latest.get_or_insert(name, Roll {})
-      expected = Roll { revision: expected.revision + 1, marks: entered.marks }
+      expected = roll(expected.revision + 1, mark_ada(entered.marks["ada"] == :present))
       expect response(history, name, entered.key.number) == :accepted(expected)
     }
   }
