@@ -2,6 +2,7 @@
 // of actions, which its host carries out in order, and a crash may cut that short.
 import ./order { is_kept, is_orderly }
 import ./protocol { Marks, Receipt, Reply, Request, RequestKey, Response, Roll, Submission }
+import ./resolving { Sifted }
 
 const first_wait = 1s
 pub const longest_wait = 30s
@@ -14,20 +15,41 @@ pub type Entry =
   // no crash can keep one of them and lose the other.
   | answered(Receipt, released: Submission?)
   | saw(roll_name: Text, Roll)
+  // Likewise, one entry both closes a roll's open submissions and enters what stands of them.
+  | resolved(Resolution, remainder: Entered?)
+
+pub data Resolution { roll_name: Text, closed: List<RequestKey>, left_out: Marks }
+
+// A new submission, and the one that it's held behind, if any.
+pub data Entered { submission: Submission, behind: RequestKey? }
+
+pub fn Entry.entered(self) -> Entered? {
+  match self {
+    :made(submission) => Entered { submission, behind: none }
+    :held(submission, ahead) => Entered { submission, behind: ahead }
+    :resolved(_, remainder) => remainder
+    :answered(_, _) | :saw(_, _) => none
+  }
+}
 
 // Returns the submission that may be sent once this entry is saved.
 pub fn Entry.ready(self) -> Submission? {
   match self {
     :made(submission) => submission
     :answered(_, released) => released
-    :held(_, _) | :saw(_, _) => none
+    :resolved(_, some(Entered { submission, behind: none })) => submission
+    :held(_, _) | :saw(_, _) | :resolved(_, _) => none
   }
 }
 
 // When the wait is over, the host passes this to `Device.retry`. A crash loses it.
 pub data Timer { key: RequestKey, wait: Duration }
 
-pub type Action = save(Entry) | send(Request) | set_timer(Timer)
+pub type Action =
+  | save(Entry)
+  | send(Request)
+  | set_timer(Timer)
+  | say_nothing_is_open(roll_name: Text)
 
 pub fn Action.saved(self) -> Entry? {
   if self is :save(entry) { entry } else { none }
@@ -41,6 +63,8 @@ pub type Device {
   pub readonly rolls: Map<Text, Roll> = Map(),  // The newest revision that it has seen of each.
   // Each roll's unanswered submissions, as they were entered. All but the first are held.
   pub readonly queues: Map<Text, Deque<Submission>> = Map(),
+  // Each roll's submissions that were turned away and aren't resolved yet, oldest first.
+  pub readonly open: Map<Text, List<RequestKey>> = Map(),
   last_number: Int = 0,
 }
   claim every key, _ in @submissions { key.number <= @last_number }
@@ -77,7 +101,8 @@ pub spec fn Device.agrees_with(self, journal: [Entry]) -> Bool {
 
   has_rolls = every name: Text { identical(@roll(name), newest_roll_in(journal, name)) }
   has_queues = every name: Text { identical(@queue(name), queue_in(journal, name)) }
-  has_submissions and has_responses and has_rolls and has_queues
+  has_open = every name: Text { identical(@open_keys(name), open_in(journal, name)) }
+  has_submissions and has_responses and has_rolls and has_queues and has_open
 }
 
 pub spec fn submission_in(journal: [Entry], key: RequestKey) -> Submission? {
@@ -104,9 +129,24 @@ pub spec fn queue_in(journal: [Entry], name: Str) -> [Submission] {
 
 pub spec fn queue_after(queue: [Submission], entry: Entry, name: Str) -> [Submission] {
   match entry {
-    :made(entered) | :held(entered, _) if entered.roll_name == name => queue + [entered]
+    :made(entered) | :held(entered, _) | :resolved(_, some(Entered { submission: entered, .. }))
+      if entered.roll_name == name => queue + [entered]
     :answered(receipt, _) if receipt.submission.roll_name == name and queue.size > 0 => queue[1..]
     else => queue
+  }
+}
+
+pub spec fn open_in(journal: [Entry], name: Str) -> [RequestKey] {
+  last = journal.last() else return []
+  open_after(open_in(journal[..journal.size - 1], name), last, name)
+}
+
+pub spec fn open_after(open: [RequestKey], entry: Entry, name: Str) -> [RequestKey] {
+  match entry {
+    :answered(Receipt { submission, response: :conflict(_) | :key_reused }, _)
+      if submission.roll_name == name => open + [submission.key]
+    :resolved(resolution, _) if resolution.roll_name == name => []
+    else => open
   }
 }
 
@@ -149,11 +189,24 @@ pub spec fn is_entered(entry: Entry, before: Device, after: Device) -> Bool {
     identical(after.queue(name), queue_after(before.queue(name), entry, name))
   }
 
-  after.name == before.name and has_submissions and has_responses and has_rolls and has_queues
+  has_open = every name: Text {
+    identical(after.open_keys(name), open_after(before.open_keys(name), entry, name))
+  }
+
+  after.name == before.name
+    and has_submissions
+    and has_responses
+    and has_rolls
+    and has_queues
+    and has_open
 }
 
 pub spec fn Device.queue(self, name: Str) -> [Submission] {
   if @queues.get(name) is some(queue) { queue.items() } else { [] }
+}
+
+pub spec fn Device.open_keys(self, name: Str) -> [RequestKey] {
+  if @open.get(name) is some(keys) { keys } else { [] }
 }
 
 pub fn Device.roll(self, name: Str) -> Roll {
@@ -178,13 +231,31 @@ pub fn Device.submit(edit self, roll_name: Str, marks: Marks) -> List<Action> {
   claim only_learns(old self, self)
   claim is_orderly(self)
 
+  Entered { submission, behind } = @next_submission(roll_name, marks)
+  @commit(if behind is some(ahead) { :held(submission, ahead) } else { :made(submission) })
+}
+
+fn Device.next_submission(self, roll_name: Str, marks: Marks) -> Entered {
   key = RequestKey { device: @name, number: @last_number + 1 }
   submission = Submission { key, roll_name, seen_revision: @roll(roll_name).revision, marks }
-  if @queues.get(roll_name)?.last() is some(ahead) {
-    @commit(:held(submission, ahead.key))
+  Entered { submission, behind: @queues.get(roll_name)?.last()?.key }
+}
+
+// Closes the roll's open submissions, and submits what still stands of them.
+pub fn Device.resolve(edit self, roll_name: Str) -> List<Action> {
+  proved require is_orderly(self)
+  claim only_learns(old self, self)
+  claim is_orderly(self)
+
+  closed = @open.get(roll_name) else return [:say_nothing_is_open(roll_name)]
+  Sifted { standing, left_out } = resolving.sift(self, roll_name, @roll(roll_name))
+  remainder: Entered? = if standing.is_empty() {
+    none
   } else {
-    @commit(:made(submission))
+    @next_submission(roll_name, standing)
   }
+
+  @commit(:resolved(Resolution { roll_name, closed, left_out }, remainder))
 }
 
 // It has the user's marks, a new key and the revision last seen. It's held just if the roll has an
@@ -255,7 +326,7 @@ pub fn Device.resume(self) -> List<Action> {
         identical(@submissions.get(sent.key), some(sent)) and not @responses.has(sent.key)
       }
       :set_timer(_) => true
-      :send(:look(_)) | :save(_) => false
+      :send(:look(_)) | :save(_) | :say_nothing_is_open(_) => false
     }
   }
 
@@ -397,7 +468,8 @@ pub spec fn knows_the_same(before: Device, after: Device) -> Bool {
 
   has_rolls = every name: Text { identical(after.roll(name), before.roll(name)) }
   has_queues = every name: Text { identical(after.queue(name), before.queue(name)) }
-  after.name == before.name and has_keys and has_rolls and has_queues
+  has_open = every name: Text { identical(after.open_keys(name), before.open_keys(name)) }
+  after.name == before.name and has_keys and has_rolls and has_queues and has_open
 }
 
 // Returns none for a reply that's repeated or outdated, or is about some other use of a key.
@@ -446,17 +518,26 @@ fn Device.enter(edit self, entry: Entry) {
   }
 
   match entry {
-    :made(submission) | :held(submission, _) => {
-      @last_number = max(@last_number, submission.key.number)
-      @queues.get_or_insert(submission.roll_name, Deque()).push_back(submission)
-    }
+    :made(submission) | :held(submission, _) => @enqueue(submission)
     :answered(Receipt { submission, response }, _) => {
       @responses[submission.key] = response
       if edit @queues.get(submission.roll_name) is some(queue) { queue.pop_front() }
       if response is :accepted(roll) | :conflict(roll) { @see(submission.roll_name, roll) }
+      if response is :conflict(_) | :key_reused {
+        @open.get_or_insert(submission.roll_name, []).push(submission.key)
+      }
     }
     :saw(name, roll) => @see(name, roll)
+    :resolved(resolution, remainder) => {
+      @open.swap_remove(resolution.roll_name)
+      if remainder is some(entered) { @enqueue(entered.submission) }
+    }
   }
+}
+
+fn Device.enqueue(edit self, submission: Submission) {
+  @last_number = max(@last_number, submission.key.number)
+  @queues.get_or_insert(submission.roll_name, Deque()).push_back(submission)
 }
 
 // The response to a retry may hold a roll that's older than one the device has seen since.

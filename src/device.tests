@@ -107,3 +107,75 @@ test "a held submission isn't sent, and no reply settles it" {
   expect device.receive(receipt(correction, :accepted(roll(1, "+ada")))) == []
   expect device == holding_correction()
 }
+
+// The morning roll has been turned away, and the device shows the office's mark.
+fn after_conflict(office_mark: Str) -> Device {
+  var device = after_morning_roll()
+  _ = device.receive(receipt(morning, :conflict(roll(1, office_mark))))
+  device
+}
+
+// The save that closes the room's submissions with these numbers.
+fn closing(numbers: [Int], left_out: Str, remainder: Entered?) -> Action {
+  closed = numbers.map(number => RequestKey { device: "room", number })
+  :save(:resolved(Resolution { roll_name: "4B", closed, left_out: marks(left_out) }, remainder))
+}
+
+fn not_held(made: Submission) -> Entered { Entered { submission: made, behind: none } }
+
+test "resolving submits all but the pupils that were named since, and then nothing is open" {
+  var device = after_conflict(each("+ada", "-ada"))
+  rest = submission("room", 2, 1, "+ben")
+  expect device.resolve("4B") == [
+    closing([1], "-ada", not_held(rest)),
+    :send(:submit(rest)),
+    :set_timer(Timer { key: rest.key, wait: 1s }),
+  ]
+  expect device.resolve("4B") == [:say_nothing_is_open("4B")]
+}
+
+test "only a conflict or a failed key opens a submission, and only for its own roll" {
+  response: Response? =
+    each(none, :accepted(roll(1, "-ada +ben")), :conflict(roll(1, "+cy")), :key_reused)
+  var device = after_morning_roll()
+  if response is some(answer) { _ = device.receive(receipt(morning, answer)) }
+  expect device.resolve("5C") == [:say_nothing_is_open("5C")]
+  expect (device.resolve("4B")[0] is :save(_)) == (response is some(:conflict(_) | :key_reused))
+}
+
+test "if no marks remain, resolving takes no key and sends nothing" {
+  var device = after_conflict("+ada +ben")
+  expect device.resolve("4B") == [closing([1], "-ada +ben", none)]
+  expect device.submit("4B", marks("+cy"))[0] == :save(:made(submission("room", 2, 1, "+cy")))
+}
+
+test "each pupil's latest mark is judged by the revision that its own submission carried" {
+  var device = after_conflict("+ada +ben")
+  again = submission("room", 2, 1, "-ben")
+  _ = device.submit("4B", again.marks)
+  _ = device.receive(receipt(again, :conflict(roll(2, "+ada@1 +ben@1 +cy"))))
+  expect device.resolve("4B")[0]
+    == closing([1, 2], "-ada", not_held(submission("room", 3, 2, "-ben")))
+}
+
+test "a mark gives way to the device's later one, whether that's accepted, unanswered or held" {
+  var device = after_conflict("+cy")
+  later = submission("room", 2, 1, "+ada")
+  _ = device.submit("4B", later.marks)
+  if each(true, false) {
+    _ = device.receive(receipt(later, :accepted(roll(2, "+ada +cy@1"))))
+    expect device.resolve("4B")[0]
+      == closing([1], "-ada", not_held(submission("room", 3, 2, "+ben")))
+  } else {
+    _ = device.submit("4B", marks("-ben"))
+    expect device.resolve("4B") == [closing([1], "-ada +ben", none)]
+  }
+}
+
+test "what remains is held if the roll has an unanswered submission" {
+  var device = after_conflict("+ada")
+  ahead = submission("room", 2, 1, "+cy")
+  _ = device.submit("4B", ahead.marks)
+  held = Entered { submission: submission("room", 3, 1, "+ben"), behind: ahead.key }
+  expect device.resolve("4B") == [closing([1], "-ada", held)]
+}

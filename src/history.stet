@@ -30,6 +30,7 @@ pub type Event =
   // The revision on a device's screen has changed. This is read from the device's memory, so it
   // doesn't depend on what the device saved.
   | showed(name: Text, roll_name: Text, revision: Int)
+  | had_nothing_open(name: Text, roll_name: Text)  // It was asked to resolve that roll.
   | crashed(Node, Crash)
   | restarted(Node)
   | went_offline(Node, Duration)

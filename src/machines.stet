@@ -88,6 +88,7 @@ pub type DeviceMachine { pub readonly device: Device, pub readonly journal: List
 
 pub type DeviceInput =
   | submit(roll_name: Text, Marks)
+  | resolve(roll_name: Text)
   | look(roll_name: Text)
   | reply(Reply)
   | timer(Timer)
@@ -126,7 +127,7 @@ pub fn DeviceMachine.receive(
   }
 
   // Nothing else changes what the device knows.
-  claim if input is not :submit(_, _) | :reply(_) or crash == :before_save {
+  claim if input is not :submit(_, _) | :resolve(_) | :reply(_) or crash == :before_save {
     device.knows_the_same(old @device, @device)
   }
 
@@ -154,6 +155,7 @@ pub fn DeviceMachine.receive(
 
   actions = match input {
     :submit(roll_name, marks) => @device.submit(roll_name, marks)
+    :resolve(roll_name) => @device.resolve(roll_name)
     :look(roll_name) => @device.look(roll_name)
     :reply(reply) => @device.receive(reply)
     :timer(timer) => @device.retry(timer)

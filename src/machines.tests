@@ -60,8 +60,21 @@ test "a device that crashes before saving a response asks again" {
   expect machine.receive(:resume, none).done[0] == :send(:submit(morning))
 }
 
+test "a crash leaves a resolution either whole or not begun" {
+  point = each(CrashPoint.before_save, :after_save)
+  var machine = DeviceMachine("room")
+  _ = machine.receive(:submit("4B", morning.marks), none)
+  conflict = Receipt { submission: morning, response: :conflict(roll(1, "+ada")) }
+  _ = machine.receive(:reply(:receipt(conflict)), :after_save)
+  expect machine.receive(:resolve("4B"), point).has_crashed
+  rest = device.Action.send(:submit(submission("room", 2, 1, "+ben")))
+  expect machine.receive(:resume, none).done.has(rest) == (point == :after_save)
+  expect machine.receive(:resolve("4B"), none).done.has(rest) == (point == :before_save)
+}
+
 type Prompt =
   | submit(Marks)
+  | resolve
   | answer(which: u8, Response)
   | show(revision: u8, protocol.RecordedMarks)
 
@@ -71,6 +84,7 @@ test "a restart never changes what a device knows" (prompts: List<(Prompt, Crash
     made = machine.device.submissions.values()
     input: DeviceInput = match prompt {
       :submit(entered) => :submit("4B", entered)
+      :resolve => :resolve("4B")
       :answer(_, _) if made.is_empty() => :resume
       :answer(which, response) => {
         :reply(:receipt(Receipt { submission: made[Int(which) % made.size], response }))

@@ -82,7 +82,7 @@ fn run_day(seed: Int, rates: Rates) -> History {
 fn print_run(history: History) -> Bool {
   violations = audit.violations(history)
   io.with_stdout(add => {
-    for timed in history.events { add(report.trace_line(timed)) }
+    for timed in history.events { add(report.trace_lines(timed)) }
     add("\n{report.official_rolls(history)}{report.verdict(violations)}")
   })
 

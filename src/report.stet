@@ -7,9 +7,19 @@ import ./protocol { Mark, Marks, Receipt, RequestKey, Response, Roll, Submission
 import ./tally { Incident, Tally }
 
 // A line such as "   1:02.020  record  gets room#1", or nothing for an event that's only audited.
-pub fn trace_line(timed: TimedEvent) -> Text {
+// A resolution has a second line if it enters a submission.
+pub fn trace_lines(timed: TimedEvent) -> Text {
   (node, deed) = describe_event(timed.event) else return ""
-  ms = timed.at.ms()
+  var lines = trace_line(timed.at, node, deed)
+  if timed.event is :device_saved(_, :resolved(_, some(remainder))) {
+    lines.add(trace_line(timed.at, node, describe_entered(remainder.submission, remainder.behind)))
+  }
+
+  lines
+}
+
+fn trace_line(at: Duration, node: Node, deed: Str) -> Text {
+  ms = at.ms()
   clock = "{ms / 60_000}:{(ms / 1000 % 60).zero_pad(2)}.{(ms % 1000).zero_pad(3)}"
   "{clock.pad_start(10)}  {node.text().pad_end(6)}  {deed}\n"
 }
@@ -45,6 +55,7 @@ fn describe_event(event: Event) -> (Node, Text)? {
     :record_saved(receipt) => (:record, "saves {describe_receipt(receipt)}")
     :device_saved(name, entry) => (:device(name), describe_entry(entry))
     :showed(_, _, _) => none  // The trace already says what the device learns.
+    :had_nothing_open(name, roll_name) => (:device(name), "has nothing to resolve for {roll_name}")
     :crashed(node, crash) => (node, "crashes{describe_point(crash)}")
     :restarted(node) => (node, "restarts")
     :went_offline(node, span) => (node, "goes offline for {span}")
@@ -70,14 +81,21 @@ fn describe_fate(travel_times: [Duration]) -> Text {
 
 fn describe_entry(entry: Entry) -> Text {
   match entry {
-    :made(submission) => "saves {describe_submission(submission)}"
-    :held(held, ahead) => {
-      contents = "{held.roll_name}: {describe_marks(held.marks)}"
-      "holds {describe_key(held.key)} ({contents}) behind {describe_key(ahead)}"
-    }
+    :made(submission) => describe_entered(submission, none)
+    :held(held, ahead) => describe_entered(held, ahead)
     :answered(receipt, _) => "learns {describe_receipt(receipt)}"
     :saw(name, roll) => "learns {name} {describe_roll(roll)}"
+    :resolved(resolution, _) => {
+      keys = resolution.closed.map(describe_key).join(" ")
+      "resolves {keys}, leaving out {describe_marks(resolution.left_out)}"
+    }
   }
+}
+
+fn describe_entered(submission: Submission, behind: RequestKey?) -> Text {
+  ahead = behind else return "saves {describe_submission(submission)}"
+  contents = "{submission.roll_name}: {describe_marks(submission.marks)}"
+  "holds {describe_key(submission.key)} ({contents}) behind {describe_key(ahead)}"
 }
 
 fn describe_point(crash: Crash) -> Str {
