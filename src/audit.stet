@@ -81,12 +81,12 @@ type Model {
 fn Model.follow(edit self, position: Int, event: Event) {
   @check_due(event)
   match event {
-    :device_saved(name, :made(submission)) => {
-      @check_entered(position, name, submission, none)
-      @made[submission.key] = Placed { submission, position }
-    }
+    :device_saved(name, :made(submission)) => @check_entered(position, name, submission, none)
     :device_saved(name, :held(held, ahead)) => @check_entered(position, name, held, ahead)
     :device_saved(name, :answered(receipt, released)) => @check_answer(name, receipt, released)
+    :device_saved(name, :resolved(_, some(remainder))) => {
+      @check_entered(position, name, remainder.submission, remainder.behind)
+    }
     :restarted(:device(name)) => @due = Deque.of(@being_sent_by(name))
     :misbehaved(_) => @is_injecting = true
     :sent(:from_device(name, :submit(submission)), _) => {
@@ -127,6 +127,7 @@ fn Model.check_entered(
   @check_taken_in(view)
   @keys.add(submission.key)
   @queue(name, submission.roll_name).push_back(Placed { submission, position })
+  if held_behind is none { @made[submission.key] = Placed { submission, position } }
 }
 
 fn Model.check_sent(edit self, name: Str, submission: Submission) {

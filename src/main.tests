@@ -140,3 +140,12 @@ test "a script that misspells a node plays nothing, and exits with 2" with scena
       == CommandResult { exit_code: 2, stderr: "rollcall: line 2: {problem}\n" }
   })
 }
+
+test "a script that misspells a resolve's device plays nothing, and exits with 2" with scenarios {
+  with_tool(() => {
+    problem = "expected the device of a submit, look or inject step, but found rooom"
+    story = "submit room 4B ada=absent\nresolve room 4B\nresolve rooom 4B\n"
+    expect run_command("play -", input: story)
+      == CommandResult { exit_code: 2, stderr: "rollcall: line 3: {problem}\n" }
+  })
+}

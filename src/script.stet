@@ -12,8 +12,9 @@ const byte_order_mark = "\u{feff}"  // Some editors begin a file with this.
 
 pub table Problem  | message: Str {
   not_utf8         | "the line isn't UTF-8"
-  unknown_step     | "expected submit, look, inject, lose, delay, repeat, offline, crash or wait"
+  unknown_step     | "expected submit, look, inject, resolve, lose, delay, repeat, offline, crash or wait"
   submit_usage     | "expected submit DEVICE ROLL PUPIL=MARK..."
+  resolve_usage    | "expected resolve DEVICE ROLL"
   look_usage       | "expected look DEVICE ROLL"
   inject_usage     | "expected inject DEVICE NUMBER ROLL REVISION PUPIL=MARK..."
   lose_usage       | "expected lose NODE"
@@ -27,6 +28,7 @@ pub table Problem  | message: Str {
   bad_number       | "expected a whole number from 0 to 2^63 - 1"
   bad_span         | "expected a time from 0s to 24h, such as 250ms or 1m30s"
   unknown_node     | "expected record, or the device of a submit, look or inject step"
+  unknown_device   | "expected the device of a submit, look or inject step"
 }
 
 pub data BadLine { number: Int, problem: Problem, found: Text? = none }
@@ -54,12 +56,17 @@ fn tidied(script: [u8]) -> List<u8> {
   (script.strip_prefix(byte_order_mark) else script).replace("\r\n", "\n").replace("\r", "\n")
 }
 
-// A fault for a device that does nothing would test nothing, so its name is taken to be misspelt.
+// A fault or a resolve for a device that does nothing else would test nothing, so its name is taken
+// to be misspelt.
 fn check_nodes(lines: [Line]) {
   devices = Set.of(lines.filter_map(line => acting_device(line.step)))
   for line in lines {
     if faulted_node(line.step) is some(:device(name)) and not devices.has(name) {
       fail BadLine { number: line.number, problem: :unknown_node, found: name }
+    }
+
+    if line.step is :resolve(name, _) and not devices.has(name) {
+      fail BadLine { number: line.number, problem: :unknown_device, found: name }
     }
   }
 }
@@ -68,14 +75,14 @@ fn acting_device(step: Step) -> Text? {
   match step {
     :submit(name, _, _) | :look(name, _) => name
     :inject(submission) => submission.key.device
-    :mishap(_, _) | :offline(_, _) | :crash(_, _) | :wait(_) => none
+    :resolve(_, _) | :mishap(_, _) | :offline(_, _) | :crash(_, _) | :wait(_) => none
   }
 }
 
 fn faulted_node(step: Step) -> Node? {
   match step {
     :mishap(node, _) | :offline(node, _) | :crash(node, _) => node
-    :submit(_, _, _) | :look(_, _) | :inject(_) | :wait(_) => none
+    :submit(_, _, _) | :resolve(_, _) | :look(_, _) | :inject(_) | :wait(_) => none
   }
 }
 
@@ -92,6 +99,10 @@ fn parse_step(verb: Str, words: [Str]) -> Step {
     "submit" => {
       [device, roll, _, ..] = words else fail Problem.submit_usage
       :submit(parse_device(device), parse_name(roll), parse_marks(words[2..]))
+    }
+    "resolve" => {
+      [device, roll] = words else fail Problem.resolve_usage
+      :resolve(parse_device(device), parse_name(roll))
     }
     "look" => {
       [device, roll] = words else fail Problem.look_usage

@@ -7,6 +7,7 @@ test "it reads every kind of step" {
     # Comments and blank lines are skipped.
 
     submit room 4B ada=absent zoë=present  # So is this.
+    resolve room 4B
     look room 4B\r
     inject room 2 4B 7 ada=present
     lose record
@@ -20,6 +21,7 @@ test "it reads every kind of step" {
     """
   expected: List<Step> = [
     :submit("room", "4B", marks("-ada +zoë")),
+    :resolve("room", "4B"),
     :look("room", "4B"),
     :inject(submission("room", 2, 7, "+ada")),
     :mishap(:record, :lose),
@@ -55,6 +57,10 @@ test problem_in {
   "submit room 4B ada=late"               => :bad_mark
   "submit room 4B =absent"                => :bad_name
   "submit room 4B ada=absent ada=present" => :repeated_pupil
+  "resolve room"                          => :resolve_usage
+  "resolve room 4B ada=absent"            => :resolve_usage
+  "resolve record 4B"                     => :record_as_device
+  "resolve room 4B"                       => :unknown_device
   "look room"                             => :look_usage
   "look ro\u{1b}om 4B"                    => :bad_name
   "inject room 1 4B 0"                    => :inject_usage
@@ -135,22 +141,28 @@ table Fault   | verb: Str | rest: Str {
 }
 
 // A fault with no name is the record's.
-type NodeLine = deed(Deed, SampleName) | fault(Fault, SampleName?) | comment(SampleName)
+type NodeLine =
+  | deed(Deed, SampleName)
+  | fault(Fault, SampleName?)
+  | resolve(SampleName)
+  | comment(SampleName)
 
 fn NodeLine.words(self) -> Text {
   match self {
     :deed(deed, name) => "{deed.verb} {name.word} {deed.rest}"
     :fault(fault, name) => "{fault.verb} {name?.word else "record"} {fault.rest}"
+    :resolve(name) => "resolve {name.word} x"
     :comment(name) => "# look {name.word} x"
   }
 }
 
-test "a script is refused at its first fault for a node that takes no part" (
+test "a script is refused at its first fault or resolve for a node that takes no part" (
   lines: List<NodeLine>,
 ) {
   script = lines.map(line => line.words()).join("\n")
   index = lines.find_where(line => {
-    line is :fault(_, some(name)) and not Deed.all.any(deed => lines.has(:deed(deed, name)))
+    line is :fault(_, some(name)) | :resolve(name)
+      and not Deed.all.any(deed => lines.has(:deed(deed, name)))
   })
 
   expect mistake_in(script)?.number == index.map(at => at + 1)

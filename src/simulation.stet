@@ -11,6 +11,7 @@ const rough_tail = 10m
 
 pub type Step =
   | submit(device: Text, roll_name: Text, Marks)
+  | resolve(device: Text, roll_name: Text)
   | look(device: Text, roll_name: Text)
   | inject(Submission)  // The key's device sends it once, outside its rules, as a faulty one might.
   | mishap(sender: Node, Mishap)
@@ -33,7 +34,8 @@ fn time_to_settle(steps: [Step]) -> Duration {
       :mishap(_, :delay(span) | :repeat(span)) | :offline(_, span) => span + device.longest_wait
       :mishap(_, :lose) => device.longest_wait
       :crash(_, crash) => crash.downtime + device.longest_wait
-      :submit(_, _, _) => faults.latency * 2  // It may hold up the next for a round trip.
+      // Each may hold up the next for a round trip.
+      :submit(_, _, _) | :resolve(_, _) => faults.latency * 2
       :look(_, _) | :inject(_) => 0s
     }
   }
@@ -87,6 +89,7 @@ fn World.follow(edit self, step: Step) {
 
   match step {
     :submit(name, roll_name, marks) => @run_device(name, :submit(roll_name, marks))
+    :resolve(name, roll_name) => @run_device(name, :resolve(roll_name))
     :look(name, roll_name) => @run_device(name, :look(roll_name))
     :inject(submission) => {
       @log(:misbehaved(:device(submission.key.device)))
@@ -106,7 +109,7 @@ fn World.follow(edit self, step: Step) {
 // Returns the node that has to be running for the step to happen.
 fn needed_node(step: Step) -> Node? {
   match step {
-    :submit(name, _, _) | :look(name, _) => :device(name)
+    :submit(name, _, _) | :resolve(name, _) | :look(name, _) => :device(name)
     :inject(submission) => :device(submission.key.device)
     :crash(node, crash) if crash.point is none => node
     :crash(_, _) | :mishap(_, _) | :offline(_, _) | :wait(_) => none

@@ -158,6 +158,7 @@ table Span | length: Duration {
 type Move =
   | submit(Actor, is_present: Bool)
   | submit_elsewhere(Actor)  // To a second roll.
+  | resolve(Actor)
   | look(Actor)
   | inject(Actor, number: Small, revision: Small, is_present: Bool)
   | lose(Actor?)
@@ -179,6 +180,7 @@ fn step_of(move: Move) -> Step {
   match move {
     :submit(actor, is_present) => :submit(actor.name, "4B", marks(mark_ada(is_present)))
     :submit_elsewhere(actor) => :submit(actor.name, "5C", marks("+ada"))
+    :resolve(actor) => :resolve(actor.name, "4B")
     :look(actor) => :look(actor.name, "4B")
     :inject(actor, number, revision, is_present) => {
       :inject(submission(actor.name, number, revision, mark_ada(is_present)))
@@ -200,6 +202,7 @@ test "every rule holds for any script" (moves: List<Move>, seed: Int, rates: Rat
 fn kept_apart(step: Step) -> Step? {
   match step {
     :submit(name, _, entered) => :submit(name, name, entered)
+    :resolve(name, _) => :resolve(name, name)
     :look(name, _) => :look(name, name)
     :inject(_) => none
     else => step
@@ -244,6 +247,7 @@ test "a crashed node is down for just its downtime" (moves: List<Move>, seed: In
 fn prompted_node(event: Event) -> Node? {
   match event {
     :received(message) => message.receiver()
+    :had_nothing_open(name, _) => :device(name)
     :restarted(:device(name)) | :sent(:from_device(name, :look(_)), _) => :device(name)
     else => none
   }

@@ -1,0 +1,33 @@
+  0:00.000  office  saves office#1 (4B from revision 0: ada=present)
+  0:00.000  office  sends office#1 (4B from revision 0: ada=present)
+  0:00.020  record  gets office#1 (4B from revision 0: ada=present)
+  0:00.020  record  saves office#1 accepted as revision 1: ada=present
+  0:00.020  record  tells office: office#1 accepted as revision 1
+  0:00.040  office  gets office#1 accepted as revision 1
+  0:00.040  office  learns office#1 accepted as revision 1: ada=present
+  0:01.000  room    saves room#1 (4B from revision 0: ada=absent ben=present)
+  0:01.000  room    sends room#1 (4B from revision 0: ada=absent ben=present)
+  0:01.020  record  gets room#1 (4B from revision 0: ada=absent ben=present)
+  0:01.020  record  saves room#1 in conflict with revision 1: ada=present
+  0:01.020  record  tells room: room#1 in conflict with revision 1
+  0:01.040  room    gets room#1 in conflict with revision 1
+  0:01.040  room    learns room#1 in conflict with revision 1: ada=present
+  0:02.000  room    has nothing to resolve for 5C
+  0:02.000  room    crashes before it can save
+  0:02.000  room    is down, so a step of the script is skipped
+  0:04.000  room    restarts
+  0:05.000  room    resolves room#1, leaving out ada=absent
+  0:05.000  room    saves room#2 (4B from revision 1: ben=present)
+  0:05.000  room    crashes just after saving
+  0:07.000  room    restarts
+  0:07.000  room    sends room#2 (4B from revision 1: ben=present)
+  0:07.020  record  gets room#2 (4B from revision 1: ben=present)
+  0:07.020  record  saves room#2 accepted as revision 2: ada=present ben=present
+  0:07.020  record  tells room: room#2 accepted as revision 2
+  0:07.040  room    gets room#2 accepted as revision 2
+  0:07.040  room    learns room#2 accepted as revision 2: ada=present ben=present
+  0:08.000  room    has nothing to resolve for 4B
+
+The official record:
+  4B at revision 2: ada=present ben=present
+Every rule held.
