@@ -83,7 +83,8 @@ fn print_run(history: History) -> Bool {
   violations = audit.violations(history)
   io.with_stdout(add => {
     for timed in history.events { add(report.trace_lines(timed)) }
-    add("\n{report.official_rolls(history)}{report.verdict(violations)}")
+    add("\n{report.official_rolls(history)}{report.still_to_resolve(history)}")
+    add(report.verdict(violations))
   })
 
   violations.is_empty()

@@ -4,6 +4,7 @@ import ./device { Entry }
 import ./faults { Crash, Node, latency }
 import ./history { Event, History, Message, TimedEvent }
 import ./protocol { Mark, Marks, Receipt, RequestKey, Response, Roll, Submission }
+import ./resolving
 import ./tally { Incident, Tally }
 
 // A line such as "   1:02.020  record  gets room#1", or nothing for an event that's only audited.
@@ -29,6 +30,14 @@ pub fn official_rolls(history: History) -> Text {
   if rolls.is_empty() { return "The official record is empty.\n" }
   lines = rolls.keys().sorted().map(name => "  {name} {describe_roll(rolls[name])}\n")
   "The official record:\n{lines.join("")}"
+}
+
+pub fn still_to_resolve(history: History) -> Text {
+  lines = resolving.still_to_resolve(history.devices, history.record).map(unresolved => {
+    "  {unresolved.device} {unresolved.roll_name}: {describe_marks(unresolved.marks)}\n"
+  })
+
+  if lines.is_empty() { "" } else { "Still to resolve:\n{lines.join("")}" }
 }
 
 pub fn totals(tally: Tally) -> Text {

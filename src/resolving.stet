@@ -1,6 +1,7 @@
 // Decides which marks of a device's turned-away submissions still stand.
 import ./device { Device }
 import ./protocol { Mark, Marks, RequestKey, Roll }
+import ./record { Record }
 
 // Each pupil's latest open mark is in just one of these.
 pub data Sifted { standing: Marks = Map(), left_out: Marks = Map() }
@@ -23,6 +24,24 @@ pub fn sift(device: Device, roll_name: Str, roll: Roll) -> Sifted {
   }
 
   sifted
+}
+
+// The marks that a device would submit by resolving a roll, if it were showing the official one.
+pub data Unresolved { device: Text, roll_name: Text, marks: Marks }
+
+// Sorted by device and then roll. Each has at least one mark.
+pub fn still_to_resolve(devices: [Device], record: Record) -> List<Unresolved> {
+  var found = List<Unresolved>()
+  for device in devices {
+    for roll_name, _ in device.open {
+      marks = sift(device, roll_name, record.roll(roll_name)).standing
+      if not marks.is_empty() {
+        found.push(Unresolved { device: device.name, roll_name, marks })
+      }
+    }
+  }
+
+  found.sorted_by(each => (each.device[..], each.roll_name[..]))
 }
 
 fn latest_marks(device: Device, keys: [RequestKey]) -> Map<Text, OpenMark> {

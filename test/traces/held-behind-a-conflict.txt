@@ -22,4 +22,6 @@
 
 The official record:
   4B at revision 1: ada=present
+Still to resolve:
+  room 4B: ben=present
 Every rule held.

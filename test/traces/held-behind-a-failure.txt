@@ -28,4 +28,6 @@
 The official record:
   4B at revision 2: ada=present
   5C at revision 1: dee=absent
+Still to resolve:
+  room 4B: ben=present
 Every rule held.
