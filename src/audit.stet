@@ -1,9 +1,9 @@
 // Checks a finished run against the rules, by following what was saved and sent with a plain model
 // of its own. Keep it apart from the nodes' code, or one slip could change both.
-import ./device { Device }
+import ./device { Device, Entered, Resolution }
 import ./history { Event, History }
 import ./protocol {
-  Receipt, RecordedMark, RecordedMarks, Reply, RequestKey, Response, Roll, Submission,
+  Marks, Receipt, RecordedMark, RecordedMarks, Reply, RequestKey, Response, Roll, Submission,
 }
 
 pub table Violation | message: Str {
@@ -31,6 +31,8 @@ pub table Violation | message: Str {
   answered_early    | "a device took a reply as the answer to a submission that it wasn't sending"
   not_sent_at_once  | "what an answer or a restart made due wasn't sent at once and in order"
   lost_to_itself    | "a submission was a conflict, though nobody else had changed the roll"
+  wrongly_closed    | "a resolve didn't close just the submissions that were open"
+  wrongly_resolved  | "a resolve didn't submit just the marks that still stood, and name the rest"
   never_settled     | "the nodes were still busy long after the last fault"
 }
 
@@ -68,6 +70,8 @@ type Model {
   made: Map<RequestKey, Placed> = Map(),  // Those that aren't held, as they have to be sent.
   answered: Set<RequestKey> = Set(),
   queues: Map<Text, Map<Text, Deque<Placed>>> = Map(),  // What's unanswered, by device and roll.
+  open: Map<View, List<Submission>> = Map(),
+  last_saved: Map<View, Map<Text, Int>> = Map(),  // The last key's number to name each pupil.
 
   shown: Map<View, Int> = Map(),         // The highest revision that has been on the screen.
   reached: Map<View, Int> = Map(),       // The highest that has come in a reply.
@@ -84,8 +88,11 @@ fn Model.follow(edit self, position: Int, event: Event) {
     :device_saved(name, :made(submission)) => @check_entered(position, name, submission, none)
     :device_saved(name, :held(held, ahead)) => @check_entered(position, name, held, ahead)
     :device_saved(name, :answered(receipt, released)) => @check_answer(name, receipt, released)
-    :device_saved(name, :resolved(_, some(remainder))) => {
-      @check_entered(position, name, remainder.submission, remainder.behind)
+    :device_saved(name, :resolved(resolution, remainder)) => {
+      @check_resolved(position, name, resolution, remainder)
+    }
+    :had_nothing_open(name, roll_name) => {
+      @demand(not @open.has(View { device: name, roll_name }), :wrongly_closed)
     }
     :restarted(:device(name)) => @due = Deque.of(@being_sent_by(name))
     :misbehaved(_) => @is_injecting = true
@@ -128,6 +135,47 @@ fn Model.check_entered(
   @keys.add(submission.key)
   @queue(name, submission.roll_name).push_back(Placed { submission, position })
   if held_behind is none { @made[submission.key] = Placed { submission, position } }
+  edit last_saved = @last_saved.get_or_insert(view, Map())
+  for pupil, _ in submission.marks { last_saved[pupil] = submission.key.number }
+}
+
+fn Model.check_resolved(
+  edit self,
+  position: Int,
+  name: Str,
+  resolution: Resolution,
+  remainder: Entered?,
+) {
+  view = View { device: name, roll_name: resolution.roll_name }
+  (standing, left_out) = @sift(view, @shown.get(view) else 0)
+  closed = @open.swap_remove(view)
+  @demand(closed?.map(open => open.key) == resolution.closed, :wrongly_closed)
+  @demand(resolution.left_out == left_out, :wrongly_resolved)
+  Entered { submission, behind } = remainder else {
+    @demand(standing.is_empty(), :wrongly_resolved)
+    return
+  }
+
+  is_right = submission.roll_name == view.roll_name and submission.marks == standing
+  @demand(is_right and not standing.is_empty(), :wrongly_resolved)
+  @check_entered(position, name, submission, behind)
+}
+
+// Returns the open marks that stand and those that are left out, going by the roll at `revision`.
+fn Model.sift(self, view: View, revision: Int) -> (Marks, Marks) {
+  var standing: Marks = Map(), left_out: Marks = Map()
+  submissions = @open.get(view) else return (standing, left_out)
+  roll = @versions.get(view.roll_name)?.get(revision - 1) else Roll {}
+  for open in submissions.reversed() {
+    for pupil, mark in open.marks {
+      if standing.has(pupil) or left_out.has(pupil) { continue }
+      is_named = (roll.marks.get(pupil)?.named_at else 0) > open.seen_revision
+      is_last = @last_saved.get(view)?.get(pupil) == open.key.number
+      if is_last and not is_named { standing[pupil] = mark } else { left_out[pupil] = mark }
+    }
+  }
+
+  (standing, left_out)
 }
 
 fn Model.check_sent(edit self, name: Str, submission: Submission) {
@@ -143,7 +191,11 @@ fn Model.check_answer(edit self, name: Str, receipt: Receipt, released: Submissi
   @demand(@true_answer(receipt.submission) == receipt.response, :wrong_answer)
   @answered.add(receipt.submission.key)
   view = View { device: name, roll_name: receipt.submission.roll_name }
-  if receipt.response is :accepted(roll) { @own_accepted[view] = roll.revision }
+  match receipt.response {
+    :accepted(roll) => @own_accepted[view] = roll.revision
+    :conflict(_) | :key_reused => @open.get_or_insert(view, []).push(receipt.submission)
+  }
+
   next = @release_next(view)
   @demand(released == next, :wrongly_released)
   if next is some(submission) { @due.push_back(submission) }

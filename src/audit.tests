@@ -221,6 +221,67 @@ test "it notices a restart that doesn't send what isn't held, in the order of th
   expect found.has(:not_sent_at_once) == (sent != [second, other])
 }
 
+// The room has seen revision 1, and is turned away for the desk's mark, which it now shows.
+const turned_away = submission("room", 2, 1, "-ada +cy")
+
+const opening: List<Event> = [
+  :device_saved("room", :made(turned_away)),
+  learning(turned_away, :conflict(roll(2, "+ada +ben@1")), none),
+  :showed("room", "4B", 2),
+]
+
+fn resolving_to(numbers: [Int], left_out: Str, rest: Submission?) -> Event {
+  closed = numbers.map(number => RequestKey { device: "room", number })
+  resolution = Resolution { roll_name: "4B", closed, left_out: marks(left_out) }
+  remainder = rest.map(made => Entered { submission: made, behind: none })
+  :device_saved("room", :resolved(resolution, remainder))
+}
+
+test "it notices a resolve that closes anything but what's open" {
+  numbers: List<Int> = each([2], [], [1, 2], [2, 2])
+  closing = resolving_to(numbers, "-ada", submission("room", 3, 2, "+cy"))
+  expect found_after_all(opening + [closing]).has(:wrongly_closed) == (numbers != [2])
+  expect found_after_all(opening + [closing, closing]).has(:wrongly_closed)
+  expect found_after(resolving_to([], "", none)) == [:wrongly_closed]
+}
+
+test "it notices a device that has forgotten what's open" {
+  (name, roll_name) = (each("room", "desk"), each("4B", "5C"))
+  expect found_after_all(opening + [:had_nothing_open(name, roll_name)]).has(:wrongly_closed)
+    == (name == "room" and roll_name == "4B")
+}
+
+test "it notices a resolve that submits or leaves out the wrong marks" {
+  left_out = each("-ada", "", "-ada +cy")
+  right = submission("room", 3, 2, "+cy")
+  rest: Submission? = each(
+    right,
+    none,
+    submission("room", 3, 2, "-cy"),
+    submission("room", 3, 2, "-ada +cy"),
+    Submission { ..right, roll_name: "5C" },
+  )
+  expect found_after_all(opening + [resolving_to([2], left_out, rest)]).has(:wrongly_resolved)
+    == (left_out != "-ada" or rest != right)
+}
+
+test "it notices a resolve that ignores a later mark, or takes a key for no marks" {
+  later = Event.device_saved("room", :made(submission("room", 3, 2, "-cy")))
+  (left_out, rest): (Str, Submission?) = each(
+    ("-ada +cy", none),
+    ("-ada +cy", submission("room", 4, 2, "")),
+    ("-ada", submission("room", 4, 2, "+cy")),
+  )
+  found = found_after_all(opening + [later, resolving_to([2], left_out, rest)])
+  expect found.has(:wrongly_resolved) == (rest is not none)
+}
+
+test "what remains of a resolve is audited as any other submission is" {
+  stale = submission("room", 2, 1, "+cy")
+  found = found_after_all(opening + [resolving_to([2], "-ada", stale)])
+  expect found.has(:key_made_twice) and found.has(:wrong_basis)
+}
+
 test "it notices a run that had to be stopped" {
   expect violations(History { ..good_run(), has_settled: false }) == [:never_settled]
 }
