@@ -3,8 +3,9 @@
 import ./device { Device, Entered, Resolution }
 import ./history { Event, History }
 import ./protocol {
-  Marks, Receipt, RecordedMark, RecordedMarks, Reply, RequestKey, Response, Roll, Submission,
+  Mark, Marks, Receipt, RecordedMark, RecordedMarks, Reply, RequestKey, Response, Roll, Submission,
 }
+import ./resolving { Unresolved }
 
 pub table Violation | message: Str {
   saved_twice       | "the record saved two responses for one key"
@@ -33,6 +34,9 @@ pub table Violation | message: Str {
   lost_to_itself    | "a submission was a conflict, though nobody else had changed the roll"
   wrongly_closed    | "a resolve didn't close just the submissions that were open"
   wrongly_resolved  | "a resolve didn't submit just the marks that still stood, and name the rest"
+  undid_newer_mark  | "a resolved mark overwrote a later one, or one that its device hadn't shown"
+  wrongly_listed    | "the ending doesn't list just the marks that are still to resolve"
+  went_missing      | "a device's latest mark wasn't accepted, beaten or listed as still to resolve"
   never_settled     | "the nodes were still busy long after the last fault"
 }
 
@@ -61,12 +65,20 @@ data Placed { submission: Submission, position: Int }
 // One roll on one device.
 data View { device: Text, roll_name: Text }
 
+// When a mark was first entered: the number of its key then, and the revision on the screen.
+data Origin { number: Int, shown: Int }
+
+// The last accepted submission to name a pupil, and the revision that it made.
+data Naming { key: RequestKey, revision: Int }
+
 type Model {
   versions: Map<Text, List<Roll>> = Map(),  // Each roll at revision 1, 2 and so on.
   receipts: Map<RequestKey, Receipt> = Map(),
-  last_accepted: Map<Text, Placed> = Map(),  // For each roll.
+  last_accepted: Map<Text, Placed> = Map(),          // For each roll.
+  last_named: Map<Text, Map<Text, Naming>> = Map(),  // By roll and pupil.
 
-  keys: Set<RequestKey> = Set(),          // Those of all that the devices have saved.
+  origins: Map<RequestKey, Origin> = Map(),  // For all that the devices have saved.
+  resolved_origins: Map<RequestKey, Map<Text, Origin>> = Map(),  // For marks that are older.
   made: Map<RequestKey, Placed> = Map(),  // Those that aren't held, as they have to be sent.
   answered: Set<RequestKey> = Set(),
   queues: Map<Text, Map<Text, Deque<Placed>>> = Map(),  // What's unanswered, by device and roll.
@@ -129,10 +141,14 @@ fn Model.check_entered(
   view = View { device: name, roll_name: submission.roll_name }
   ahead = @queue(name, submission.roll_name).last()?.submission.key
   @demand(held_behind == ahead, :wrongly_held)
-  @demand(not @keys.has(submission.key), :key_made_twice)
+  @demand(not @origins.has(submission.key), :key_made_twice)
   @demand(submission.seen_revision == (@shown.get(view) else 0), :wrong_basis)
   @check_taken_in(view)
-  @keys.add(submission.key)
+  @origins[submission.key] = Origin {
+    number: submission.key.number,
+    shown: @shown.get(view) else 0,
+  }
+
   @queue(name, submission.roll_name).push_back(Placed { submission, position })
   if held_behind is none { @made[submission.key] = Placed { submission, position } }
   edit last_saved = @last_saved.get_or_insert(view, Map())
@@ -159,6 +175,22 @@ fn Model.check_resolved(
   is_right = submission.roll_name == view.roll_name and submission.marks == standing
   @demand(is_right and not standing.is_empty(), :wrongly_resolved)
   @check_entered(position, name, submission, behind)
+  if closed is some(sources) { @inherit_origins(submission.key, sources) }
+}
+
+fn Model.inherit_origins(edit self, key: RequestKey, closed: [Submission]) {
+  var origins = Map<Text, Origin>()
+  for source in closed {
+    for pupil, _ in source.marks {
+      if @origin_of(source.key, pupil) is some(origin) { origins[pupil] = origin }
+    }
+  }
+
+  @resolved_origins[key] = origins
+}
+
+fn Model.origin_of(self, key: RequestKey, pupil: Str) -> Origin? {
+  @resolved_origins.get(key)?.get(pupil) else @origins.get(key)
 }
 
 // Returns the open marks that stand and those that are left out, going by the roll at `revision`.
@@ -242,11 +274,19 @@ fn Model.check_save(edit self, position: Int, receipt: Receipt) {
   @receipts[submission.key] = receipt
   if @made.get(submission.key) is some(made) and made.submission == submission {
     @check_harm(made, receipt.response)
+    if receipt.response is :accepted(_) and @resolved_origins.has(submission.key) {
+      is_harmless = submission.marks.all((pupil, _) => @may_overwrite(submission, pupil))
+      @demand(is_harmless, :undid_newer_mark)
+    }
   }
 
   :accepted(roll) = receipt.response else return
   @last_accepted[name] = Placed { submission, position }
   @versions.get_or_insert(name, []).push(roll)
+  edit last_named = @last_named.get_or_insert(name, Map())
+  for pupil, _ in submission.marks {
+    last_named[pupil] = Naming { key: submission.key, revision: roll.revision }
+  }
 }
 
 // This goes by who did what, and in what order, so it would catch a flaw in the revisions
@@ -260,6 +300,17 @@ fn Model.check_harm(edit self, made: Placed, response: Response) {
     :conflict(_) => @demand(not is_own, :lost_to_itself)
     :key_reused => {}
   }
+}
+
+// However often a mark has been resolved, this goes by when it was first entered. The pupil's last
+// mark has to have been on the screen then, or else be an earlier one of the device's own.
+fn Model.may_overwrite(self, resolved: Submission, pupil: Str) -> Bool {
+  last = @last_named.get(resolved.roll_name)?.get(pupil) else return true
+  origin = @origin_of(resolved.key, pupil) else return false
+  last.revision <= origin.shown
+    or (@is_own(resolved.key.device, last.key)
+      and @origin_of(last.key, pupil) is some(other)
+      and other.number < origin.number)
 }
 
 fn fair_response(current: Roll, submission: Submission) -> Response {
@@ -305,6 +356,43 @@ fn Model.check_ending(edit self, history: History) {
 
   for view in @reached.keys() { @check_taken_in(view) }
   for device in history.devices { @demand(@has_held_all_rolls_of(device), :invented_roll) }
+  @check_unresolved(history.unresolved)
+}
+
+fn Model.check_unresolved(edit self, unresolved: [Unresolved]) {
+  listed = Map.of(
+    unresolved,
+    line => (View { device: line.device, roll_name: line.roll_name }, line.marks),
+  )
+  var expected = Map<View, Marks>()
+  for view, _ in @open {
+    (standing, _) = @sift(view, @current(view.roll_name).revision)
+    if not standing.is_empty() { expected[view] = standing }
+  }
+
+  @demand(listed == expected and listed.size == unresolved.size, :wrongly_listed)
+
+  // This doesn't go by what's open, so it would catch a flaw in the rules for resolving themselves.
+  is_all_there = @last_saved.all((view, numbers) => {
+    numbers.all((pupil, number) => @is_accounted_for(view, pupil, number, listed.get(view)))
+  })
+
+  @demand(is_all_there, :went_missing)
+}
+
+// The pupil's mark under the key with this number is listed or is the official one, or else
+// somebody else has marked the pupil in a revision that wasn't shown when it was first entered.
+fn Model.is_accounted_for(self, view: View, pupil: Str, number: Int, listed: Marks?) -> Bool {
+  key = RequestKey { device: view.device, number }
+  if listed?.get(pupil) is some(mark) { return @made.get(key)?.submission.marks.get(pupil) == mark }
+  last = @last_named.get(view.roll_name)?.get(pupil) else return false
+  if @is_own(view.device, last.key) { return last.key == key }
+  @origin_of(key, pupil) is some(origin) and last.revision > origin.shown
+}
+
+// What the record holds under this key is the device's own submission, and not an injected one.
+fn Model.is_own(self, name: Str, key: RequestKey) -> Bool {
+  @receipts.get(key) is some(receipt) and @has_made(name, receipt.submission)
 }
 
 fn Model.has_made(self, name: Str, submission: Submission) -> Bool {

@@ -82,8 +82,9 @@ test "it notices a record that has forgotten its rolls" {
 
 test "it notices faulty devices" {
   expect found_after(:device_saved("room", :made(submission("room", 1, 1, "+cy"))))
-    == [:key_made_twice, :wrong_answer]
-  expect found_after(:device_saved("room", :made(submission("room", 2, 1, "+cy")))) == [:unanswered]
+    == [:key_made_twice, :wrong_answer, :went_missing]
+  expect found_after(:device_saved("room", :made(submission("room", 2, 1, "+cy"))))
+    == [:unanswered, :went_missing]
 
   var history = good_run()
   history.devices.push(Device.recover("lab", [:saw("4B", roll(2, "-ada"))]))
@@ -106,7 +107,8 @@ test "it notices a device that ends on an older roll than it had shown" {
 test "it notices a submission from any revision but the one that its device last saw" {
   // The room has seen revision 1, though the record is at 2.
   forged = submission("room", 2, each(0, 2), "+cy")
-  expect found_after(:device_saved("room", :made(forged))) == [:wrong_basis, :unanswered]
+  expect found_after(:device_saved("room", :made(forged)))
+    == [:wrong_basis, :unanswered, :went_missing]
 }
 
 const news = Event.received(:to_device("room", :roll("4B", roll(2, "+ada +ben@1"))))
@@ -174,17 +176,20 @@ fn learning(answered: Submission, response: Response, released: Submission?) -> 
 }
 
 test "it notices a submission that's held wrongly, or isn't held" {
-  expect found_after_all(holding) == [:unanswered]
-  expect found_after(:device_saved("room", :held(second, morning.key))) == [:wrongly_held]
+  expect found_after_all(holding) == [:unanswered, :went_missing]
+  expect found_after(:device_saved("room", :held(second, morning.key)))
+    == [:wrongly_held, :went_missing]
   fourth = submission("room", 4, 1, "+cy")
   entry = each(device.Entry.made(fourth), :held(fourth, second.key))
-  expect found_after_all(holding + [:device_saved("room", entry)]) == [:wrongly_held, :unanswered]
+  expect found_after_all(holding + [:device_saved("room", entry)])
+    == [:wrongly_held, :unanswered, :went_missing]
 }
 
 test "it notices a held submission that shares a key, or is sent or settled" {
   expect found_after_all(holding + [:device_saved("room", :held(third, third.key))])
-    == [:key_made_twice, :unanswered]
-  expect found_after_all(holding + [sending(third)]) == [:sent_unsaved, :out_of_turn, :unanswered]
+    == [:key_made_twice, :unanswered, :went_missing]
+  expect found_after_all(holding + [sending(third)])
+    == [:sent_unsaved, :out_of_turn, :unanswered, :went_missing]
   expect found_after_all(holding + [learning(third, :key_reused, none)]).has(:answered_early)
 }
 
@@ -280,6 +285,87 @@ test "what remains of a resolve is audited as any other submission is" {
   stale = submission("room", 2, 1, "+cy")
   found = found_after_all(opening + [resolving_to([2], "-ada", stale)])
   expect found.has(:key_made_twice) and found.has(:wrong_basis)
+}
+
+fn accepting(made: Submission) -> Event { save(made, :accepted(roll(made.seen_revision + 1, ""))) }
+
+test "it notices a resolved mark that overwrites one that wasn't shown when it was first entered" {
+  text = each("+cy", "-ada +cy")
+  rest = submission("room", 3, 2, text)
+  found = found_after_all(opening + [resolving_to([2], "", rest), accepting(rest)])
+  expect found.has(:undid_newer_mark) == (text != "+cy")
+}
+
+test "it goes by when a mark was first entered, even if it has been resolved twice" {
+  (once, twice) = (submission("room", 3, 2, "-ada"), submission("room", 4, 2, "-ada"))
+  found = found_after_all(
+    opening + [
+      resolving_to([2], "", once),
+      learning(once, :key_reused, none),
+      resolving_to([3], "", twice),
+      accepting(twice),
+    ]
+  )
+  expect found.has(:undid_newer_mark)
+}
+
+test "it notices a resolved mark that overwrites a later one of its device's own" {
+  text = each("-cy", "-dee")
+  (later, rest) = (submission("room", 3, 2, text), submission("room", 4, 3, "+cy"))
+  found = found_after_all(
+    opening + [
+      :device_saved("room", :made(later)),
+      accepting(later),
+      resolving_to([2], "-ada", rest),
+      accepting(rest),
+    ]
+  )
+  expect found.has(:undid_newer_mark) == (text == "-cy")
+}
+
+// The desk marks Ada first, so the room's roll is turned away. Ben is still to resolve.
+fn unresolved_run() -> History {
+  steps: List<simulation.Step> = [
+    :submit("desk", "4B", marks("+ada")),
+    :submit("room", "4B", morning.marks),
+  ]
+  simulation.run(steps, 0, Rates {})
+}
+
+fn found_if_listed(lines: [Str]) -> List<Violation> {
+  unresolved = lines.map(text => Unresolved { device: "room", roll_name: "4B", marks: marks(text) })
+  violations(History { ..unresolved_run(), unresolved })
+}
+
+test "it notices an ending that lists too much or too little" {
+  expect found_if_listed(["+ben"]) == []
+  expect found_if_listed(["-ada +ben"]) == [:wrongly_listed]
+  expect found_if_listed(["+ben", "+ben"]) == [:wrongly_listed]
+  expect found_if_listed(["-ben"]) == [:wrongly_listed, :went_missing]
+  expect found_if_listed([]) == [:wrongly_listed, :went_missing]
+}
+
+test "it notices a dropped mark, unless somebody else's that wasn't shown has beaten it" {
+  // The room had seen its own mark for Ben, and hadn't seen the desk's for Ada.
+  text = each("-ada", "-ben", "+cy")
+  dropped = submission("room", 2, 1, text)
+  found = found_after_all([
+    :device_saved("room", :made(dropped)),
+    learning(dropped, :key_reused, none),
+    resolving_to([2], text, none),
+  ])
+  expect found.has(:went_missing) == (text != "-ada")
+}
+
+test "a mark that was on the screen doesn't excuse a dropped one" {
+  dropped = submission("room", 2, 2, "-ada")
+  found = found_after_all([
+    :showed("room", "4B", 2),
+    :device_saved("room", :made(dropped)),
+    learning(dropped, :key_reused, none),
+    resolving_to([2], "-ada", none),
+  ])
+  expect found.has(:went_missing)
 }
 
 test "it notices a run that had to be stopped" {

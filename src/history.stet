@@ -3,6 +3,7 @@ import ./device { Device, Entry }
 import ./faults { Crash, Node }
 import ./protocol { Receipt, Reply, Request }
 import ./record { Record }
+import ./resolving { Unresolved }
 
 pub type Message = from_device(Text, Request) | to_device(Text, Reply)
 
@@ -44,5 +45,6 @@ pub data History {
   events: List<TimedEvent>,
   record: Record,
   devices: List<Device>,
-  has_settled: Bool,  // False if the run had to be stopped.
+  unresolved: List<Unresolved>,  // What the ending lists.
+  has_settled: Bool,             // False if the run had to be stopped.
 }

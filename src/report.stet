@@ -4,7 +4,6 @@ import ./device { Entry }
 import ./faults { Crash, Node, latency }
 import ./history { Event, History, Message, TimedEvent }
 import ./protocol { Mark, Marks, Receipt, RequestKey, Response, Roll, Submission }
-import ./resolving
 import ./tally { Incident, Tally }
 
 // A line such as "   1:02.020  record  gets room#1", or nothing for an event that's only audited.
@@ -33,7 +32,7 @@ pub fn official_rolls(history: History) -> Text {
 }
 
 pub fn still_to_resolve(history: History) -> Text {
-  lines = resolving.still_to_resolve(history.devices, history.record).map(unresolved => {
+  lines = history.unresolved.map(unresolved => {
     "  {unresolved.device} {unresolved.roll_name}: {describe_marks(unresolved.marks)}\n"
   })
 

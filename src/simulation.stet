@@ -5,6 +5,7 @@ import ./faults { Crash, Faults, Mishap, Node, Rates }
 import ./history { Event, History, Message, TimedEvent }
 import ./machines { DeviceInput, DeviceMachine, RecordMachine }
 import ./protocol { Marks, Request, Submission }
+import ./resolving
 
 // Random faults go on for this long after the script's end.
 const rough_tail = 10m
@@ -52,9 +53,11 @@ fn run_until(deadline: Duration, steps: [Step], seed: Int, rates: Rates) -> Hist
   var world = World { faults: Faults(seed, rates, script_length + rough_tail) }
   for step in steps { world.follow(step) }
   world.advance_to(deadline)
+  devices = world.devices.map((_, machine) => machine.device)
   History {
+    unresolved: resolving.still_to_resolve(devices, world.record.record),
     record: world.record.record,
-    devices: world.devices.map((_, machine) => machine.device),
+    devices,
     has_settled: world.agenda.is_empty(),
     events: take world.events,
   }
