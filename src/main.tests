@@ -104,6 +104,9 @@ test "a sweep runs the very days that day prints" with scenarios {
     totals = run_command("sweep 2 --seed 9223372036854775807")
     expect totals.exit_code == 0 and totals.stdout.starts_with("In 2 days:\n")
     expect totals.stdout.contains(" {crashes}  crashes\n")
+    resolutions = traces_of_days.sum(trace => trace.count("  resolves "))
+    expect resolutions > 0
+    expect totals.stdout.ends_with(" {resolutions}  resolutions saved\nEvery rule held.\n")
   })
 }
 

@@ -19,6 +19,7 @@ pub fn generate(seed: Int) -> List<Step> {
   var steps = List<Step>()
   for _ in 0..happenings_in_a_day {
     steps.append(happening(edit rng))
+    if rng.below(2) == 0 { steps.push(resolution(edit rng)) }
     steps.push(:wait(random_span(edit rng)))
   }
 
@@ -42,6 +43,13 @@ fn happening(edit rng: random.Rng) -> List<Step> {
       [:inject(Submission { key, roll_name: class.roll_name, seen_revision, marks: whole_roll })]
     }
   }
+}
+
+// It comes straight after a happening, so that it often races with a submission.
+fn resolution(edit rng: random.Rng) -> Step {
+  class = pick(edit rng, classes)
+  device = if rng.below(3) == 0 { pick(edit rng, office_devices) } else { class.room }
+  :resolve(device, class.roll_name)
 }
 
 fn random_marks(edit rng: random.Rng, pupils: [Text]) -> Marks {

@@ -11,6 +11,7 @@ pub table Incident   | label: Str {
   conflict           | "submissions turned away as conflicts"
   retry              | "retries answered with the recorded response"
   reuse              | "reuses of a key refused"
+  resolution         | "resolutions saved"
 }
 
 pub type Tally { counts: Map<Incident, Int> = Map() }
@@ -44,6 +45,7 @@ fn incidents_in(event: Event, follows_save: Bool) -> List<Incident> {
     :crashed(_, _) => [:crash]
     :record_saved(receipt) if receipt.response is :accepted(_) => [:accepted]
     :record_saved(_) => [:conflict]
+    :device_saved(_, :resolved(_, _)) => [:resolution]
     else => []
   }
 }
