@@ -198,6 +198,51 @@ test "every rule holds for any script" (moves: List<Move>, seed: Int, rates: Rat
   expect audit.violations(run(moves.map(step_of), seed, rates else Rates {})) == []
 }
 
+// Submissions overlap in some of their pupils, so that a resolve both keeps marks and leaves them
+// out.
+table Pupils | text: Str {
+  ada        | "-ada"
+  ben        | "+ben"
+  ada_ben    | "+ada -ben"
+  ben_cy     | "+ben -cy"
+  everyone   | "-ada -ben +cy"
+}
+
+// Each device enters some marks and resolves, with anything else in between.
+data Round { room: Pupils, desk: Pupils, nurse: Pupils?, meanwhile: Move, pause: Span }
+
+fn steps_of(round: Round) -> List<Step> {
+  var steps: List<Step> = [
+    :submit("room", "4B", marks(round.room.text)),
+    :resolve("desk", "4B"),
+    :submit("desk", "4B", marks(round.desk.text)),
+    step_of(round.meanwhile),
+    :resolve("room", "4B"),
+    :wait(round.pause.length),
+    :resolve("nurse", "4B"),
+  ]
+  if round.nurse is some(pupils) { steps.push(:submit("nurse", "4B", marks(pupils.text))) }
+  steps
+}
+
+test "every rule holds as devices race to submit and resolve" (
+  rounds: List<Round>,
+  seed: Int,
+  rates: Rates?,
+) {
+  expect audit.violations(run(rounds.flat_map(steps_of), seed, rates else Rates {})) == []
+}
+
+test "if each device in turn keeps resolving, nothing is left to resolve" (rounds: [Round; 4]) {
+  var steps = rounds.flat_map(steps_of)
+  for name in ["room", "desk", "nurse"] {
+    // Each round's fault may spoil one try, and one more may be turned away to bring the roll.
+    for _ in 0..rounds.size + 2 { steps.extend([:wait(1h), :resolve(name, "4B")]) }
+  }
+
+  expect calm_run(steps).unresolved == []
+}
+
 // Gives each device a roll of its own, and leaves its keys to it.
 fn kept_apart(step: Step) -> Step? {
   match step {
