@@ -2,7 +2,7 @@
 // of actions, which its host carries out in order, and a crash may cut that short.
 import ./order { is_kept, is_orderly }
 import ./protocol { Marks, Receipt, Reply, Request, RequestKey, Response, Roll, Submission }
-import ./resolving { Sifted }
+import ./resolving { Sifted, left_out_mark, standing_mark }
 
 const first_wait = 1s
 pub const longest_wait = 30s
@@ -72,6 +72,7 @@ pub type Device {
   claim every name: Text {
     every entered in @queue(name) { entered.key.number <= @last_number }
   }
+  claim every _, keys in @open { keys.size > 0 }
 
 pub fn Device.new(name: Str) -> Device { Device { name } }
 
@@ -244,6 +245,15 @@ fn Device.next_submission(self, roll_name: Str, marks: Marks) -> Entered {
 // Closes the roll's open submissions, and submits what still stands of them.
 pub fn Device.resolve(edit self, roll_name: Str) -> List<Action> {
   proved require is_orderly(self)
+  claim if (old self).open_keys(roll_name).is_empty() {
+    result is [:say_nothing_is_open(_)] and identical(self, old self)
+  } else {
+    result is [:save(entry), ..]
+      and is_right_resolution(entry, old self, roll_name)
+      and is_entered(entry, old self, self)
+      and saves_then_sends(result, entry)
+  }
+
   claim only_learns(old self, self)
   claim is_orderly(self)
 
@@ -258,15 +268,38 @@ pub fn Device.resolve(edit self, roll_name: Str) -> List<Action> {
   @commit(:resolved(Resolution { roll_name, closed, left_out }, remainder))
 }
 
-// It has the user's marks, a new key and the revision last seen. It's held just if the roll has an
-// unanswered submission, and names the last of those.
-pub spec fn is_right_entry(entry: Entry, before: Device, roll_name: Str, marks: Marks) -> Bool {
-  (:made(entered) | :held(entered, _)) = entry else return false
-  is_in_turn = match before.queue(roll_name).last() {
-    some(ahead) => entry is :held(_, behind) and behind == ahead.key
-    none => entry is :made(_)
+// It closes all that's open, and submits just the marks that stand, if there are any.
+pub spec fn is_right_resolution(entry: Entry, before: Device, roll_name: Str) -> Bool {
+  :resolved(resolution, remainder) = entry else return false
+  shown = before.roll(roll_name)
+  has_marks = every pupil: Text {
+    remainder?.submission.marks.get(pupil) == standing_mark(before, roll_name, shown, pupil)
+      and resolution.left_out.get(pupil) == left_out_mark(before, roll_name, shown, pupil)
   }
 
+  is_ordinary = if remainder is some(next) {
+    not next.submission.marks.is_empty() and is_next(next, before, roll_name)
+  }
+
+  resolution.roll_name == roll_name
+    and identical(resolution.closed[..], before.open_keys(roll_name))
+    and has_marks
+    and is_ordinary
+}
+
+// It submits the user's marks, and does nothing else.
+pub spec fn is_right_entry(entry: Entry, before: Device, roll_name: Str, marks: Marks) -> Bool {
+  entry is :made(_) | :held(_, _)
+    and entry.entered() is some(next)
+    and is_next(next, before, roll_name)
+    and identical(next.submission.marks, marks)
+}
+
+// It has a new key and the revision last seen. It's held just if the roll has an unanswered
+// submission, and names the last of those.
+pub spec fn is_next(next: Entered, before: Device, roll_name: Str) -> Bool {
+  entered = next.submission
+  is_in_turn = next.behind == before.queue(roll_name).last()?.key
   is_after_ready = every key: RequestKey {
     if before.submissions.has(key) { key.number < entered.key.number }
   }
@@ -281,7 +314,6 @@ pub spec fn is_right_entry(entry: Entry, before: Device, roll_name: Str, marks: 
     and entered.key.device == before.name
     and entered.roll_name == roll_name
     and entered.seen_revision == before.roll(roll_name).revision
-    and identical(entered.marks, marks)
 }
 
 // The entry is saved. Then any submission that it makes ready is sent, and nothing else is done.
@@ -415,7 +447,19 @@ pub spec fn takes_in(reply: Reply, before: Device, after: Device) -> Bool {
     }
   }
 
-  has_responses and has_rolls and has_queues and has_submissions
+  // It opens that submission if it was turned away, and nothing else opens or closes any.
+  has_open = every name: Text {
+    if settling(reply, before) is some(receipt) {
+      identical(
+        after.open_keys(name),
+        open_after(before.open_keys(name), :answered(receipt, none), name),
+      )
+    } else {
+      identical(after.open_keys(name), before.open_keys(name))
+    }
+  }
+
+  has_responses and has_rolls and has_queues and has_submissions and has_open
 }
 
 // Returns the reply's receipt, if it's one that the device is waiting for.

@@ -121,13 +121,21 @@ pub fn DeviceMachine.receive(
       and device.is_entered(entry, old @device, @device)
   }
 
+  // Likewise, one save closes a roll's open submissions and enters what stands of them.
+  spec has_open = input is :resolve(roll_name) and (old @device).open_keys(roll_name).size > 0
+  claim if input is :resolve(roll_name) and has_open and crash != :before_save {
+    result.done is [:save(entry), ..]
+      and device.is_right_resolution(entry, old @device, roll_name)
+      and device.is_entered(entry, old @device, @device)
+  }
+
   // Likewise, a reply is taken in.
   claim if input is :reply(reply) and crash != :before_save {
     device.takes_in(reply, old @device, @device)
   }
 
   // Nothing else changes what the device knows.
-  claim if input is not :submit(_, _) | :resolve(_) | :reply(_) or crash == :before_save {
+  claim if (input is not :submit(_, _) | :reply(_) and not has_open) or crash == :before_save {
     device.knows_the_same(old @device, @device)
   }
 
@@ -147,7 +155,11 @@ pub fn DeviceMachine.receive(
   // A crash strikes just when it's meant to, or a device could meet the claims above by crashing
   // instead of sending, or by never crashing.
   claim if crash is none { not result.has_crashed }
-  claim if input is :submit(_, _) and crash is not none { result.has_crashed }
+  claim if (input is :submit(_, _) or has_open) and crash is not none { result.has_crashed }
+  claim if input is :resolve(_) and not has_open {
+    result.done is [:say_nothing_is_open(_)] and not result.has_crashed
+  }
+
   claim if not result.has_crashed and crash is not none { @journal.size == (old @journal).size }
   claim if result.has_crashed {
     result.done.size == if crash == :after_save { 1 } else { 0 }

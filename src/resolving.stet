@@ -1,6 +1,6 @@
 // Decides which marks of a device's turned-away submissions still stand.
 import ./device { Device }
-import ./protocol { Mark, Marks, RequestKey, Roll }
+import ./protocol { Mark, Marks, RequestKey, Roll, Submission }
 import ./record { Record }
 
 // Each pupil's latest open mark is in just one of these.
@@ -11,9 +11,24 @@ data OpenMark { mark: Mark, seen_revision: Int }
 
 // Goes by `roll`, which is the one that the device is showing, or a newer one.
 pub fn sift(device: Device, roll_name: Str, roll: Roll) -> Sifted {
+  claim every pupil: Text {
+    result.standing.get(pupil) == standing_mark(device, roll_name, roll, pupil)
+      and result.left_out.get(pupil) == left_out_mark(device, roll_name, roll, pupil)
+  }
+
   var sifted = Sifted {}
   keys = device.open.get(roll_name) else return sifted
-  for pupil, open in latest_marks(device, keys) {
+  latest = latest_marks(device, keys)
+  for pupil, open in latest {
+    invariant every name: Text {
+      if _rest.has(name) {
+        not sifted.standing.has(name) and not sifted.left_out.has(name)
+      } else {
+        sifted.standing.get(name) == standing_mark(device, roll_name, roll, name)
+          and sifted.left_out.get(name) == left_out_mark(device, roll_name, roll, name)
+      }
+    }
+
     // A later submission of the device's own needs no other test. If it was turned away, its mark
     // is the latest, and if it was accepted, it has named the pupil on the roll.
     if is_named_since(roll, pupil, open.seen_revision) or is_queued(device, roll_name, pupil) {
@@ -26,11 +41,56 @@ pub fn sift(device: Device, roll_name: Str, roll: Roll) -> Sifted {
   sifted
 }
 
+// The pupil's latest open mark, unless the roll says that the pupil has been named since the
+// revision that the mark's submission carried, or an unanswered submission names the pupil.
+pub spec fn standing_mark(device: Device, roll_name: Str, roll: Roll, pupil: Str) -> Mark? {
+  source = try last_to_name(device, device.open_keys(roll_name), pupil)
+  is_beaten = roll.marks.get(pupil) is some(recorded) and recorded.named_at > source.seen_revision
+  is_replaced = any queued in device.queue(roll_name) { queued.marks.has(pupil) }
+  if is_beaten or is_replaced { none } else { source.marks.get(pupil) }
+}
+
+pub spec fn left_out_mark(device: Device, roll_name: Str, roll: Roll, pupil: Str) -> Mark? {
+  source = try last_to_name(device, device.open_keys(roll_name), pupil)
+  if standing_mark(device, roll_name, roll, pupil) is none { source.marks.get(pupil) } else { none }
+}
+
+pub spec fn last_to_name(device: Device, keys: [RequestKey], pupil: Str) -> Submission? {
+  claim if result is some(source) { source.marks.has(pupil) }
+
+  last = try keys.last()
+  if device.submissions.get(last) is some(made) and made.marks.has(pupil) { return made }
+  last_to_name(device, keys[..keys.size - 1], pupil)
+}
+
 // The marks that a device would submit by resolving a roll, if it were showing the official one.
 pub data Unresolved { device: Text, roll_name: Text, marks: Marks }
 
 // Sorted by device and then roll. Each has at least one mark.
 pub fn still_to_resolve(devices: [Device], record: Record) -> List<Unresolved> {
+  // Every mark that stands is listed.
+  claim every device in devices {
+    every name: Text {
+      every pupil: Text {
+        if standing_mark(device, name, record.roll(name), pupil) is some(mark) {
+          any line in result {
+            line.device == device.name and line.roll_name == name and line.marks.get(pupil) == mark
+          }
+        }
+      }
+    }
+  }
+
+  // Nothing else is.
+  claim every line in result {
+    not line.marks.is_empty() and any device in devices {
+      device.name == line.device and every pupil: Text {
+        line.marks.get(pupil)
+          == standing_mark(device, line.roll_name, record.roll(line.roll_name), pupil)
+      }
+    }
+  }
+
   var found = List<Unresolved>()
   for device in devices {
     for roll_name, _ in device.open {
@@ -45,15 +105,32 @@ pub fn still_to_resolve(devices: [Device], record: Record) -> List<Unresolved> {
 }
 
 fn latest_marks(device: Device, keys: [RequestKey]) -> Map<Text, OpenMark> {
+  claim every pupil: Text { result.get(pupil) == open_mark(device, keys, pupil) }
+
   var latest = Map<Text, OpenMark>()
-  for key in keys {
+  for at, key in keys {
+    invariant every name: Text { latest.get(name) == open_mark(device, keys[..at], name) }
+
     made = device.submissions[key]
     for pupil, mark in made.marks {
+      invariant every name: Text {
+        if made.marks.get(name) is some(given) and not _rest.has(name) {
+          latest.get(name) == OpenMark { mark: given, seen_revision: made.seen_revision }
+        } else {
+          latest.get(name) == open_mark(device, keys[..at], name)
+        }
+      }
+
       latest[pupil] = OpenMark { mark, seen_revision: made.seen_revision }
     }
   }
 
   latest
+}
+
+spec fn open_mark(device: Device, keys: [RequestKey], pupil: Str) -> OpenMark? {
+  source = try last_to_name(device, keys, pupil)
+  OpenMark { mark: try source.marks.get(pupil), seen_revision: source.seen_revision }
 }
 
 fn is_named_since(roll: Roll, pupil: Str, revision: Int) -> Bool {

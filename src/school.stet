@@ -143,6 +143,7 @@ pub type Turn =
   | request(Request, CrashPoint?)
   | restart_record
   | submit(roll_name: Text, Marks, CrashPoint?)
+  | resolve(roll_name: Text, CrashPoint?)
   | look(roll_name: Text)
   | deliver(position: Int, CrashPoint?)  // One of the replies reaches the device.
   | timer(Timer)
@@ -157,6 +158,7 @@ pub fn School.take_turn(edit self, turn: Turn) {
     :request(request, crash) => { _ = @send(request, crash) }
     :restart_record => @record_node.restart()
     :submit(roll_name, marks, crash) => { _ = @submit(roll_name, marks, crash) }
+    :resolve(roll_name, crash) => { _ = @resolve(roll_name, crash) }
     :look(roll_name) => { _ = @device_node.receive(:look(roll_name), none) }
     :deliver(position, crash) => if @replies.get(position) is some(reply) { @deliver(reply, crash) }
     :timer(timer) => { _ = @device_node.receive(:timer(timer), none) }
@@ -241,6 +243,14 @@ fn School.submit(edit self, roll_name: Str, marks: Marks, crash: CrashPoint?) ->
 
   progress = @device_node.receive(:submit(roll_name, marks), crash)
   if progress.done is [:save(:made(entered) | :held(entered, _)), ..] { entered } else { none }
+}
+
+// Returns the submission of what remains, if there's one and it's saved.
+fn School.resolve(edit self, roll_name: Str, crash: CrashPoint?) -> Submission? {
+  claim device.only_learns(old @device_node.device, @device_node.device)
+
+  progress = @device_node.receive(:resolve(roll_name), crash)
+  if progress.done is [:save(:resolved(_, some(rest))), ..] { rest.submission } else { none }
 }
 
 // Whatever comes between them, two submissions that a device saves have different keys.

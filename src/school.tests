@@ -35,3 +35,20 @@ test "a held submission is accepted after the one ahead of it, whatever crashes"
   expect school.device_node.device.responses.values()
     == [:accepted(roll(1, "-ada +ben")), :accepted(roll(2, "+ada +ben@1"))]
 }
+
+test "a resolved roll is accepted on top of the mark that turned it away, whatever crashes" {
+  crash = each(none, CrashPoint.after_save)
+  turns: List<Turn> = [
+    :submit("4B", marks("-ada +ben"), crash),
+    :request(:submit(submission("desk", 1, 0, "+ada")), none),
+    :request(:submit(submission("room", 1, 0, "-ada +ben")), none),
+    :deliver(1, crash),
+    :resolve("4B", crash),
+    :request(:submit(submission("room", 2, 1, "+ben")), none),
+    :deliver(2, crash),
+  ]
+  var school = School("room")
+  school.live_through(turns)
+  expect school.device_node.device.responses.values()
+    == [:conflict(roll(1, "+ada")), :accepted(roll(2, "+ada@1 +ben"))]
+}
