@@ -139,6 +139,9 @@ pub spec fn is_well_based(record: Record, device: Device, name: Str) -> Bool {
   follows_own_work and is_all_own(record, device, name, entered.seen_revision, made.seen_revision)
 }
 
+// The two ways in which a user enters a submission.
+pub type Deed = submit(Marks) | resolve
+
 pub type Turn =
   | request(Request, CrashPoint?)
   | restart_record
@@ -157,8 +160,8 @@ pub fn School.take_turn(edit self, turn: Turn) {
   match turn {
     :request(request, crash) => { _ = @send(request, crash) }
     :restart_record => @record_node.restart()
-    :submit(roll_name, marks, crash) => { _ = @submit(roll_name, marks, crash) }
-    :resolve(roll_name, crash) => { _ = @resolve(roll_name, crash) }
+    :submit(roll_name, marks, crash) => { _ = @enter(roll_name, :submit(marks), crash) }
+    :resolve(roll_name, crash) => { _ = @enter(roll_name, :resolve, crash) }
     :look(roll_name) => { _ = @device_node.receive(:look(roll_name), none) }
     :deliver(position, crash) => if @replies.get(position) is some(reply) { @deliver(reply, crash) }
     :timer(timer) => { _ = @device_node.receive(:timer(timer), none) }
@@ -220,10 +223,11 @@ pub fn School.live_through(edit self, turns: [Turn]) {
   }
 }
 
-// Returns the submission as it was entered, unless a crash stops the device from saving it.
-fn School.submit(edit self, roll_name: Str, marks: Marks, crash: CrashPoint?) -> Submission? {
+// Returns the submission as it was entered, unless a crash stops the device from saving it, or a
+// resolve leaves no marks.
+fn School.enter(edit self, roll_name: Str, deed: Deed, crash: CrashPoint?) -> Submission? {
   claim device.only_learns(old @device_node.device, @device_node.device)
-  claim (result is none) == (crash == :before_save)
+  claim if deed is :submit(_) { (result is none) == (crash == :before_save) }
   claim if result is some(entered) {
     is_kept(@device_node.device, entered)
       and entered.roll_name == roll_name
@@ -241,32 +245,29 @@ fn School.submit(edit self, roll_name: Str, marks: Marks, crash: CrashPoint?) ->
     }
   }
 
-  progress = @device_node.receive(:submit(roll_name, marks), crash)
-  if progress.done is [:save(:made(entered) | :held(entered, _)), ..] { entered } else { none }
-}
+  input: DeviceInput = match deed {
+    :submit(marks) => :submit(roll_name, marks)
+    :resolve => :resolve(roll_name)
+  }
 
-// Returns the submission of what remains, if there's one and it's saved.
-fn School.resolve(edit self, roll_name: Str, crash: CrashPoint?) -> Submission? {
-  claim device.only_learns(old @device_node.device, @device_node.device)
-
-  progress = @device_node.receive(:resolve(roll_name), crash)
-  if progress.done is [:save(:resolved(_, some(rest))), ..] { rest.submission } else { none }
+  progress = @device_node.receive(input, crash)
+  if progress.done is [:save(entry), ..] { entry.entered()?.submission } else { none }
 }
 
 // Whatever comes between them, two submissions that a device saves have different keys.
 pub fn keys_are_never_shared(
   edit school: School,
-  first: (Text, Marks, CrashPoint?),
+  first: (Text, Deed, CrashPoint?),
   meanwhile: [Turn],
-  second: (Text, Marks, CrashPoint?),
+  second: (Text, Deed, CrashPoint?),
 ) -> ProofOnly<Bool> {
   require first.2 != :before_save and second.2 != :before_save
   claim result
 
-  earlier = school.submit(first.0, first.1, first.2) else return proof_only(false)
+  earlier = school.enter(first.0, first.1, first.2) else return proof_only(first.1 is :resolve)
   school.live_through(meanwhile)
   prove is_kept(school.device_node.device, earlier)
-  later = school.submit(second.0, second.1, second.2) else return proof_only(false)
+  later = school.enter(second.0, second.1, second.2) else return proof_only(second.1 is :resolve)
   proof_only(earlier.key != later.key)
 }
 
@@ -275,18 +276,18 @@ pub fn keys_are_never_shared(
 pub fn later_waits_for_earlier(
   edit school: School,
   roll_name: Str,
-  first: (Marks, CrashPoint?),
+  first: (Deed, CrashPoint?),
   meanwhile: [Turn],
-  second: (Marks, CrashPoint?),
+  second: (Deed, CrashPoint?),
   afterward: [Turn],
 ) -> ProofOnly<Bool> {
   require first.1 != :before_save and second.1 != :before_save
   claim result
 
-  earlier = school.submit(roll_name, first.0, first.1) else return proof_only(false)
+  earlier = school.enter(roll_name, first.0, first.1) else return proof_only(first.0 is :resolve)
   school.live_through(meanwhile)
   spec between = school.device_node.device
-  later = school.submit(roll_name, second.0, second.1) else return proof_only(false)
+  later = school.enter(roll_name, second.0, second.1) else return proof_only(second.0 is :resolve)
   proof order.stays_kept(between, school.device_node.device, earlier)
   school.live_through(afterward)
   shown = school.device_node.device
@@ -300,7 +301,7 @@ pub fn later_waits_for_earlier(
 pub fn only_overwrites_what_was_shown_or_own(
   edit school: School,
   roll_name: Str,
-  marks: Marks,
+  deed: Deed,
   meanwhile: [Turn],
   crashes: (CrashPoint?, CrashPoint?),
 ) -> ProofOnly<Bool> {
@@ -309,7 +310,7 @@ pub fn only_overwrites_what_was_shown_or_own(
 
   shown = school.device_node.device.roll(roll_name)
   spec is_held = school.device_node.device.queue(roll_name).size > 0
-  entered = school.submit(roll_name, marks, crashes.0) else return proof_only(false)
+  entered = school.enter(roll_name, deed, crashes.0) else return proof_only(deed is :resolve)
   school.live_through(meanwhile)
   prove is_kept(school.device_node.device, entered)
   made = school.device_node.device.submissions.get(entered.key) else return proof_only(is_held)
@@ -369,7 +370,7 @@ pub fn never_loses_to_itself(
 pub fn one_round_trip_answers(
   edit school: School,
   roll_name: Str,
-  marks: Marks,
+  deed: Deed,
   crash: CrashPoint?,
   meanwhile: [Turn],
   wait: Duration?,  // That of the timer that fires, or none for a restart.
@@ -378,7 +379,7 @@ pub fn one_round_trip_answers(
   claim result
 
   spec is_held = school.device_node.device.queue(roll_name).size > 0
-  entered = school.submit(roll_name, marks, crash) else return proof_only(false)
+  entered = school.enter(roll_name, deed, crash) else return proof_only(deed is :resolve)
   school.live_through(meanwhile)
   if school.device_node.device.responses.has(entered.key) { return proof_only(true) }
 
