@@ -1,7 +1,7 @@
 // The promises that need both kinds of node, proved for one device and the record on a network that
 // may do anything but forge a reply. The record may get any request at all, which covers the other
 // devices, and the device may get any reply that was ever sent to anyone, late, twice or never.
-import ./device { Device, Timer }
+import ./device { Device, Entry, Timer }
 import ./guarantees { only_moves_on }
 import ./machines { CrashPoint, DeviceInput, DeviceMachine, RecordMachine }
 import ./order { is_kept, is_orderly }
@@ -153,7 +153,43 @@ pub type Turn =
   | restart_device
   | resume
 
+// All that one turn can do to the two nodes.
+pub spec fn is_turn_taken(turn: Turn, before: School, after: School) -> Bool {
+  (old_record, new_record) = (before.record_node.record, after.record_node.record)
+  (old_device, new_device) = (before.device_node.device, after.device_node.device)
+  match turn {
+    :request(_, _) | :restart_record => {
+      identical(new_device, old_device)
+        and (record.holds_the_same(old_record, new_record)
+          or any receipt: Receipt { is_judged(receipt, old_record, new_record) })
+    }
+    else => identical(new_record, old_record) and is_device_turn(turn, old_device, new_device)
+  }
+}
+
+pub spec fn is_judged(receipt: Receipt, before: Record, after: Record) -> Bool {
+  Receipt { submission, response } = receipt
+  not before.receipts.has(submission.key)
+    and record.is_right_response(response, before.roll(submission.roll_name), submission)
+    and record.is_entered(receipt, before, after)
+}
+
+pub spec fn is_device_turn(turn: Turn, before: Device, after: Device) -> Bool {
+  match turn {
+    :submit(name, marks, crash) if crash != :before_save => any entry: Entry {
+      device.is_right_entry(entry, before, name, marks) and device.is_entered(entry, before, after)
+    }
+    :resolve(name, _) => device.knows_the_same(before, after) or any entry: Entry {
+      device.is_right_resolution(entry, before, name) and device.is_entered(entry, before, after)
+    }
+    :deliver(_, _) => device.knows_the_same(before, after)
+      or any reply: Reply { device.takes_in(reply, before, after) }
+    else => device.knows_the_same(before, after)
+  }
+}
+
 pub fn School.take_turn(edit self, turn: Turn) {
+  claim is_turn_taken(turn, old self, self)
   claim only_moves_on(old @record_node.record, @record_node.record)
   claim device.only_learns(old @device_node.device, @device_node.device)
 
