@@ -1,0 +1,231 @@
+// Follows one mark from when it's entered, through any number of resolves, to prove the promises
+// about it. Each story starts from a new school, in which anything may have happened first.
+part mark_lemmas
+
+import ./device { Device, Entry }
+import ./machines { CrashPoint }
+import ./order { is_kept, is_orderly }
+import ./protocol { Mark, Marks, Reply, RequestKey, Roll, Submission }
+import ./resolving { last_to_name, standing_mark }
+import ./school { School, Turn, has_held, is_own, is_turn_taken }
+import ./tracking { keeps_track, named_by, school_after }
+
+// A submission that the user enters, and the pupil whose mark is followed.
+pub data Marking { roll_name: Text, marks: Marks, pupil: Text, crash: CrashPoint? }
+  where marks.has(pupil) and crash != :before_save
+
+// The user doesn't mark that pupil again. If she does, that's a new mark, with a story of its own.
+pub spec fn is_left_alone(roll_name: Str, pupil: Str, turn: Turn) -> Bool {
+  if turn is :submit(name, marks, crash) and name == roll_name and marks.has(pupil) {
+    crash == :before_save
+  } else {
+    true
+  }
+}
+
+// The harm that resolving could do. Whatever the device has gone on to submit for the pupil is the
+// mark that the user last entered. However late that arrives, the record can only accept it if
+// nobody else has named the pupil since the revision that was on the screen then, and if the device
+// hasn't sent anything later for that roll.
+pub fn resolved_mark_overwrites_nothing_newer(
+  earlier: [Turn],
+  marking: Marking,
+  meanwhile: [Turn],
+  position: Int,  // In the roll's queue.
+  afterward: [Turn],
+  device_name: Str,
+) -> ProofOnly<Bool> {
+  proved require every turn in meanwhile { is_left_alone(marking.roll_name, marking.pupil, turn) }
+  claim result
+
+  Marking { roll_name, pupil, .. } = marking
+  var school = school_after(device_name, earlier)
+  shown = school.device_node.device.roll(roll_name).revision
+  followed = follow(edit school, marking, meanwhile)
+  entered =
+    copy school.device_node.device.queues.get(roll_name)?.get(position) else return proof_only(true)
+
+  if entered.key.number < followed.number or not entered.marks.has(pupil) {
+    return proof_only(true)
+  }
+
+  proof queued_is_faithful(school, followed, position)
+  for turn in afterward {
+    invariant is_kept(school.device_node.device, entered)
+    invariant is_clear(school, followed, entered.seen_revision)
+
+    spec before = school
+    school.take_turn(turn)
+    proof stays_clear(turn, before, school, followed, entered.seen_revision)
+    proof order.stays_kept(before.device_node.device, school.device_node.device, entered)
+  }
+
+  spec record = school.record_node.record
+  spec device = school.device_node.device
+  made = school.device_node.device.submissions.get(entered.key) else return proof_only(true)
+  spec can_be_accepted =
+    made.seen_revision == record.roll(roll_name).revision and not record.receipts.has(made.key)
+  prove if can_be_accepted { identical(device.queue(roll_name).first(), some(entered)) }
+  spec has_only_own = every key: RequestKey {
+    if named_by(record, key, roll_name, pupil) is some(revision) and revision > shown {
+      is_own(record, device, key)
+    }
+  }
+
+  spec is_last_sent = every key: RequestKey {
+    if device.submissions.get(key)?.roll_name == roll_name { key.number <= made.key.number }
+  }
+
+  proof_only(
+    made.marks.get(pupil) == marking.marks.get(pupil)
+      and if can_be_accepted { has_only_own and is_last_sent }
+  )
+}
+
+// The harm that leaving a mark out could do. Once all of the roll's submissions are answered, the
+// mark that the user last entered has been accepted, or somebody else has named the pupil since the
+// revision that was on the screen then, or it's listed as still to resolve.
+pub fn no_mark_goes_missing(
+  earlier: [Turn],
+  marking: Marking,
+  meanwhile: [Turn],
+  device_name: Str,
+) -> ProofOnly<Bool> {
+  proved require every turn in meanwhile { is_left_alone(marking.roll_name, marking.pupil, turn) }
+  claim result
+
+  Marking { roll_name, pupil, .. } = marking
+  var school = school_after(device_name, earlier)
+  shown = school.device_node.device.roll(roll_name).revision
+  followed = follow(edit school, marking, meanwhile)
+  (record, device) = (school.record_node.record, school.device_node.device)
+  if device.queues.get(roll_name)?.first() is not none { return proof_only(true) }
+
+  listed = resolving.still_to_resolve([device], record)
+  spec is_accepted_or_beaten = any key: RequestKey {
+    named_by(record, key, roll_name, pupil) is some(revision)
+      and revision > shown
+      and if is_own(record, device, key) {
+        record.receipts.get(key)?.submission.marks.get(pupil) == marking.marks.get(pupil)
+      }
+  }
+
+  spec is_listed = any line in listed {
+    line.device == device.name
+      and line.roll_name == roll_name
+      and line.marks.get(pupil) == marking.marks.get(pupil)
+  }
+
+  proof ends_accounted_for(school, followed)
+  proof_only(is_accepted_or_beaten or is_listed)
+}
+
+// `number` is that of the key that the mark was entered under, and `shown` the revision that was on
+// the screen.
+data Followed { roll_name: Text, pupil: Text, mark: Mark, number: Int, shown: Int }
+
+// Enters the marks, and lives through the turns.
+fn follow(edit school: School, marking: Marking, turns: [Turn]) -> Followed {
+  proved require keeps_track(school)
+  proved require every turn in turns { is_left_alone(marking.roll_name, marking.pupil, turn) }
+  claim keeps_track(school) and is_followed(school, result)
+  claim result.roll_name == marking.roll_name and result.pupil == marking.pupil
+  claim marking.marks.get(marking.pupil) == result.mark
+  claim result.shown == (old school).device_node.device.roll(marking.roll_name).revision
+
+  Marking { roll_name, marks, pupil, crash } = marking
+  first = Turn.submit(roll_name, marks, crash)
+  school.take_turn(first)
+  proof tracking.turn_keeps_track(first, old school, school)
+  entered =
+    copy school.device_node.device.queues.get(roll_name)?.last() else panic("it wasn't saved")
+  followed = Followed {
+    roll_name,
+    pupil,
+    mark: marks[pupil],
+    number: entered.key.number,
+    shown: entered.seen_revision,
+  }
+
+  prove is_followed(school, followed)
+  for turn in turns {
+    invariant keeps_track(school) and is_followed(school, followed)
+
+    spec before = school
+    school.take_turn(turn)
+    proof tracking.turn_keeps_track(turn, before, school)
+    proof stays_followed(turn, before, school, followed)
+  }
+
+  followed
+}
+
+// It's the submission that the mark was entered in, or a later one that names the pupil.
+spec fn carries(submission: Submission, followed: Followed) -> Bool {
+  submission.roll_name == followed.roll_name
+    and submission.key.number >= followed.number
+    and submission.marks.has(followed.pupil)
+}
+
+// Nobody else has named the pupil since the mark was entered, up to this revision.
+spec fn is_clear(school: School, followed: Followed, up_to: Int) -> Bool {
+  record = school.record_node.record
+  up_to <= record.roll(followed.roll_name).revision and every key: RequestKey {
+    if named_by(record, key, followed.roll_name, followed.pupil) is some(revision)
+        and followed.shown < revision <= up_to {
+      is_own(record, school.device_node.device, key)
+    }
+  }
+}
+
+spec fn is_faithful(school: School, followed: Followed, submission: Submission) -> Bool {
+  if carries(submission, followed) {
+    submission.marks.get(followed.pupil) == followed.mark
+      and submission.seen_revision >= followed.shown
+      and is_clear(school, followed, submission.seen_revision)
+  }
+}
+
+spec fn are_all_faithful(school: School, followed: Followed) -> Bool {
+  opaque
+  device = school.device_node.device
+  are_made = every key: RequestKey {
+    if device.submissions.get(key) is some(made) { is_faithful(school, followed, made) }
+  }
+
+  are_made
+    and every queued in device.queue(followed.roll_name) { is_faithful(school, followed, queued) }
+}
+
+// A submission that carried the mark was accepted, or the pupil was named after its revision.
+spec fn is_settled(school: School, followed: Followed) -> Bool {
+  any key: RequestKey {
+    school.device_node.device.submissions.get(key) is some(made)
+      and carries(made, followed)
+      and any other: RequestKey {
+        named_by(school.record_node.record, other, followed.roll_name, followed.pupil)
+            is some(revision)
+          and revision > made.seen_revision
+      }
+  }
+}
+
+spec fn is_queued(device: Device, followed: Followed) -> Bool {
+  any queued in device.queue(followed.roll_name) { carries(queued, followed) }
+}
+
+spec fn is_open(device: Device, followed: Followed) -> Bool {
+  any key in device.open_keys(followed.roll_name) {
+    device.submissions.get(key) is some(made) and carries(made, followed)
+  }
+}
+
+spec fn is_somewhere(school: School, followed: Followed) -> Bool {
+  opaque
+  device = school.device_node.device
+  is_queued(device, followed) or is_open(device, followed) or is_settled(school, followed)
+}
+
+spec fn is_followed(school: School, followed: Followed) -> Bool {
+  are_all_faithful(school, followed) and is_somewhere(school, followed)
+}
