@@ -136,9 +136,6 @@ proof fn entering_follows(entry: Entry, before: School, after: School, followed:
   prove every up_to: Int {
     if is_clear(before, followed, up_to) { is_clear(after, followed, up_to) }
   }
-
-  prove if is_settled(before, followed) { is_settled(after, followed) }
-  prove if is_queued(device_before, followed) { is_queued(after.device_node.device, followed) }
 }
 
 // Releasing a submission only takes its revision past the device's own work.

@@ -222,9 +222,21 @@ fn School.send(edit self, request: Request, crash: CrashPoint?) -> List<Reply> {
   }
 
   done = @record_node.receive(request, crash).done
+
+  // What the record has said stays true.
+  prove only_moves_on(old @record_node.record, @record_node.record)
+  prove every reply in @replies { is_true(@record_node.record, reply) } by {
+    stays_true(old @record_node.record, @record_node.record, reply)
+  }
+
   replies = done.filter_map(action => if action is :reply(reply) { reply } else { none })
   @replies.append(replies)
   replies
+}
+
+proof fn stays_true(before: Record, after: Record, reply: Reply) {
+  require only_moves_on(before, after) and is_true(before, reply)
+  claim is_true(after, reply)
 }
 
 fn School.deliver(edit self, reply: Reply, crash: CrashPoint?) {

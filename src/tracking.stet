@@ -110,19 +110,13 @@ proof fn judging_dates_marks(receipt: Receipt, before: Record, after: Record) {
   require dates_all_marks(before)
   claim dates_all_marks(after)
 
-  name = receipt.submission.roll_name
-  held_roll_dates_marks(before, name, before.roll(name))
   prove every key: RequestKey {
     if after.receipts.get(key) is some(Receipt { submission, response: :accepted(roll) }) {
       roll.revision > 0 and dates_marks(after, submission.roll_name, roll)
     }
   } by {
-    if after.receipts.get(key) is some(Receipt { submission, response: :accepted(roll) }) {
-      if key == receipt.submission.key {
-        new_roll_dates_marks(receipt, before, after, roll)
-      } else {
-        old_roll_dates_marks(receipt, before, after, submission.roll_name, roll)
-      }
+    if before.receipts.get(key) is some(Receipt { submission, response: :accepted(roll) }) {
+      old_roll_dates_marks(receipt, before, after, submission.roll_name, roll)
     }
   }
 }
@@ -136,16 +130,6 @@ proof fn old_roll_dates_marks(
 ) {
   require is_judged(receipt, before, after)
   require dates_marks(before, name, roll) and roll.revision <= before.roll(name).revision
-  claim dates_marks(after, name, roll)
-}
-
-proof fn new_roll_dates_marks(receipt: Receipt, before: Record, after: Record, roll: Roll) {
-  spec name = receipt.submission.roll_name
-
-  require is_judged(receipt, before, after) and counts_acceptances(before)
-  require receipt.response is :accepted(made) and identical(made, roll)
-  require dates_marks(before, name, before.roll(name))
-
   claim dates_marks(after, name, roll)
 }
 
@@ -183,7 +167,7 @@ proof fn entering_keeps_order(entry: Entry, before: Device, after: Device) {
   claim opens_in_order(after)
 }
 
-pub spec fn rises_by_one(device: Device) -> Bool {
+spec fn rises_by_one(device: Device) -> Bool {
   every key: RequestKey {
     if device.responses.get(key) is some(:accepted(roll)) {
       device.submissions.get(key) is some(made) and roll.revision == made.seen_revision + 1
@@ -191,9 +175,7 @@ pub spec fn rises_by_one(device: Device) -> Bool {
   }
 }
 
-pub proof fn acceptances_rise_by_one(school: School) {
-  claim rises_by_one(school.device_node.device)
-}
+proof fn acceptances_rise_by_one(school: School) { claim rises_by_one(school.device_node.device) }
 
 proof fn reply_keeps_order(reply: Reply, before: Device, after: Device) {
   require device.takes_in(reply, before, after) and rises_by_one(after)
@@ -224,6 +206,7 @@ pub proof fn turn_keeps_track(turn: Turn, before: School, after: School) {
     entering_keeps_order(entry, old_device, new_device)
   }
 
+  // The device can't know this by itself, since it holds only of true replies.
   acceptances_rise_by_one(after)
   prove every reply: Reply {
     if device.takes_in(reply, old_device, new_device) { is_in_order(new_device) }
