@@ -23,3 +23,26 @@ awk 'BEGIN {
 awk 'BEGIN { for (i = 0; i < 110000; i++) print "submit room 4B ada=present" }' > queue
 "$PROGRAM" play queue > out
 grep -qx '  4B at revision 110000: ada=present' out
+
+# As many are turned away, and one resolve closes them all.
+awk 'BEGIN {
+  print "submit office 4B ada=present"
+  for (i = 0; i < 110000; i++) print "submit room 4B ada=absent pupil" i % 30 "=present"
+  print "wait 2h\nresolve room 4B"
+}' > backlog
+"$PROGRAM" play backlog > out
+grep -q 'resolves room#1 room#2 .* room#110000, leaving out ada=absent$' out
+grep -q '^  4B at revision 2: ada=present pupil0=present .* pupil9=present$' out
+
+# The office keeps getting in first in fifty classes, whose teachers resolve, on a rough network.
+awk 'BEGIN {
+  for (pupil = 0; pupil < 30; pupil++) marks = marks " pupil" pupil "=present"
+  for (i = 0; i < 2000; i++) {
+    class = " class" i % 50
+    print "submit office" i % 50 class " pupil" i % 29 "=absent"
+    print "submit room" i % 50 class marks "\nwait 1s\nresolve room" i % 50 class
+  }
+}' > contested
+"$PROGRAM" play contested --loss 20 --delay 20 --repeat 20 --crash 5 > out
+[ "$(grep -c ' resolves ' out)" -gt 100 ]
+grep -qx 'Still to resolve:' out
