@@ -20,7 +20,7 @@ None.
 - A submission changes only the pupils that it names. It raises the revision even if it changes no mark.
 - A submission's contents are its roll, its revision and its marks, in any order.
 - A conflict turns away the whole submission, even if it's about other children. If the office marks one child before the morning roll arrives, none of that roll is recorded until the teacher resolves it.
-- A saved submission is open from when its device learns that it was a conflict or failed for its key, until it's resolved. Entering its marks again by hand doesn't close it, and no crash does. An injected message is never open, and its marks count as somebody else's, whatever its key.
+- A saved submission is open from when its device learns that it was a conflict or failed for its key, until it's resolved. Entering its marks again by hand doesn't close it, and no crash does. An injected message is never open, and its marks count as somebody else's, whatever its key, unless the device makes that very submission too.
 - `resolve` closes all of a device's open submissions for a roll, and takes each pupil's latest mark among them. It leaves that mark out if anybody's accepted submission has named the pupil since the revision that the mark's submission carried, even to confirm a mark, or if a later submission that the device saved for that roll names the pupil, even an unanswered or held one. It goes by the roll that the device is showing, and sends no `look`.
 - The marks that remain are one ordinary submission, which is open in its turn if it's turned away. If none remain, no key is taken and nothing is sent. Either way resolving is one save, and a sweep counts it among the `resolutions saved`. With nothing open, nothing is saved, so a planned crash goes on waiting.
 - The trace's `leaving out` lists only each pupil's latest open mark, and not the earlier ones that it replaced.

@@ -1,6 +1,6 @@
 # rollcall
 
-Classroom and office devices submit attendance to one record node, over a simulated network that loses, delays and repeats messages while nodes crash. Retries are safe, and a late roll can't undo a correction. Every run is audited against the eight rules that must always hold, in [NOTES.md](NOTES.md), and the same seed always gives the same run.
+Classroom and office devices submit attendance to one record node, over a simulated network that loses, delays and repeats messages while nodes crash. Retries are safe, a late roll can't undo a correction, and one that's turned away can be resolved without typing it again. Every run is audited against the ten rules that must always hold, in [NOTES.md](NOTES.md), and the same seed always gives the same run.
 
 ## Running it
 
@@ -11,11 +11,12 @@ Classroom and office devices submit attendance to one record node, over a simula
 
 `--loss`, `--delay`, `--repeat` and `--crash` are percentages for random faults. They're 0 for `play`, and 20, 20, 20 and 5 for `day` and `sweep`. `play -` reads standard input. The exit code is 0 if every rule held, 1 if one broke, and 2 for bad input or lost output. If the reader of a trace stops early, as `head` does, it's the usual 141.
 
-A script has a step on each line, which ends with LF, CR or CR LF, and a word that begins with `#` starts a comment. Devices and rolls exist as soon as they're named. A NODE is `record`, or the DEVICE of some step, earlier or later, and a script that names any other is refused. A MARK is `present` or `absent`, and a TIME is like `250ms` or `1m30s`, up to `24h`. [stories/](stories) has example scripts, and [test/traces/](test/traces) has what they print.
+A script has a step on each line, which ends with LF, CR or CR LF, and a word that begins with `#` starts a comment. Devices and rolls exist as soon as they're named. A NODE is `record`, or the DEVICE of some `submit`, `look` or `inject` step, earlier or later. A script that names any other node, or any other device in a `resolve`, is refused. A MARK is `present` or `absent`, and a TIME is like `250ms` or `1m30s`, up to `24h`. [stories/](stories) has example scripts, and [test/traces/](test/traces) has what they print.
 
 | Step | What happens |
 |-|-|
 | `submit DEVICE ROLL PUPIL=MARK...` | The device submits these marks, with a new key and the revision that it last saw. They're held while it has an unanswered submission for that roll |
+| `resolve DEVICE ROLL` | It closes its submissions for that roll that were turned away, and submits the marks of theirs that still stand |
 | `look DEVICE ROLL` | It asks for the current roll |
 | `inject DEVICE NUMBER ROLL REVISION PUPIL=MARK...` | It ignores its rules, and sends this once under the key DEVICE#NUMBER |
 | `wait TIME` | Time passes. No other step takes any |
@@ -26,7 +27,36 @@ A script has a step on each line, which ends with LF, CR or CR LF, and a word th
 | `crash NODE TIME` | It crashes, and restarts after this time |
 | `crash NODE TIME before-save` or `after-save` | It crashes at its next save, before it sends anything |
 
-It's meant for small runs, since it keeps the whole history in memory and replays a journal at each crash. On a rough network, 20,000 submissions of 30 marks for 50 rolls take about 25 seconds and 2 GB, and more if fewer of them are held. Every retry is kept too, so 200 that are retried through a 24-hour outage take 3 GB.
+It's meant for small runs, since it keeps the whole history in memory and replays a journal at each crash. On a rough network, 20,000 submissions of 30 marks for 50 rolls take about 30 seconds and 2 GB, and more if fewer of them are held. Every retry is kept too, so 200 that are retried through a 24-hour outage take 3 GB.
+
+## Resolving a conflict
+
+The office marks Ada first, so the teacher's whole roll is turned away:
+
+    submit office 4B ada=present
+    wait 1s
+    submit room 4B ada=absent ben=absent cy=present
+    wait 1s
+
+If the script stops there, the ending says what's missing. That breaks no rule.
+
+    The official record:
+      4B at revision 1: ada=present
+    Still to resolve:
+      room 4B: ben=absent cy=present
+    Every rule held.
+
+Add `resolve room 4B`, and her device submits the rest of her roll, and leaves the office's mark alone:
+
+      0:01.040  room    learns room#1 in conflict with revision 1: ada=present
+      0:02.000  room    resolves room#1, leaving out ada=absent
+      0:02.000  room    saves room#2 (4B from revision 1: ben=absent cy=present)
+      ...
+      0:02.040  room    learns room#2 accepted as revision 2: ada=present ben=absent cy=present
+
+    The official record:
+      4B at revision 2: ada=present ben=absent cy=present
+    Every rule held.
 
 ## How it works
 
@@ -34,6 +64,7 @@ It's meant for small runs, since it keeps the whole history in memory and replay
 - **A device** ([src/device.stet](src/device.stet)) saves a submission, sends it, and retries it unchanged after 1, 2, 4, 8 and 16 seconds, and then every 30, until it's answered.
 - **A held submission** is sent as soon as the device learns the answer to the one just ahead of it, whatever that is, and no reply settles it before then. It carries the revision that the device was showing when the marks were entered, or the latest as which one of the device's own submissions for that roll was accepted, if that's higher. What a `look` or a conflict brings in the meantime doesn't count.
 - **A conflict** comes back with the newer roll, and the device keeps both for its user. It never resubmits by itself.
+- **A resolve** ([src/resolving.stet](src/resolving.stet)) takes each pupil's latest mark among the roll's *open* submissions, which are those that were a conflict or failed for their key, and haven't been resolved. It leaves the mark out if the pupil has been named by an accepted submission since the revision that the mark's own carried, or by a later submission of the device's. A roll says when each pupil was last named, so the device goes by the one that it's showing. One save closes them all, and enters what remains as an ordinary submission.
 - **A crash** ([src/machines.stet](src/machines.stet)) loses a node's memory and timers. Its journal survives, and each entry is saved whole or not at all. Disks never fail.
 
 ## What's proved
@@ -41,18 +72,20 @@ It's meant for small runs, since it keeps the whole history in memory and replay
 For the record node, under that model of a crash, and for any requests and crashes in between ([src/guarantees.stet](src/guarantees.stet), [src/machines.stet](src/machines.stet)):
 - A retry gets the response that was saved the first time and changes nothing, even if the node crashed before replying.
 - Once a key is saved, different contents under it fail and change nothing.
-- A new key is accepted just if it carries the current revision. That sets its marks, leaves all others alone and adds one to the revision. Otherwise it's a conflict, and no roll changes.
+- A new key is accepted just if it carries the current revision. That adds one to the revision, sets its marks, notes that revision beside each and leaves all others alone. Otherwise it's a conflict, and no roll changes.
 - Once a correction is accepted, no submission from an earlier revision can change that roll.
 - An accepted mark stays for as long as no other submission names that pupil on that roll.
 - No acceptance or conflict is sent unless it's on the disk, and a crash loses nothing that was saved.
 - Unless it crashes, the node answers each request. A `look` gets the current roll and changes nothing.
 
 For a device, under the same model, and for any inputs and crashes ([src/device.stet](src/device.stet), [src/order.stet](src/order.stet), [src/machines.stet](src/machines.stet)):
-- It saves all that it learns, and comes back from a crash with the same submissions, held or not, and the same responses and rolls.
+- It saves all that it learns, and comes back from a crash with the same submissions, held, open or neither, and the same responses and rolls.
 - A submission is entered with the user's marks, a key that the device hasn't used and the revision that it's showing. It's held just if that roll has an unanswered submission.
 - Only the first of a roll's unanswered submissions is ever sent, and only if that very one is on the disk. Its answer releases the next, which is sent at once unless the device crashes.
 - When its timer fires, and when the device resumes after a crash, an unanswered submission that isn't held is sent unchanged, and a timer is set for at most 30 seconds.
 - The first receipt for those very contents settles a submission that isn't held, and nothing else settles any. The roll that comes with it, or with the answer to a `look`, is shown if it's newer. A reply that a crash stops from being saved counts as lost.
+- A submission is opened just when the device learns that it was turned away, and only a resolve of its roll closes it.
+- A resolve is one save, which closes all that's open for the roll and enters just the marks that stand, under the rules for any submission. If none stand, it enters and sends nothing. If nothing is open, or a crash comes before the save, nothing changes.
 - A roll is only ever replaced by one with a higher revision, and no submission or response is lost or altered, except that a held submission's revision may go up as it's released.
 
 For a device and the record together, whatever other devices send and whichever replies are lost, delayed, repeated or misdirected ([src/school.stet](src/school.stet)):
@@ -63,6 +96,11 @@ For a device and the record together, whatever other devices send and whichever 
 - The device never loses to itself. Its submission is only turned away as a conflict if the roll has moved on, and the latest change isn't the device's own.
 - No two submissions that a device saves have one key.
 - A saved submission is never stuck. Whatever has happened, one retry that meets no fault gets an answer for the first in its roll's queue, and moves the rest up.
+
+Those cover what a resolve submits too. And for a mark that the user enters, however often it's turned away and resolved ([src/life_of_a_mark.stet](src/life_of_a_mark.stet)):
+- Until she marks that pupil again, it's the only mark for the pupil that her device enters. However late it arrives, it can only be accepted if nobody else has named the pupil since the revision that was on her screen when she first entered it, and her device has sent nothing later for that roll.
+- Once all of the roll's submissions are answered, her latest mark for a pupil has been accepted, or somebody else has named the pupil since that revision, or it's in the list of what's still to resolve.
+- That list has just the marks that would stand on the official roll, and no empty line ([src/resolving.stet](src/resolving.stet)).
 
 For the command ([src/main.stet](src/main.stet)): it only exits with 0 if the audit was given every run, and found nothing.
 
@@ -78,8 +116,9 @@ For the command ([src/main.stet](src/main.stet)): it only exits with 0 if the au
 - That every submission is answered once the faults stop, and so that a device with a roll and its keys to itself has all of them accepted.
 - The exact revision that a held submission carries, and the order in which a restart sends submissions for different rolls.
 - That a device's `look` sends its request.
+- That the list of what's still to resolve is made from all of the devices, has one line for each device and roll, and is sorted and printed.
 - That the command plays the script or the days that it was asked to, with the faults that were asked for.
 - That a broken rule is printed, that it gives exit code 1, and that a sweep stops there with the right seed.
 - The exact retry timing, the simulated network, the script reader, the printed output and the audit itself.
 
-The audit ([src/audit.stet](src/audit.stet)) follows each run with a separate model, and the tests put thousands of made-up days and generated scripts through it. It sees all that's saved and sent, and the revision that a device shows after each reply and each crash. It compares the marks that a device shows only at the end of the run.
+The audit ([src/audit.stet](src/audit.stet)) follows each run with a separate model, and the tests put thousands of made-up days and generated scripts through it. It sees all that's saved and sent, what's listed as still to resolve, and the revision that a device shows after each reply and each crash. It compares the marks that a device shows only at the end of the run.
