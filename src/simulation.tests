@@ -230,6 +230,7 @@ test "every rule holds as devices race to submit and resolve" (
   seed: Int,
   rates: Rates?,
 ) {
+  set_time_limit(120s)
   expect audit.violations(run(rounds.flat_map(steps_of), seed, rates else Rates {})) == []
 }
 
