@@ -1,7 +1,9 @@
 # Notes
 
 ## Open questions about the spec
-None.
+The ticket on repeats makes every `submit` with just the marks of an unanswered submission a repeat, whose marks count as saved. In two cases that would break a rule below, so there the rule is kept, and the marks are an ordinary new submission. Is that what the owner wants?
+- **She changes a mark and changes it back:** `ada=absent`, `ada=present`, `ada=absent`, with none answered yet. As a repeat, her last mark would lose to her second, and a resolve would submit the second over it (rules 9 and 10).
+- **She enters a mark again after her device has shown a different one:** `ada=absent` is unanswered, a `look` brings the office's newer `ada=present`, and she submits `ada=absent`. As a repeat, it would lose to a mark that she had seen, and wouldn't be listed as still to resolve (rule 10). As a new submission, it overwrites the office's. The device can't tell whose mark it's showing, or whether the unanswered submission got in first, so neither makes a difference.
 
 ## What must always hold
 1. If I send a submission again, I get the very response that was recorded the first time, and nothing changes, even if the record node crashed before it replied.
@@ -14,11 +16,15 @@ None.
 8. My marks never overwrite anybody else's that my device hadn't shown when I entered them.
 9. A mark that I resolve never overwrites a later one of mine, or anybody else's that my device hadn't shown when I first entered it.
 10. Nothing goes missing unnoticed. When a run ends, the latest mark that my device saved for each pupil has been accepted, or has lost to somebody else's that I hadn't seen, or is listed as still to resolve.
+11. If I press Submit several times running, with the same marks and nothing happening in between, they're entered once.
+12. A repeat takes no key, sends nothing, and changes nothing on my device.
 
 ## Other rules that a user would notice
 - There can be many rolls, each with its own revision. One that nobody has taken is empty, and at revision 0. There's no class list, so any pupil can be marked on any roll.
 - A submission changes only the pupils that it names. It raises the revision even if it changes no mark.
 - A submission's contents are its roll, its revision and its marks, in any order.
+- A `submit` is a repeat if one of the device's unanswered submissions for that roll has just those marks, and none of them has been contradicted. A mark is contradicted if the last unanswered submission to name the pupil has the other mark, or if the device is showing the other mark, from a revision after the one that that submission would carry if it were sent now. If several have just those marks, the trace names the last.
+- A repeat isn't a save, so a planned crash goes on waiting, though a random one can follow it. What a `resolve` submits is never a repeat.
 - A conflict turns away the whole submission, even if it's about other children. If the office marks one child before the morning roll arrives, none of that roll is recorded until the teacher resolves it.
 - A saved submission is open from when its device learns that it was a conflict or failed for its key, until it's resolved. Entering its marks again by hand doesn't close it, and no crash does. An injected message is never open, and its marks count as somebody else's, whatever its key, unless the device makes that very submission too.
 - `resolve` closes all of a device's open submissions for a roll, and takes each pupil's latest mark among them. It leaves that mark out if anybody's accepted submission has named the pupil since the revision that the mark's submission carried, even to confirm a mark, or if a later submission that the device saved for that roll names the pupil, even an unanswered or held one. It goes by the roll that the device is showing, and sends no `look`.
