@@ -1,5 +1,6 @@
 // The rules of a device, in a classroom or in the office. Like the record node, it returns a list
 // of actions, which its host carries out in order, and a crash may cut that short.
+import ./backlog { Backlog }
 import ./order { is_kept, is_orderly }
 import ./protocol { Marks, Receipt, Reply, Request, RequestKey, Response, Roll, Submission }
 import ./resolving { Sifted, left_out_mark, standing_mark }
@@ -62,7 +63,7 @@ pub type Device {
   pub readonly responses: Map<RequestKey, Response> = Map(),
   pub readonly rolls: Map<Text, Roll> = Map(),  // The newest revision that it has seen of each.
   // Each roll's unanswered submissions, as they were entered. All but the first are held.
-  pub readonly queues: Map<Text, Deque<Submission>> = Map(),
+  pub readonly queues: Map<Text, Backlog> = Map(),
   // Each roll's submissions that were turned away and aren't resolved yet, oldest first.
   pub readonly open: Map<Text, List<RequestKey>> = Map(),
   last_number: Int = 0,
@@ -203,7 +204,7 @@ pub spec fn is_entered(entry: Entry, before: Device, after: Device) -> Bool {
 }
 
 pub spec fn Device.queue(self, name: Str) -> [Submission] {
-  if @queues.get(name) is some(queue) { queue.items() } else { [] }
+  if @queues.get(name) is some(queue) { queue.entered.items() } else { [] }
 }
 
 pub spec fn Device.open_keys(self, name: Str) -> [RequestKey] {
@@ -239,7 +240,7 @@ pub fn Device.submit(edit self, roll_name: Str, marks: Marks) -> List<Action> {
 fn Device.next_submission(self, roll_name: Str, marks: Marks) -> Entered {
   key = RequestKey { device: @name, number: @last_number + 1 }
   submission = Submission { key, roll_name, seen_revision: @roll(roll_name).revision, marks }
-  Entered { submission, behind: @queues.get(roll_name)?.last()?.key }
+  Entered { submission, behind: @queues.get(roll_name)?.entered.last()?.key }
 }
 
 // Closes the roll's open submissions, and submits what still stands of them.
@@ -530,7 +531,7 @@ fn Device.news_in(self, reply: Reply) -> Entry? {
 // accepted work, but never on a roll that a look or a conflict brought, which its maker hadn't
 // seen.
 fn Device.released_by(self, receipt: Receipt) -> Submission? {
-  held = try @queues.get(receipt.submission.roll_name)?.get(1)
+  held = try @queues.get(receipt.submission.roll_name)?.entered.get(1)
   own_revision = match receipt.response {
     :accepted(roll) => roll.revision
     // The answered one already built on all that had been accepted, and on no more than `held` saw.
@@ -565,7 +566,7 @@ fn Device.enter(edit self, entry: Entry) {
     :made(submission) | :held(submission, _) => @enqueue(submission)
     :answered(Receipt { submission, response }, _) => {
       @responses[submission.key] = response
-      if edit @queues.get(submission.roll_name) is some(queue) { queue.pop_front() }
+      if edit @queues.get(submission.roll_name) is some(queue) { queue.remove_first() }
       if response is :accepted(roll) | :conflict(roll) { @see(submission.roll_name, roll) }
       if response is :conflict(_) | :key_reused {
         @open.get_or_insert(submission.roll_name, []).push(submission.key)
@@ -581,7 +582,7 @@ fn Device.enter(edit self, entry: Entry) {
 
 fn Device.enqueue(edit self, submission: Submission) {
   @last_number = max(@last_number, submission.key.number)
-  @queues.get_or_insert(submission.roll_name, Deque()).push_back(submission)
+  @queues.get_or_insert(submission.roll_name, Backlog()).add(submission)
 }
 
 // The response to a retry may hold a roll that's older than one the device has seen since.

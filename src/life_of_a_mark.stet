@@ -42,8 +42,8 @@ pub fn resolved_mark_overwrites_nothing_newer(
   var school = school_after(device_name, earlier)
   shown = school.device_node.device.roll(roll_name).revision
   followed = follow(edit school, marking, meanwhile)
-  entered =
-    copy school.device_node.device.queues.get(roll_name)?.get(position) else return proof_only(true)
+  entered = copy school.device_node.device.queues.get(roll_name)?.entered.get(position)
+    else return proof_only(true)
 
   if entered.key.number < followed.number or not entered.marks.has(pupil) {
     return proof_only(true)
@@ -99,7 +99,7 @@ pub fn no_mark_goes_missing(
   shown = school.device_node.device.roll(roll_name).revision
   followed = follow(edit school, marking, meanwhile)
   (record, device) = (school.record_node.record, school.device_node.device)
-  if device.queues.get(roll_name)?.first() is not none { return proof_only(true) }
+  if device.queues.get(roll_name)?.entered.first() is not none { return proof_only(true) }
 
   listed = resolving.still_to_resolve([device], record)
   spec is_accepted_or_beaten = any key: RequestKey {
@@ -137,8 +137,8 @@ fn follow(edit school: School, marking: Marking, turns: [Turn]) -> Followed {
   first = Turn.submit(roll_name, marks, crash)
   school.take_turn(first)
   proof tracking.turn_keeps_track(first, old school, school)
-  entered =
-    copy school.device_node.device.queues.get(roll_name)?.last() else panic("it wasn't saved")
+  entered = copy school.device_node.device.queues.get(roll_name)?.entered.last()
+    else panic("it wasn't saved")
   followed = Followed {
     roll_name,
     pupil,

@@ -138,5 +138,6 @@ fn is_named_since(roll: Roll, pupil: Str, revision: Int) -> Bool {
 }
 
 fn is_queued(device: Device, roll_name: Str, pupil: Str) -> Bool {
-  device.queues.get(roll_name) is some(queue) and queue.any(entered => entered.marks.has(pupil))
+  device.queues.get(roll_name) is some(queue)
+    and queue.entered.any(entered => entered.marks.has(pupil))
 }

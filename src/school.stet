@@ -433,7 +433,8 @@ pub fn one_round_trip_answers(
 
   prove is_kept(school.device_node.device, entered)
   spec queue = school.device_node.device.queue(roll_name)
-  first = school.device_node.device.queues.get(roll_name)?.first() else return proof_only(false)
+  first =
+    school.device_node.device.queues.get(roll_name)?.entered.first() else return proof_only(false)
   key = copy first.key
   made = school.device_node.device.submissions.get(key) else return proof_only(false)
   spec is_queued =
