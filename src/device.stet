@@ -2,7 +2,7 @@
 // of actions, which its host carries out in order, and a crash may cut that short.
 import ./backlog { Backlog }
 import ./order { is_kept, is_orderly }
-import ./protocol { Marks, Receipt, Reply, Request, RequestKey, Response, Roll, Submission }
+import ./protocol { Mark, Marks, Receipt, Reply, Request, RequestKey, Response, Roll, Submission }
 import ./resolving { Sifted, left_out_mark, standing_mark }
 
 const first_wait = 1s
@@ -46,11 +46,15 @@ pub fn Entry.ready(self) -> Submission? {
 // When the wait is over, the host passes this to `Device.retry`. A crash loses it.
 pub data Timer { key: RequestKey, wait: Duration }
 
+// Marks that were submitted again, and the key that they're already saved under.
+pub data Repeat { roll_name: Text, marks: Marks, key: RequestKey }
+
 pub type Action =
   | save(Entry)
   | send(Request)
   | set_timer(Timer)
   | say_nothing_is_open(roll_name: Text)
+  | say_already_saved(Repeat)
 
 pub fn Action.saved(self) -> Entry? {
   if self is :save(entry) { entry } else { none }
@@ -223,7 +227,8 @@ pub fn Device.roll(self, name: Str) -> Roll {
 }
 
 // Submits marks on top of the roll that the device is showing. They're held if an earlier
-// submission for that roll is unanswered, since the two would otherwise race.
+// submission for that roll is unanswered, since the two would otherwise race. A repeat isn't
+// entered again.
 pub fn Device.submit(edit self, roll_name: Str, marks: Marks) -> List<Action> {
   proved require is_orderly(self)
   claim result is [:save(entry), ..]
@@ -233,8 +238,35 @@ pub fn Device.submit(edit self, roll_name: Str, marks: Marks) -> List<Action> {
   claim only_learns(old self, self)
   claim is_orderly(self)
 
+  if @repeated_key(roll_name, marks) is some(key) {
+    return [:say_already_saved(Repeat { roll_name, marks, key })]
+  }
+
   Entered { submission, behind } = @next_submission(roll_name, marks)
   @commit(if behind is some(ahead) { :held(submission, ahead) } else { :made(submission) })
+}
+
+// Returns the key of the last unanswered submission with just these marks, unless one of them has
+// been contradicted since. That one would be lost if they weren't entered again.
+fn Device.repeated_key(self, roll_name: Str, marks: Marks) -> RequestKey? {
+  backlog = try @queues.get(roll_name)
+  same = try backlog.last_with(marks)
+
+  // Whatever is held will carry at least the revision of the one that's being sent.
+  sent_revision = @submissions[backlog.entered[0].key].seen_revision
+  are_standing = marks.all((pupil, mark) => {
+    backlog.last_naming(pupil) is some(latest)
+      and latest.marks.get(pupil) == mark
+      and not @shows_other_mark(roll_name, pupil, mark, max(latest.seen_revision, sent_revision))
+  })
+
+  if are_standing { same.key } else { none }
+}
+
+fn Device.shows_other_mark(self, roll_name: Str, pupil: Str, mark: Mark, since: Int) -> Bool {
+  @rolls.get(roll_name)?.marks.get(pupil) is some(shown)
+    and shown.mark != mark
+    and shown.named_at > since
 }
 
 fn Device.next_submission(self, roll_name: Str, marks: Marks) -> Entered {
@@ -359,7 +391,7 @@ pub fn Device.resume(self) -> List<Action> {
         identical(@submissions.get(sent.key), some(sent)) and not @responses.has(sent.key)
       }
       :set_timer(_) => true
-      :send(:look(_)) | :save(_) | :say_nothing_is_open(_) => false
+      :send(:look(_)) | :save(_) | :say_nothing_is_open(_) | :say_already_saved(_) => false
     }
   }
 

@@ -108,6 +108,57 @@ test "a held submission isn't sent, and no reply settles it" {
   expect device == holding_correction()
 }
 
+fn already_saved(number: Int, text: Str) -> Action {
+  key = RequestKey { device: "room", number }
+  :say_already_saved(Repeat { roll_name: "4B", marks: marks(text), key })
+}
+
+test "a repeat only names its key, whatever order the pupils are in" {
+  var device = after_morning_roll()
+  text = each("-ada +ben", "+ben -ada")
+  expect device.submit("4B", marks(text)) == [already_saved(1, text)]
+  expect device == after_morning_roll()
+}
+
+test "after any answer, the same marks are a new submission" {
+  var device = after_morning_roll()
+  response = each(Response.accepted(roll(1, "-ada +ben")), :conflict(roll(1, "+cy")), :key_reused)
+  _ = device.receive(receipt(morning, response))
+  expect device.submit("4B", morning.marks)[0] is :save(:made(_))
+}
+
+test "later submissions only stop a repeat if they leave a pupil with the other mark" {
+  (later, repeated): (List<Str>, Int?) = each(
+    (["+cy"], 1),
+    (["-ada"], 1),
+    (["+ada"], none),
+    (["+ada", "+cy"], none),
+    (["+ada", "-ada +cy"], 1),
+    (["+ada", "+ben -ada"], 3),
+  )
+  var device = after_morning_roll()
+  for text in later { _ = device.submit("4B", marks(text)) }
+  actions = device.submit("4B", morning.marks)
+  match repeated {
+    some(number) => { expect actions == [already_saved(number, "-ada +ben")] }
+    none => { expect actions is [:save(:held(_, _))] }
+  }
+}
+
+test "a newer roll only stops a repeat if it shows the other mark" {
+  shown = each("-ada +ben", "-ada", "+cy", "+ada")
+  var device = after_morning_roll()
+  _ = device.receive(:roll("4B", roll(1, shown)))
+  expect (device.submit("4B", morning.marks)[0] is :save(_)) == (shown == "+ada")
+}
+
+test "a mark that a held submission is going to build on doesn't stop its repeat" {
+  var device = after_morning_roll()
+  for text in ["+cy", "+ada"] { _ = device.submit("4B", marks(text)) }
+  _ = device.receive(receipt(morning, :accepted(roll(1, "-ada +ben"))))
+  expect device.submit("4B", marks("+ada")) == [already_saved(3, "+ada")]
+}
+
 // The morning roll has been turned away, and the device shows the office's mark.
 fn after_conflict(office_mark: Str) -> Device {
   var device = after_morning_roll()

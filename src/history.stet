@@ -1,5 +1,5 @@
 // All that happened in a simulated run.
-import ./device { Device, Entry }
+import ./device { Device, Entry, Repeat }
 import ./faults { Crash, Node }
 import ./protocol { Receipt, Reply, Request }
 import ./record { Record }
@@ -32,6 +32,7 @@ pub type Event =
   // doesn't depend on what the device saved.
   | showed(name: Text, roll_name: Text, revision: Int)
   | had_nothing_open(name: Text, roll_name: Text)  // It was asked to resolve that roll.
+  | had_already_saved(name: Text, Repeat)
   | crashed(Node, Crash)
   | restarted(Node)
   | went_offline(Node, Duration)

@@ -64,6 +64,9 @@ fn describe_event(event: Event) -> (Node, Text)? {
     :device_saved(name, entry) => (:device(name), describe_entry(entry))
     :showed(_, _, _) => none  // The trace already says what the device learns.
     :had_nothing_open(name, roll_name) => (:device(name), "has nothing to resolve for {roll_name}")
+    :had_already_saved(name, repeat) => {
+      (:device(name), "has already saved that as {describe_key(repeat.key)}")
+    }
     :crashed(node, crash) => (node, "crashes{describe_point(crash)}")
     :restarted(node) => (node, "restarts")
     :went_offline(node, span) => (node, "goes offline for {span}")

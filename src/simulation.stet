@@ -183,6 +183,7 @@ fn World.run_device(edit self, name: Str, input: DeviceInput) {
       :send(request) => @send(:from_device(name, request))
       :set_timer(timer) => @schedule(timer.wait, :fire(name, timer))
       :say_nothing_is_open(roll_name) => @log(:had_nothing_open(name, roll_name))
+      :say_already_saved(repeat) => @log(:had_already_saved(name, repeat))
     }
   }
 

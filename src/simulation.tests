@@ -117,6 +117,27 @@ test "a teacher's correction of her own roll is what's recorded" {
   expect history.record.roll("4B") == roll(2, "+ada +ben@1")
 }
 
+test "a mark that's changed and changed back ends as the teacher left it" {
+  presses = ["-ada", "+ada", "-ada", "-ada"].map(text => Step.submit("room", "4B", marks(text)))
+  expect calm_run(presses).record.roll("4B") == roll(3, "-ada")
+
+  turned_away = calm_run([Step.submit("desk", "4B", marks("+ben"))] + presses)
+  expect turned_away.unresolved.map(line => line.marks) == [marks("-ada")]
+}
+
+test "a mark that's entered again doesn't lose to one that the teacher has seen since" {
+  history = calm_run([
+    :mishap(room, :lose),
+    take_roll,
+    :submit("desk", "4B", marks("+ada")),
+    :look("room", "4B"),
+    :wait(500ms),
+    take_roll,
+    take_roll,
+  ])
+  expect history.record.roll("4B") == roll(2, "-ada +ben")
+}
+
 test "a submission whose key was taken by other contents is reported as failed" {
   history = calm_run([:inject(submission("room", 1, 0, "+cy")), take_roll])
   expect response(history, "room", 1) == :key_reused
@@ -244,6 +265,18 @@ test "if each device in turn keeps resolving, nothing is left to resolve" (round
   expect calm_run(steps).unresolved == []
 }
 
+test "pressing each Submit twice only adds the lines that say so" (rounds: [Round; 4]) {
+  // After a crash that loses the first press, the second isn't a repeat.
+  once = rounds.flat_map(steps_of)
+    .filter(step => not (step is :crash(:device(_), crash) and crash.point == :before_save))
+  twice = once.flat_map(step => List.filled(if step is :submit(_, _, _) { 2 } else { 1 }, step))
+  expect deeds(calm_run(twice)) == deeds(calm_run(once))
+}
+
+fn deeds(history: History) -> List<TimedEvent> {
+  history.events.filter(timed => timed.event is not :had_already_saved(_, _) | :ignored_step(_))
+}
+
 // Gives each device a roll of its own, and leaves its keys to it.
 fn kept_apart(step: Step) -> Step? {
   match step {
@@ -293,7 +326,7 @@ test "a crashed node is down for just its downtime" (moves: List<Move>, seed: In
 fn prompted_node(event: Event) -> Node? {
   match event {
     :received(message) => message.receiver()
-    :had_nothing_open(name, _) => :device(name)
+    :had_nothing_open(name, _) | :had_already_saved(name, _) => :device(name)
     :restarted(:device(name)) | :sent(:from_device(name, :look(_)), _) => :device(name)
     else => none
   }
