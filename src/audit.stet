@@ -1,6 +1,6 @@
 // Checks a finished run against the rules, by following what was saved and sent with a plain model
 // of its own. Keep it apart from the nodes' code, or one slip could change both.
-import ./device { Device, Entered, Resolution }
+import ./device { Device, Entered, Repeat, Resolution }
 import ./history { Event, History }
 import ./protocol {
   Mark, Marks, Receipt, RecordedMark, RecordedMarks, Reply, RequestKey, Response, Roll, Submission,
@@ -37,6 +37,8 @@ pub table Violation | message: Str {
   undid_newer_mark  | "a resolved mark overwrote a later one, or one that its device hadn't shown"
   wrongly_listed    | "the ending doesn't list just the marks that are still to resolve"
   went_missing      | "a device's latest mark wasn't accepted, beaten or listed as still to resolve"
+  entered_twice     | "a device entered a repeat as a new submission"
+  wrong_repeat      | "a device took new marks for a repeat, or named the wrong key"
   never_settled     | "the nodes were still busy long after the last fault"
 }
 
@@ -71,6 +73,12 @@ data Origin { number: Int, shown: Int }
 // The last accepted submission to name a pupil, and the revision that it made.
 data Naming { key: RequestKey, revision: Int }
 
+// The last mark that a device saved for a pupil, and the number of its key.
+data Saved { mark: Mark, number: Int }
+
+// A mark in a repeat, and the revision that was on the screen.
+data Repeated { mark: Mark, shown: Int }
+
 type Model {
   versions: Map<Text, List<Roll>> = Map(),  // Each roll at revision 1, 2 and so on.
   receipts: Map<RequestKey, Receipt> = Map(),
@@ -83,7 +91,9 @@ type Model {
   answered: Set<RequestKey> = Set(),
   queues: Map<Text, Map<Text, Deque<Placed>>> = Map(),  // What's unanswered, by device and roll.
   open: Map<View, List<Submission>> = Map(),
-  last_saved: Map<View, Map<Text, Int>> = Map(),  // The last key's number to name each pupil.
+  last_saved: Map<View, Map<Text, Saved>> = Map(),
+  last_alike: Map<(View, Text), RequestKey> = Map(),  // By the spelling of its marks.
+  repeated: Map<View, Map<Text, Repeated>> = Map(),   // Until the user enters the pupil anew.
 
   shown: Map<View, Int> = Map(),         // The highest revision that has been on the screen.
   reached: Map<View, Int> = Map(),       // The highest that has come in a reply.
@@ -96,6 +106,10 @@ type Model {
 
 fn Model.follow(edit self, position: Int, event: Event) {
   @check_due(event)
+  if event is :device_saved(name, :made(submission) | :held(submission, _)) {
+    @check_is_new(View { device: name, roll_name: submission.roll_name }, submission.marks)
+  }
+
   match event {
     :device_saved(name, :made(submission)) => @check_entered(position, name, submission, none)
     :device_saved(name, :held(held, ahead)) => @check_entered(position, name, held, ahead)
@@ -106,6 +120,7 @@ fn Model.follow(edit self, position: Int, event: Event) {
     :had_nothing_open(name, roll_name) => {
       @demand(not @open.has(View { device: name, roll_name }), :wrongly_closed)
     }
+    :had_already_saved(name, repeat) => @check_repeat(name, repeat)
     :restarted(:device(name)) => @due = Deque.of(@being_sent_by(name))
     :misbehaved(_) => @is_injecting = true
     :sent(:from_device(name, :submit(submission)), _) => {
@@ -151,8 +166,46 @@ fn Model.check_entered(
 
   @queue(name, submission.roll_name).push_back(Placed { submission, position })
   if held_behind is none { @made[submission.key] = Placed { submission, position } }
+  @last_alike[(view, spelling(submission.marks))] = submission.key
   edit last_saved = @last_saved.get_or_insert(view, Map())
-  for pupil, _ in submission.marks { last_saved[pupil] = submission.key.number }
+  for pupil, mark in submission.marks {
+    last_saved[pupil] = Saved { mark, number: submission.key.number }
+  }
+}
+
+fn Model.check_is_new(edit self, view: View, marks: Marks) {
+  @demand(@repeated_key(view, marks) is none, :entered_twice)
+  if edit @repeated.get(view) is some(repeated) {
+    for pupil, _ in marks { repeated.swap_remove(pupil) }
+  }
+}
+
+fn Model.check_repeat(edit self, name: Str, repeat: Repeat) {
+  view = View { device: name, roll_name: repeat.roll_name }
+  @demand(@repeated_key(view, repeat.marks) == repeat.key, :wrong_repeat)
+  shown = @shown.get(view) else 0
+  edit repeated = @repeated.get_or_insert(view, Map())
+  for pupil, mark in repeat.marks { repeated[pupil] = Repeated { mark, shown } }
+}
+
+// Returns none unless submitting these marks now would be a repeat.
+fn Model.repeated_key(self, view: View, marks: Marks) -> RequestKey? {
+  key = try @last_alike.get((view, spelling(marks)))
+  is_new = @answered.has(key) or marks.any((pupil, mark) => @is_contradicted(view, pupil, mark))
+  if is_new { none } else { key }
+}
+
+fn Model.is_contradicted(self, view: View, pupil: Str, mark: Mark) -> Bool {
+  last = @last_saved[view][pupil]
+  origin = @origins.get(RequestKey { device: view.device, number: last.number })
+  basis = max(origin?.shown else 0, @own_accepted.get(view) else 0)
+  shown = @versions.get(view.roll_name)?.get((@shown.get(view) else 0) - 1)?.marks.get(pupil)
+  last.mark != mark or (shown is some(other) and other.mark != mark and other.named_at > basis)
+}
+
+// A name has no space in it, so only the same marks are spelled alike.
+fn spelling(marks: Marks) -> Text {
+  marks.map((pupil, mark) => "{pupil}={mark.name}").sorted().join(" ")
 }
 
 fn Model.check_resolved(
@@ -202,7 +255,7 @@ fn Model.sift(self, view: View, revision: Int) -> (Marks, Marks) {
     for pupil, mark in open.marks {
       if standing.has(pupil) or left_out.has(pupil) { continue }
       is_named = (roll.marks.get(pupil)?.named_at else 0) > open.seen_revision
-      is_last = @last_saved.get(view)?.get(pupil) == open.key.number
+      is_last = @last_saved.get(view)?.get(pupil)?.number == open.key.number
       if is_last and not is_named { standing[pupil] = mark } else { left_out[pupil] = mark }
     }
   }
@@ -373,11 +426,31 @@ fn Model.check_unresolved(edit self, unresolved: [Unresolved]) {
   @demand(listed == expected and listed.size == unresolved.size, :wrongly_listed)
 
   // This doesn't go by what's open, so it would catch a flaw in the rules for resolving themselves.
-  is_all_there = @last_saved.all((view, numbers) => {
-    numbers.all((pupil, number) => @is_accounted_for(view, pupil, number, listed.get(view)))
+  is_all_there = @last_saved.all((view, marks) => {
+    marks.all((pupil, last) => @is_accounted_for(view, pupil, last.number, listed.get(view)))
   })
 
-  @demand(is_all_there, :went_missing)
+  // Nor does this go by the rules for what's a repeat.
+  are_repeats_there = @repeated.all((view, marks) => {
+    marks.all((pupil, last) => @is_repeat_accounted_for(view, pupil, last, listed.get(view)))
+  })
+
+  @demand(is_all_there and are_repeats_there, :went_missing)
+}
+
+// A repeat's mark counts as saved. So it's listed or is the official one, or else somebody else has
+// marked the pupil in a revision that wasn't shown when it was repeated.
+fn Model.is_repeat_accounted_for(
+  self,
+  view: View,
+  pupil: Str,
+  repeated: Repeated,
+  listed: Marks?,
+) -> Bool {
+  if listed?.get(pupil) is some(mark) { return mark == repeated.mark }
+  last = @last_named.get(view.roll_name)?.get(pupil) else return false
+  @receipts[last.key].submission.marks.get(pupil) == repeated.mark
+    or (last.revision > repeated.shown and not @is_own(view.device, last.key))
 }
 
 // The pupil's mark under the key with this number is listed or is the official one, or else

@@ -187,7 +187,7 @@ test "it notices a submission that's held wrongly, or isn't held" {
 
 test "it notices a held submission that shares a key, or is sent or settled" {
   expect found_after_all(holding + [:device_saved("room", :held(third, third.key))])
-    == [:key_made_twice, :unanswered, :went_missing]
+    == [:entered_twice, :key_made_twice, :unanswered, :went_missing]
   expect found_after_all(holding + [sending(third)])
     == [:sent_unsaved, :out_of_turn, :unanswered, :went_missing]
   expect found_after_all(holding + [learning(third, :key_reused, none)]).has(:answered_early)
@@ -366,6 +366,29 @@ test "a mark that was on the screen doesn't excuse a dropped one" {
     resolving_to([2], "-ada", none),
   ])
   expect found.has(:went_missing)
+}
+
+fn repeating(number: Int, text: Str) -> Event {
+  key = RequestKey { device: "room", number }
+  :had_already_saved("room", Repeat { roll_name: "4B", marks: marks(text), key })
+}
+
+test "it notices a repeat that's entered again" {
+  text = each("+cy", "-cy", "-cy +dee")
+  again = Event.device_saved("room", :held(submission("room", 4, 1, text), third.key))
+  expect found_after_all(holding + [again]).has(:entered_twice) == (text == "-cy")
+}
+
+test "it notices a repeat of marks that are answered, contradicted or under another key" {
+  (number, text) = (each(1, 2, 3), each("-ada +ben", "+cy", "-cy", "-cy +dee"))
+  expect found_after_all(holding + [repeating(number, text)]).has(:wrong_repeat)
+    == (number != 3 or text != "-cy")
+}
+
+test "it notices a repeated mark that has lost to its device's own, or to one that was shown" {
+  expect found_after(repeating(1, "-ben")).has(:went_missing)
+  expect not found_after(repeating(1, "-ada +ben")).has(:went_missing)
+  expect found_after_all([:showed("room", "4B", 2), repeating(1, "-ada +ben")]).has(:went_missing)
 }
 
 test "it notices a run that had to be stopped" {
