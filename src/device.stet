@@ -1,6 +1,6 @@
 // The rules of a device, in a classroom or in the office. Like the record node, it returns a list
 // of actions, which its host carries out in order, and a crash may cut that short.
-import ./backlog { Backlog }
+import ./backlog { Backlog, is_last_naming, is_last_with }
 import ./order { is_kept, is_orderly }
 import ./protocol { Mark, Marks, Receipt, Reply, Request, RequestKey, Response, Roll, Submission }
 import ./resolving { Sifted, left_out_mark, standing_mark }
@@ -231,10 +231,15 @@ pub fn Device.roll(self, name: Str) -> Roll {
 // entered again.
 pub fn Device.submit(edit self, roll_name: Str, marks: Marks) -> List<Action> {
   proved require is_orderly(self)
-  claim result is [:save(entry), ..]
-    and is_right_entry(entry, old self, roll_name, marks)
-    and is_entered(entry, old self, self)
-    and saves_then_sends(result, entry)
+  claim if is_repeat(old self, roll_name, marks) {
+    only_names_key(result, self, roll_name, marks) and identical(self, old self)
+  } else {
+    result is [:save(entry), ..]
+      and is_right_entry(entry, old self, roll_name, marks)
+      and is_entered(entry, old self, self)
+      and saves_then_sends(result, entry)
+  }
+
   claim only_learns(old self, self)
   claim is_orderly(self)
 
@@ -246,9 +251,58 @@ pub fn Device.submit(edit self, roll_name: Str, marks: Marks) -> List<Action> {
   @commit(if behind is some(ahead) { :held(submission, ahead) } else { :made(submission) })
 }
 
+// An unanswered submission has just these marks, and none of them has been contradicted since.
+pub spec fn is_repeat(device: Device, roll_name: Str, marks: Marks) -> Bool {
+  opaque
+  (any entered in device.queue(roll_name) { entered.marks == marks })
+    and every pupil, mark in marks { is_uncontradicted(device, roll_name, pupil, mark) }
+}
+
+pub spec fn is_uncontradicted(device: Device, roll_name: Str, pupil: Str, mark: Mark) -> Bool {
+  queue = device.queue(roll_name)
+  any at in 0..queue.size {
+    is_last_naming(queue, at, pupil)
+      and queue[at].marks.get(pupil) == mark
+      and device.submissions.get(queue[0].key) is some(sent)
+      and not contradicts(
+        device.roll(roll_name),
+        pupil,
+        mark,
+        max(queue[at].seen_revision, sent.seen_revision),
+      )
+  }
+}
+
+// The roll has the pupil's other mark, from a revision after `since`.
+pub spec fn contradicts(roll: Roll, pupil: Str, mark: Mark, since: Int) -> Bool {
+  recorded = roll.marks.get(pupil) else return false
+  recorded.mark != mark and min(recorded.named_at, roll.revision) > since
+}
+
+// Nothing is saved, sent or timed. The key is that of the last unanswered submission like this one.
+pub spec fn only_names_key(
+  actions: [Action],
+  device: Device,
+  roll_name: Str,
+  marks: Marks,
+) -> Bool {
+  queue = device.queue(roll_name)
+  actions is [:say_already_saved(repeat)] and any at in 0..queue.size {
+    is_last_with(queue, at, marks) and queue[at].key == repeat.key
+  }
+}
+
 // Returns the key of the last unanswered submission with just these marks, unless one of them has
 // been contradicted since. That one would be lost if they weren't entered again.
 fn Device.repeated_key(self, roll_name: Str, marks: Marks) -> RequestKey? {
+  spec queue = @queue(roll_name)
+
+  proved require is_orderly(self)
+  claim (result is not none) == is_repeat(self, roll_name, marks)
+  claim if result is some(key) {
+    any at in 0..queue.size { is_last_with(queue, at, marks) and queue[at].key == key }
+  }
+
   backlog = try @queues.get(roll_name)
   same = try backlog.last_with(marks)
 
@@ -264,7 +318,9 @@ fn Device.repeated_key(self, roll_name: Str, marks: Marks) -> RequestKey? {
 }
 
 fn Device.shows_other_mark(self, roll_name: Str, pupil: Str, mark: Mark, since: Int) -> Bool {
-  @rolls.get(roll_name)?.marks.get(pupil) is some(shown)
+  @rolls.get(roll_name) is some(roll)
+    and roll.revision > since
+    and roll.marks.get(pupil) is some(shown)
     and shown.mark != mark
     and shown.named_at > since
 }

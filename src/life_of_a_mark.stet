@@ -2,12 +2,14 @@
 // about it. Each story starts from a new school, in which anything may have happened first.
 part mark_lemmas
 
-import ./device { Device, Entry }
+import ./backlog { is_last_naming }
+import ./device { Device, Entry, contradicts, is_repeat, is_uncontradicted }
 import ./machines { CrashPoint }
 import ./order { is_kept, is_orderly }
+import ./pressing_again
 import ./protocol { Mark, Marks, Reply, RequestKey, Roll, Submission }
 import ./resolving { last_to_name, standing_mark }
-import ./school { School, Turn, has_held, is_own, is_turn_taken }
+import ./school { School, Turn, has_held, is_device_turn, is_own, is_turn_taken }
 import ./tracking { keeps_track, named_by, school_after }
 
 // A submission that the user enters, and the pupil whose mark is followed.
@@ -84,7 +86,8 @@ pub fn resolved_mark_overwrites_nothing_newer(
 
 // The harm that leaving a mark out could do. Once all of the roll's submissions are answered, the
 // mark that the user last entered has been accepted, or somebody else has named the pupil since the
-// revision that was on the screen then, or it's listed as still to resolve.
+// revision that was on the screen then, or it's listed as still to resolve. A repeat's mark may
+// also have been on the screen already, and then it's still the official one.
 pub fn no_mark_goes_missing(
   earlier: [Turn],
   marking: Marking,
@@ -96,7 +99,8 @@ pub fn no_mark_goes_missing(
 
   Marking { roll_name, pupil, .. } = marking
   var school = school_after(device_name, earlier)
-  shown = school.device_node.device.roll(roll_name).revision
+  shown = school.device_node.device.roll(roll_name)
+  spec was_repeat = is_repeat(school.device_node.device, roll_name, marking.marks)
   followed = follow(edit school, marking, meanwhile)
   (record, device) = (school.record_node.record, school.device_node.device)
   if device.queues.get(roll_name)?.entered.first() is not none { return proof_only(true) }
@@ -104,7 +108,7 @@ pub fn no_mark_goes_missing(
   listed = resolving.still_to_resolve([device], record)
   spec is_accepted_or_beaten = any key: RequestKey {
     named_by(record, key, roll_name, pupil) is some(revision)
-      and revision > shown
+      and revision > shown.revision
       and if is_own(record, device, key) {
         record.receipts.get(key)?.submission.marks.get(pupil) == marking.marks.get(pupil)
       }
@@ -116,12 +120,15 @@ pub fn no_mark_goes_missing(
       and line.marks.get(pupil) == marking.marks.get(pupil)
   }
 
-  proof ends_accounted_for(school, followed)
-  proof_only(is_accepted_or_beaten or is_listed)
+  spec has_stayed_official = shown.marks.get(pupil)?.mark == marking.marks.get(pupil)
+    and not is_named_since(school, followed, shown.revision)
+
+  proof ends_accounted_for(school, followed, shown)
+  proof_only(is_accepted_or_beaten or is_listed or (was_repeat and has_stayed_official))
 }
 
 // `number` is that of the key that the mark was entered under, and `shown` the revision that was on
-// the screen.
+// the screen. For a repeat, they're those of the last unanswered submission to name the pupil.
 data Followed { roll_name: Text, pupil: Text, mark: Mark, number: Int, shown: Int }
 
 // Enters the marks, and lives through the turns.
@@ -131,13 +138,21 @@ fn follow(edit school: School, marking: Marking, turns: [Turn]) -> Followed {
   claim keeps_track(school) and is_followed(school, result)
   claim result.roll_name == marking.roll_name and result.pupil == marking.pupil
   claim marking.marks.get(marking.pupil) == result.mark
-  claim result.shown == (old school).device_node.device.roll(marking.roll_name).revision
+  spec shown = (old school).device_node.device.roll(marking.roll_name)
+  claim if is_repeat((old school).device_node.device, marking.roll_name, marking.marks) {
+    result.shown <= shown.revision
+  } else {
+    result.shown == shown.revision
+  }
+
+  claim has_held(school.record_node.record, marking.roll_name, shown)
+  claim is_never_behind(school.device_node.device, result, shown)
 
   Marking { roll_name, marks, pupil, crash } = marking
   first = Turn.submit(roll_name, marks, crash)
   school.take_turn(first)
   proof tracking.turn_keeps_track(first, old school, school)
-  entered = copy school.device_node.device.queues.get(roll_name)?.entered.last()
+  entered = copy school.device_node.device.queues.get(roll_name)?.last_naming(pupil)
     else panic("it wasn't saved")
   followed = Followed {
     roll_name,
@@ -147,9 +162,14 @@ fn follow(edit school: School, marking: Marking, turns: [Turn]) -> Followed {
     shown: entered.seen_revision,
   }
 
-  prove is_followed(school, followed)
+  spec start = school.device_node.device
+  proof submit_queues_marks(marking, (old school).device_node.device, start, entered)
+  proof starts_followed(school, followed, entered)
+  spec sent = start.submissions[start.queue(roll_name)[0].key]
   for turn in turns {
     invariant keeps_track(school) and is_followed(school, followed)
+    invariant has_held(school.record_node.record, roll_name, shown)
+    invariant identical(school.device_node.device.submissions.get(sent.key), some(sent))
 
     spec before = school
     school.take_turn(turn)
@@ -157,7 +177,24 @@ fn follow(edit school: School, marking: Marking, turns: [Turn]) -> Followed {
     proof stays_followed(turn, before, school, followed)
   }
 
+  proof stays_ahead(school, followed, sent, shown)
   followed
+}
+
+// No submission that carries the mark is from before a different one that this roll has.
+spec fn is_never_behind(device: Device, followed: Followed, shown: Roll) -> Bool {
+  every key: RequestKey {
+    if device.submissions.get(key) is some(made) and carries(made, followed) {
+      not contradicts(shown, followed.pupil, followed.mark, made.seen_revision)
+    }
+  }
+}
+
+spec fn is_named_since(school: School, followed: Followed, since: Int) -> Bool {
+  any key: RequestKey {
+    named_by(school.record_node.record, key, followed.roll_name, followed.pupil) is some(revision)
+      and revision > since
+  }
 }
 
 // It's the submission that the mark was entered in, or a later one that names the pupil.

@@ -113,9 +113,20 @@ pub fn DeviceMachine.receive(
     }
   }
 
-  // Unless a crash stops the save, the user's marks are kept under a new key, with the revision
+  // A repeat takes no key, sends nothing and changes nothing, and has no save for a crash to
+  // strike.
+  spec is_repeat =
+    input is :submit(roll_name, marks) and device.is_repeat(old @device, roll_name, marks)
+  claim if input is :submit(roll_name, marks) and is_repeat {
+    device.only_names_key(result.done, @device, roll_name, marks)
+      and identical(self, old self)
+      and not result.has_crashed
+  }
+
+  // Unless a crash stops the save, any other marks are kept under a new key, with the revision
   // that was on the screen, and are held just if the roll has an unanswered submission.
-  claim if input is :submit(roll_name, marks) and crash != :before_save {
+  spec is_new = input is :submit(_, _) and not is_repeat
+  claim if input is :submit(roll_name, marks) and is_new and crash != :before_save {
     result.done is [:save(entry), ..]
       and device.is_right_entry(entry, old @device, roll_name, marks)
       and device.is_entered(entry, old @device, @device)
@@ -135,7 +146,7 @@ pub fn DeviceMachine.receive(
   }
 
   // Nothing else changes what the device knows.
-  claim if (input is not :submit(_, _) | :reply(_) and not has_open) or crash == :before_save {
+  claim if not (input is :reply(_) or is_new or has_open) or crash == :before_save {
     device.knows_the_same(old @device, @device)
   }
 
@@ -155,7 +166,7 @@ pub fn DeviceMachine.receive(
   // A crash strikes just when it's meant to, or a device could meet the claims above by crashing
   // instead of sending, or by never crashing.
   claim if crash is none { not result.has_crashed }
-  claim if (input is :submit(_, _) or has_open) and crash is not none { result.has_crashed }
+  claim if (is_new or has_open) and crash is not none { result.has_crashed }
   claim if input is :resolve(_) and not has_open {
     result.done is [:say_nothing_is_open(_)] and not result.has_crashed
   }

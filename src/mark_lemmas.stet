@@ -1,6 +1,68 @@
 // Why a mark that's followed stays followed, whatever the turn. These are only steps of a proof.
 part of life_of_a_mark
 
+spec fn is_latest_for(device: Device, roll_name: Str, pupil: Str, entered: Submission) -> Bool {
+  queue = device.queue(roll_name)
+  any at in 0..queue.size {
+    is_last_naming(queue, at, pupil) and identical(queue[at], entered)
+  }
+}
+
+// Whether or not it's a repeat, a submit leaves the mark as the pupil's latest in the queue.
+proof fn submit_queues_marks(marking: Marking, before: Device, after: Device, entered: Submission) {
+  spec roll_name = marking.roll_name
+
+  require is_device_turn(:submit(roll_name, marking.marks, marking.crash), before, after)
+  require is_orderly(after) and is_latest_for(after, roll_name, marking.pupil, entered)
+
+  claim is_uncontradicted(after, roll_name, marking.pupil, marking.marks[marking.pupil])
+  claim identical(after.roll(roll_name), before.roll(roll_name))
+  claim is_repeat(before, roll_name, marking.marks)
+    or entered.seen_revision == before.roll(roll_name).revision
+
+  prove every entry: Entry {
+    if device.is_right_entry(entry, before, roll_name, marking.marks)
+        and device.is_entered(entry, before, after) {
+      is_repeat(after, roll_name, marking.marks)
+        and entered.seen_revision == before.roll(roll_name).revision
+    }
+  } by {
+    pressing_again.entered_marks_repeat(entry, before, after, roll_name, marking.marks)
+    prove after.queue(roll_name)[before.queue(roll_name).size].marks.has(marking.pupil)
+  }
+}
+
+proof fn starts_followed(school: School, followed: Followed, entered: Submission) {
+  spec device = school.device_node.device
+  spec shown = device.roll(followed.roll_name)
+
+  require is_orderly(device) and tracking.answers_in_order(device)
+  require is_uncontradicted(device, followed.roll_name, followed.pupil, followed.mark)
+  require is_latest_for(device, followed.roll_name, followed.pupil, entered)
+  require followed.number == entered.key.number and followed.shown == entered.seen_revision
+
+  claim are_all_faithful(school, followed)
+  claim is_somewhere(school, followed)
+  claim followed.shown <= shown.revision
+  claim device.queue(followed.roll_name).size > 0
+    and device.submissions.get(device.queue(followed.roll_name)[0].key) is some(sent)
+    and sent.roll_name == followed.roll_name
+    and sent.key.number <= followed.number
+    and not contradicts(
+      shown,
+      followed.pupil,
+      followed.mark,
+      max(followed.shown, sent.seen_revision),
+    )
+
+  prove carries(entered, followed) and is_faithful(school, followed, entered)
+  prove every queued in device.queue(followed.roll_name) {
+    if carries(queued, followed) { identical(queued, entered) }
+  }
+
+  release_is_faithful(school, followed)
+}
+
 proof fn queued_is_faithful(school: School, followed: Followed, position: Int) {
   require are_all_faithful(school, followed)
   claim if school.device_node.device.queue(followed.roll_name).get(position) is some(queued) {
@@ -259,23 +321,99 @@ proof fn stays_followed(turn: Turn, before: School, after: School, followed: Fol
   }
 }
 
-proof fn ends_accounted_for(school: School, followed: Followed) {
+// Whatever carries the mark has at least the revision of one that was sent no later.
+proof fn stays_ahead(school: School, followed: Followed, sent: Submission, shown: Roll) {
+  spec device = school.device_node.device
+
+  require tracking.answers_in_order(device) and are_all_faithful(school, followed)
+  require identical(device.submissions.get(sent.key), some(sent))
+  require sent.roll_name == followed.roll_name and sent.key.number <= followed.number
+  require not contradicts(
+    shown,
+    followed.pupil,
+    followed.mark,
+    max(followed.shown, sent.seen_revision),
+  )
+
+  claim is_never_behind(device, followed, shown)
+}
+
+// The mark has been accepted or beaten since this roll was shown, or was on it and has stayed.
+spec fn is_decided(school: School, followed: Followed, shown: Roll) -> Bool {
+  record = school.record_node.record
+  has_stayed = followed.shown < shown.revision
+    and shown.marks.get(followed.pupil)?.mark == followed.mark
+    and not is_named_since(school, followed, shown.revision)
+  has_stayed or any key: RequestKey {
+    named_by(record, key, followed.roll_name, followed.pupil) is some(revision)
+      and revision > shown.revision
+      and if is_own(record, school.device_node.device, key) {
+        record.receipts.get(key)?.submission.marks.get(followed.pupil) == followed.mark
+      }
+  }
+}
+
+// If the device's own work names the pupil after a submission that carries the mark, it has the
+// mark.
+proof fn later_own_work_is_faithful(school: School, followed: Followed, made: Submission) {
+  spec record = school.record_node.record
+  spec device = school.device_node.device
+
+  require tracking.answers_in_order(device) and are_all_faithful(school, followed)
+  require identical(device.submissions.get(made.key), some(made)) and carries(made, followed)
+
+  claim made.seen_revision >= followed.shown
+  claim every key: RequestKey {
+    if named_by(record, key, followed.roll_name, followed.pupil) is some(revision)
+        and revision > made.seen_revision
+        and is_own(record, device, key) {
+      record.receipts.get(key)?.submission.marks.get(followed.pupil) == followed.mark
+    }
+  }
+}
+
+proof fn settled_is_decided(school: School, followed: Followed, shown: Roll, made: Submission) {
+  spec record = school.record_node.record
+
+  require keeps_track(school) and are_all_faithful(school, followed)
+  require identical(school.device_node.device.submissions.get(made.key), some(made))
+  require carries(made, followed) and is_named_since(school, followed, made.seen_revision)
+  require has_held(record, followed.roll_name, shown)
+  require not contradicts(shown, followed.pupil, followed.mark, made.seen_revision)
+
+  claim is_decided(school, followed, shown)
+
+  later_own_work_is_faithful(school, followed, made)
+  if not is_named_since(school, followed, shown.revision) {
+    tracking.held_roll_dates_marks(record, followed.roll_name, shown)
+    prove shown.revision > made.seen_revision
+    prove shown.marks.get(followed.pupil) is some(recorded)
+      and recorded.named_at > made.seen_revision
+  }
+}
+
+proof fn ends_accounted_for(school: School, followed: Followed, shown: Roll) {
   spec record = school.record_node.record
   spec device = school.device_node.device
 
   require keeps_track(school) and is_followed(school, followed)
   require device.queue(followed.roll_name).is_empty()
+  require has_held(record, followed.roll_name, shown) and is_never_behind(device, followed, shown)
 
   claim stands(device, followed, record.roll(followed.roll_name)) == followed.mark
-    or any key: RequestKey {
-      named_by(record, key, followed.roll_name, followed.pupil) is some(revision)
-        and revision > followed.shown
-        and if is_own(record, device, key) {
-          record.receipts.get(key)?.submission.marks.get(followed.pupil) == followed.mark
-        }
-    }
+    or is_decided(school, followed, shown)
 
   if is_open(device, followed) {
     open_mark_stands(school, followed, record.roll(followed.roll_name))
+  }
+
+  prove every key: RequestKey {
+    if device.submissions.get(key) is some(made)
+        and carries(made, followed)
+        and is_named_since(school, followed, made.seen_revision) {
+      is_decided(school, followed, shown)
+    }
+  } by {
+    settled_is_decided(school, followed, shown, device.submissions[key])
   }
 }

@@ -142,6 +142,11 @@ pub spec fn is_well_based(record: Record, device: Device, name: Str) -> Bool {
 // The two ways in which a user enters a submission.
 pub type Deed = submit(Marks) | resolve
 
+// It's a submit, and isn't a repeat. A repeat's marks are in a submission that was entered before.
+spec fn must_enter(school: School, roll_name: Str, deed: Deed) -> Bool {
+  deed is :submit(marks) and not device.is_repeat(school.device_node.device, roll_name, marks)
+}
+
 pub type Turn =
   | request(Request, CrashPoint?)
   | restart_record
@@ -176,6 +181,7 @@ pub spec fn is_judged(receipt: Receipt, before: Record, after: Record) -> Bool {
 
 pub spec fn is_device_turn(turn: Turn, before: Device, after: Device) -> Bool {
   match turn {
+    :submit(name, marks, _) if device.is_repeat(before, name, marks) => identical(after, before)
     :submit(name, marks, crash) if crash != :before_save => any entry: Entry {
       device.is_right_entry(entry, before, name, marks) and device.is_entered(entry, before, after)
     }
@@ -271,11 +277,14 @@ pub fn School.live_through(edit self, turns: [Turn]) {
   }
 }
 
-// Returns the submission as it was entered, unless a crash stops the device from saving it, or a
-// resolve leaves no marks.
+// Returns the submission as it was entered, unless a crash stops the device from saving it, or
+// it's a repeat, or a resolve leaves no marks.
 fn School.enter(edit self, roll_name: Str, deed: Deed, crash: CrashPoint?) -> Submission? {
   claim device.only_learns(old @device_node.device, @device_node.device)
-  claim if deed is :submit(_) { (result is none) == (crash == :before_save) }
+  claim if deed is :submit(_) {
+    (result is none) == (crash == :before_save or not must_enter(old self, roll_name, deed))
+  }
+
   claim if result is some(entered) {
     is_kept(@device_node.device, entered)
       and entered.roll_name == roll_name
@@ -312,10 +321,12 @@ pub fn keys_are_never_shared(
   require first.2 != :before_save and second.2 != :before_save
   claim result
 
-  earlier = school.enter(first.0, first.1, first.2) else return proof_only(first.1 is :resolve)
+  spec is_first_due = must_enter(school, first.0, first.1)
+  earlier = school.enter(first.0, first.1, first.2) else return proof_only(not is_first_due)
   school.live_through(meanwhile)
   prove is_kept(school.device_node.device, earlier)
-  later = school.enter(second.0, second.1, second.2) else return proof_only(second.1 is :resolve)
+  spec is_second_due = must_enter(school, second.0, second.1)
+  later = school.enter(second.0, second.1, second.2) else return proof_only(not is_second_due)
   proof_only(earlier.key != later.key)
 }
 
@@ -332,10 +343,12 @@ pub fn later_waits_for_earlier(
   require first.1 != :before_save and second.1 != :before_save
   claim result
 
-  earlier = school.enter(roll_name, first.0, first.1) else return proof_only(first.0 is :resolve)
+  spec is_first_due = must_enter(school, roll_name, first.0)
+  earlier = school.enter(roll_name, first.0, first.1) else return proof_only(not is_first_due)
   school.live_through(meanwhile)
   spec between = school.device_node.device
-  later = school.enter(roll_name, second.0, second.1) else return proof_only(second.0 is :resolve)
+  spec is_second_due = must_enter(school, roll_name, second.0)
+  later = school.enter(roll_name, second.0, second.1) else return proof_only(not is_second_due)
   proof order.stays_kept(between, school.device_node.device, earlier)
   school.live_through(afterward)
   shown = school.device_node.device
@@ -358,7 +371,8 @@ pub fn only_overwrites_what_was_shown_or_own(
 
   shown = school.device_node.device.roll(roll_name)
   spec is_held = school.device_node.device.queue(roll_name).size > 0
-  entered = school.enter(roll_name, deed, crashes.0) else return proof_only(deed is :resolve)
+  spec is_due = must_enter(school, roll_name, deed)
+  entered = school.enter(roll_name, deed, crashes.0) else return proof_only(not is_due)
   school.live_through(meanwhile)
   prove is_kept(school.device_node.device, entered)
   made = school.device_node.device.submissions.get(entered.key) else return proof_only(is_held)
@@ -427,7 +441,8 @@ pub fn one_round_trip_answers(
   claim result
 
   spec is_held = school.device_node.device.queue(roll_name).size > 0
-  entered = school.enter(roll_name, deed, crash) else return proof_only(deed is :resolve)
+  spec is_due = must_enter(school, roll_name, deed)
+  entered = school.enter(roll_name, deed, crash) else return proof_only(not is_due)
   school.live_through(meanwhile)
   if school.device_node.device.responses.has(entered.key) { return proof_only(true) }
 
