@@ -167,12 +167,17 @@ fn follow(edit school: School, marking: Marking, turns: [Turn]) -> Followed {
   proof starts_followed(school, followed, entered)
   spec sent = start.submissions[start.queue(roll_name)[0].key]
   for turn in turns {
+    // No turn loses track of the mark.
     invariant keeps_track(school) and is_followed(school, followed)
+
+    // Nor does any take back what the device was showing or sending when it was entered.
     invariant has_held(school.record_node.record, roll_name, shown)
     invariant identical(school.device_node.device.submissions.get(sent.key), some(sent))
 
     spec before = school
     school.take_turn(turn)
+
+    // The next turn's proof relies on this.
     proof tracking.turn_keeps_track(turn, before, school)
     proof stays_followed(turn, before, school, followed)
   }

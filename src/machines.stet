@@ -196,10 +196,16 @@ pub fn DeviceMachine.receive(
 
   progress = interrupt(actions, actions.find_where(action => action.saved() is not none), crash)
   @journal.append(progress.done.filter_map(action => action.saved()))
+  spec saved = if crash == :before_save { old @device } else { handled }
+  proof if progress.done is [:save(entry), ..] {
+    journal_keeps_up(entry, old @device, saved, old @journal, @journal)
+  } else {
+    prove identical(@journal[..], (old @journal)[..]) and identical(saved, old @device)
+  }
+
+  prove saved.agrees_with(@journal)
   if progress.has_crashed {
     @device = Device.recover(@device.name, @journal)
-    spec saved = if crash == :before_save { old @device } else { handled }
-    prove saved.agrees_with(@journal)
     prove device.knows_the_same(saved, @device)
     proof recovery_keeps_promises(old @device, saved, @device)
   }
@@ -211,6 +217,12 @@ pub fn DeviceMachine.restart(edit self) {
   claim device.knows_the_same(old @device, @device)
 
   @device = Device.recover(@device.name, @journal)
+}
+
+proof fn journal_keeps_up(entry: Entry, before: Device, after: Device, was: [Entry], now: [Entry]) {
+  require before.agrees_with(was) and device.is_entered(entry, before, after)
+  require identical(now, was + [entry])
+  claim after.agrees_with(now)
 }
 
 // A device that has recovered can stand in for the one whose journal it read.

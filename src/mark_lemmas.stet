@@ -28,7 +28,6 @@ proof fn submit_queues_marks(marking: Marking, before: Device, after: Device, en
     }
   } by {
     pressing_again.entered_marks_repeat(entry, before, after, roll_name, marking.marks)
-    prove after.queue(roll_name)[before.queue(roll_name).size].marks.has(marking.pupil)
   }
 }
 
@@ -386,9 +385,6 @@ proof fn settled_is_decided(school: School, followed: Followed, shown: Roll, mad
   later_own_work_is_faithful(school, followed, made)
   if not is_named_since(school, followed, shown.revision) {
     tracking.held_roll_dates_marks(record, followed.roll_name, shown)
-    prove shown.revision > made.seen_revision
-    prove shown.marks.get(followed.pupil) is some(recorded)
-      and recorded.named_at > made.seen_revision
   }
 }
 
