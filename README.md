@@ -1,6 +1,6 @@
 # rollcall
 
-Classroom and office devices submit attendance to one record node, over a simulated network that loses, delays and repeats messages while nodes crash. Retries are safe, a late roll can't undo a correction, and one that's turned away can be resolved without typing it again. Every run is audited against the ten rules that must always hold, in [NOTES.md](NOTES.md), and the same seed always gives the same run.
+Classroom and office devices submit attendance to one record node, over a simulated network that loses, delays and repeats messages while nodes crash. Retries are safe, pressing Submit again doesn't enter a roll twice, a late roll can't undo a correction, and one that's turned away can be resolved without typing it again. Every run is audited against the twelve rules that must always hold, in [NOTES.md](NOTES.md), and the same seed always gives the same run.
 
 ## Running it
 
@@ -15,7 +15,7 @@ A script has a step on each line, which ends with LF, CR or CR LF, and a word th
 
 | Step | What happens |
 |-|-|
-| `submit DEVICE ROLL PUPIL=MARK...` | The device submits these marks, with a new key and the revision that it last saw. They're held while it has an unanswered submission for that roll |
+| `submit DEVICE ROLL PUPIL=MARK...` | The device submits these marks, with a new key and the revision that it last saw. They're held while it has an unanswered submission for that roll, and aren't entered again if they're a [repeat](#pressing-submit-again) |
 | `resolve DEVICE ROLL` | It closes its submissions for that roll that were turned away, and submits the marks of theirs that still stand |
 | `look DEVICE ROLL` | It asks for the current roll |
 | `inject DEVICE NUMBER ROLL REVISION PUPIL=MARK...` | It ignores its rules, and sends this once under the key DEVICE#NUMBER |
@@ -28,6 +28,27 @@ A script has a step on each line, which ends with LF, CR or CR LF, and a word th
 | `crash NODE TIME before-save` or `after-save` | It crashes at its next save, before it sends anything |
 
 It's meant for small runs, since it keeps the whole history in memory and replays a journal at each crash. On a rough network, 20,000 submissions of 30 marks for 50 rolls take about 30 seconds and 2 GB, and more if fewer of them are held. Every retry is kept too, so 200 that are retried through a 24-hour outage take 3 GB.
+
+## Pressing Submit again
+
+No answer comes, so the teacher submits the same marks again:
+
+    lose room
+    submit room 4B ada=absent ben=present
+    wait 500ms
+    submit room 4B ben=present ada=absent
+
+That's a *repeat*, and the trace has one line for it:
+
+      0:00.500  room    has already saved that as room#1
+
+A `submit` is a repeat if its marks are just those of one of that device's unanswered submissions for that roll, in any order. That submission may be held, may have come from `resolve`, and may date from before a crash. No key is taken, nothing is sent, and retries keep their times. Nothing is saved, so a planned crash goes on waiting. (The `repeat` step and `--repeat` are something else: there the network delivers a message twice.)
+
+Once a submission has been answered, the same marks are a new one, which is how a mark is confirmed. So are more marks, fewer or different ones, and the same marks for another roll or from another device. An injected message is never a repeat, and never makes a `submit` one.
+
+The same marks are also a new submission if one of them has been *contradicted*, since it would otherwise be lost unnoticed:
+- The last unanswered submission to name that pupil has the other mark. So `ada=absent`, `ada=present`, `ada=absent` is three submissions, and leaves Ada absent.
+- The device is showing the other mark, from a revision after the one that that submission would carry if it were sent now. So a teacher who has seen the office's mark can still overrule it.
 
 ## Resolving a conflict
 
@@ -63,6 +84,7 @@ Add `resolve room 4B`, and her device submits the rest of her roll, and leaves t
 - **The record node** ([src/record.stet](src/record.stet)) looks a submission's key up first. A known key gets its recorded response, or fails if the contents differ. A new key is accepted if it carries the roll's current revision, and is otherwise a conflict. Either response is saved before it's sent.
 - **A device** ([src/device.stet](src/device.stet)) saves a submission, sends it, and retries it unchanged after 1, 2, 4, 8 and 16 seconds, and then every 30, until it's answered.
 - **A held submission** is sent as soon as the device learns the answer to the one just ahead of it, whatever that is, and no reply settles it before then. It carries the revision that the device was showing when the marks were entered, or the latest as which one of the device's own submissions for that roll was accepted, if that's higher. What a `look` or a conflict brings in the meantime doesn't count.
+- **A repeat** is looked up in the roll's unanswered submissions, which are indexed by their marks and their pupils ([src/backlog.stet](src/backlog.stet)), so a long queue doesn't slow a `submit`.
 - **A conflict** comes back with the newer roll, and the device keeps both for its user. It never resubmits by itself.
 - **A resolve** ([src/resolving.stet](src/resolving.stet)) takes each pupil's latest mark among the roll's *open* submissions, which are those that were a conflict or failed for their key, and haven't been resolved. It leaves the mark out if the pupil has been named by an accepted submission since the revision that the mark's own carried, or by a later submission of the device's. A roll says when each pupil was last named, so the device goes by the one that it's showing. One save closes them all, and enters what remains as an ordinary submission.
 - **A crash** ([src/machines.stet](src/machines.stet)) loses a node's memory and timers. Its journal survives, and each entry is saved whole or not at all. Disks never fail.
@@ -80,7 +102,9 @@ For the record node, under that model of a crash, and for any requests and crash
 
 For a device, under the same model, and for any inputs and crashes ([src/device.stet](src/device.stet), [src/order.stet](src/order.stet), [src/machines.stet](src/machines.stet)):
 - It saves all that it learns, and comes back from a crash with the same submissions, held, open or neither, and the same responses and rolls.
-- A submission is entered with the user's marks, a key that the device hasn't used and the revision that it's showing. It's held just if that roll has an unanswered submission.
+- A `submit` is taken for a repeat just when it is one, as described above. A repeat names the key of the last unanswered submission with those marks. It takes no key, saves and sends nothing, sets no timer and changes nothing.
+- Unless a crash stops its save, a press of Submit leaves an unanswered submission with those marks, and all further presses with nothing in between are repeats ([src/pressing_again.stet](src/pressing_again.stet)).
+- A `submit` that isn't a repeat is entered with the user's marks, a key that the device hasn't used and the revision that it's showing. It's held just if that roll has an unanswered submission.
 - Only the first of a roll's unanswered submissions is ever sent, and only if that very one is on the disk. Its answer releases the next, which is sent at once unless the device crashes.
 - When its timer fires, and when the device resumes after a crash, an unanswered submission that isn't held is sent unchanged, and a timer is set for at most 30 seconds.
 - The first receipt for those very contents settles a submission that isn't held, and nothing else settles any. The roll that comes with it, or with the answer to a `look`, is shown if it's newer. A reply that a crash stops from being saved counts as lost.
@@ -97,9 +121,9 @@ For a device and the record together, whatever other devices send and whichever 
 - No two submissions that a device saves have one key.
 - A saved submission is never stuck. Whatever has happened, one retry that meets no fault gets an answer for the first in its roll's queue, and moves the rest up.
 
-Those cover what a resolve submits too. And for a mark that the user enters, however often it's turned away and resolved ([src/life_of_a_mark.stet](src/life_of_a_mark.stet)):
+Those cover what a resolve submits too. And for a mark that the user enters, even in a repeat, however often it's turned away and resolved ([src/life_of_a_mark.stet](src/life_of_a_mark.stet)):
 - Until she marks that pupil again, it's the only mark for the pupil that her device enters. However late it arrives, it can only be accepted if nobody else has named the pupil since the revision that was on her screen when she first entered it, and her device has sent nothing later for that roll.
-- Once all of the roll's submissions are answered, her latest mark for a pupil has been accepted, or somebody else has named the pupil since that revision, or it's in the list of what's still to resolve.
+- Once all of the roll's submissions are answered, her latest mark for a pupil has been accepted, or somebody else has named the pupil since that revision, or it's in the list of what's still to resolve. For a repeat, that revision is the one on her screen as she repeated it, and the mark may instead have been on that roll already, with nobody naming the pupil since.
 - That list has just the marks that would stand on the official roll, and no empty line ([src/resolving.stet](src/resolving.stet)).
 
 For the command ([src/main.stet](src/main.stet)): it only exits with 0 if the audit was given every run, and found nothing.
@@ -121,4 +145,4 @@ For the command ([src/main.stet](src/main.stet)): it only exits with 0 if the au
 - That a broken rule is printed, that it gives exit code 1, and that a sweep stops there with the right seed.
 - The exact retry timing, the simulated network, the script reader, the printed output and the audit itself.
 
-The audit ([src/audit.stet](src/audit.stet)) follows each run with a separate model, and the tests put thousands of made-up days and generated scripts through it. It sees all that's saved and sent, what's listed as still to resolve, and the revision that a device shows after each reply and each crash. It compares the marks that a device shows only at the end of the run.
+The audit ([src/audit.stet](src/audit.stet)) follows each run with a separate model, and the tests put thousands of made-up days and generated scripts through it. It sees all that's saved and sent, what's taken for a repeat, what's listed as still to resolve, and the revision that a device shows after each reply and each crash. It compares the marks that a device shows only at the end of the run.
