@@ -1,6 +1,6 @@
 # rollcall
 
-Classroom and office devices submit attendance to one record node, over a simulated network that loses, delays and repeats messages while nodes crash. Retries are safe, pressing Submit again doesn't enter a roll twice, a late roll can't undo a correction, and one that's turned away can be resolved without typing it again. Every run is audited against the twelve rules that must always hold, in [NOTES.md](NOTES.md), and the same seed always gives the same run.
+Classroom and office devices submit attendance to one record node, over a simulated network that loses, delays and repeats messages while nodes crash. Retries are safe, pressing Submit again doesn't enter a roll twice ([with two exceptions](#pressing-submit-again)), a late roll can't undo a correction, and one that's turned away can be resolved without typing it again. Every run is audited against the twelve rules that must always hold, in [NOTES.md](NOTES.md), and the same seed always gives the same run.
 
 ## Running it
 
@@ -48,7 +48,7 @@ Once a submission has been answered, the same marks are a new one, which is how 
 
 The same marks are also a new submission if one of them has been *contradicted*, since it would otherwise be lost unnoticed:
 - The last unanswered submission to name that pupil has the other mark. So `ada=absent`, `ada=present`, `ada=absent` is three submissions, and leaves Ada absent.
-- The device is showing the other mark, from a revision after the one that that submission would carry if it were sent now. So a teacher who has seen the office's mark can still overrule it.
+- The device is showing the other mark, from a revision after the one that that submission would carry if it were sent now. So once the office's correction has reached her device, pressing Submit again overwrites it. The device can't tell whose mark it's showing, so an earlier one of her own also makes the press a new submission.
 
 ## Resolving a conflict
 
@@ -103,34 +103,38 @@ For the record node, under that model of a crash, and for any requests and crash
 For a device, under the same model, and for any inputs and crashes ([src/device.stet](src/device.stet), [src/order.stet](src/order.stet), [src/machines.stet](src/machines.stet)):
 - It saves all that it learns, and comes back from a crash with the same submissions, held, open or neither, and the same responses and rolls.
 - A `submit` is taken for a repeat just when it is one, as described above. A repeat names the key of the last unanswered submission with those marks. It takes no key, saves and sends nothing, sets no timer and changes nothing.
-- Unless a crash stops its save, a press of Submit leaves an unanswered submission with those marks, and all further presses with nothing in between are repeats ([src/pressing_again.stet](src/pressing_again.stet)).
+- Unless a crash stops its save, a press of Submit leaves an unanswered submission with those marks, and further presses with the same marks and nothing in between are repeats ([src/pressing_again.stet](src/pressing_again.stet)).
 - A `submit` that isn't a repeat is entered with the user's marks, a key that the device hasn't used and the revision that it's showing. It's held just if that roll has an unanswered submission.
 - Only the first of a roll's unanswered submissions is ever sent, and only if that very one is on the disk. Its answer releases the next, which is sent at once unless the device crashes.
 - When its timer fires, and when the device resumes after a crash, an unanswered submission that isn't held is sent unchanged, and a timer is set for at most 30 seconds.
 - The first receipt for those very contents settles a submission that isn't held, and nothing else settles any. The roll that comes with it, or with the answer to a `look`, is shown if it's newer. A reply that a crash stops from being saved counts as lost.
 - A submission is opened just when the device learns that it was turned away, and only a resolve of its roll closes it.
-- A resolve is one save, which closes all that's open for the roll and enters just the marks that stand, under the rules for any submission. If none stand, it enters and sends nothing. If nothing is open, or a crash comes before the save, nothing changes.
+- A resolve is one save, which closes all that's open for the roll and enters just the marks that *stand*, which are those that it [doesn't leave out](#how-it-works). They're an ordinary submission. If none stand, it enters and sends nothing. If nothing is open, or a crash comes before the save, nothing changes.
 - A roll is only ever replaced by one with a higher revision, and no submission or response is lost or altered, except that a held submission's revision may go up as it's released.
 
 For a device and the record together, whatever other devices send and whichever replies are lost, delayed, repeated or misdirected ([src/school.stet](src/school.stet)):
 - The response that a device shows is the one that the record holds for that submission, or a failure if the record holds other contents under its key.
 - A device only shows rolls that the record has held.
 - The later of two submissions for a roll is held until the earlier has been answered.
-- The device's submission can only change the very roll that it was showing when the marks were entered, or, if it was held, one that only the device's own submissions have changed since. So it never overwrites anybody else's mark that it hadn't shown.
+- A submission never overwrites anybody else's mark that its device hadn't shown. It can only be accepted if the roll is still as the device showed it at the `submit` or `resolve`, or, for a held one, if only that device has changed the roll since.
 - The device never loses to itself. Its submission is only turned away as a conflict if the roll has moved on, and the latest change isn't the device's own.
 - No two submissions that a device saves have one key.
 - A saved submission is never stuck. Whatever has happened, one retry that meets no fault gets an answer for the first in its roll's queue, and moves the rest up.
 
-Those cover what a resolve submits too. And for a mark that the user enters, even in a repeat, however often it's turned away and resolved ([src/life_of_a_mark.stet](src/life_of_a_mark.stet)):
-- Until she marks that pupil again, it's the only mark for the pupil that her device enters. However late it arrives, it can only be accepted if nobody else has named the pupil since the revision that was on her screen when she first entered it, and her device has sent nothing later for that roll.
-- Once all of the roll's submissions are answered, her latest mark for a pupil has been accepted, or somebody else has named the pupil since that revision, or it's in the list of what's still to resolve. For a repeat, that revision is the one on her screen as she repeated it, and the mark may instead have been on that roll already, with nobody naming the pupil since.
-- That list has just the marks that would stand on the official roll, and no empty line ([src/resolving.stet](src/resolving.stet)).
+Those cover what a resolve submits too.
+
+For a teacher's latest mark for a pupil, however often it's turned away and resolved ([src/life_of_a_mark.stet](src/life_of_a_mark.stet)). Here *her revision* is the one that her device was showing when she last pressed Submit with that mark, even if the press was a repeat:
+- Her device enters no other mark for that pupil until she does.
+- However late the mark arrives, it can only be accepted if nobody else has marked the pupil since her revision, and her device has sent nothing later for that roll.
+- Once all of her submissions for the roll are answered, the mark has been accepted, or somebody else has marked the pupil since her revision, or it's listed as still to resolve. A repeat's mark may instead have been official at her revision, and still be.
+- That list has just the marks that a resolve would submit if the device were showing the official roll, and no empty line ([src/resolving.stet](src/resolving.stet)).
 
 For the command ([src/main.stet](src/main.stet)): it only exits with 0 if the audit was given every run, and found nothing.
 
 ## Where the proofs stop
 
 - They're about the machines, and not the simulator that drives them. That it sends their messages, fires their timers and resumes a device after a crash is only tested.
+- A roll counts as *shown* as soon as the device saves it, whether or not anybody has read it. So marks that are submitted just after a correction arrives overwrite it, with no conflict.
 - They assume that the network never forges or alters a reply, and that a disk never fails or tears an entry.
 - A device that ignores its rules, as with `inject`, can undo a correction by claiming a revision that it hasn't seen. It can also use up a key before its owner does. The record trusts each submission's revision and key.
 - They're about calls that return. That a revision or a key's number doesn't overflow is checked at run time.
