@@ -35,3 +35,30 @@ NOTES.md allows each of these, and each run ends with `Every rule held.` The fir
 - Memory grows with the square of a roll that gains a pupil at a time: 5,000 one-pupil submissions, each turned away and resolved, took 10 GB, and 20,000 ran out of memory at 23 GB.
 - Crashes make long runs slow, as README.md warns. Its 20,000 submissions take 77 s when they're 30 s apart. With a roll for each they take 90 s, or 4 s with `--crash 0`.
 - From reading it, `no_mark_goes_missing` says less than its comment. It counts a mark as accepted if any of the device's submissions with that mark was accepted after the revision on the screen. So in case 3 it would be met by the first `ada=absent`, even if the third were dropped. The claims of `follow` and `Device.submit` rule that out, so README.md's sentence stands.
+
+## 2027-01-06, at 8bdd79d (a second review of the same code)
+
+I found no new bug. The one above, with `--help`, is still there.
+
+### What I tried
+The review above judged its random runs by the program's own audit, which doesn't check the network, the clock or what's printed. So I looked at those.
+- **A second simulator**, in Python, predicted every line of the trace and the ending for 60,000 random scripts, and all matched. They had every kind of step, tied times, mixed line endings, and names such as `room#1`, a roll called `record` and a pupil called `present`. Half had random faults, which it read off the trace. I wrote it after reading the code, with NOTES.md's rule for repeats, so it could share a misreading. It does catch the program from before the last ticket.
+- **A sweep's ten totals** equal those counted from each day's trace, over 900 days, with negative seeds, seeds that wrap around and rates of 100%. Losses, delays and repeats come at about the rates asked for.
+- **Made-up days against the program from before the ticket.** Of 2,000, 1,705 print the same, and the other 295 first differ at a repeat.
+- **The 16 cases of the two earlier tickets** pass, two of them as the ticket on resolving amended them.
+- **A school year** of 30 classes and 11,400 rolls, each pressed twice, takes 2 s and 1.2 GB, or 53 s on a rough network. 200,000 days of waiting, 12,000 planned faults in a row, 200 resolves over a backlog of 40,000, and 5,000 devices in a rough outage each take under 2 s. None was wrongly stopped as still busy.
+- **Odd input:** all the stories joined twice over, a pipe that splits a character or a CR LF, a folder, a byte-order mark in the middle, times under a millisecond or in other formats, and a full standard error.
+
+### For the owner to decide
+The tickets, README.md or NOTES.md allow each of these, and each run ends with `Every rule held.` The numbers go on from the list above.
+
+8. **A delayed morning roll beats a correction that's still on its way, and `resolve` then drops the correction.**
+   `delay room 500ms; submit room 4B ada=absent; look office 4B; wait 100ms; lose office; submit office 4B ada=present`
+   The office looks, and saves its mark at 0.1 s. The morning roll arrives at 0.52 s, ahead of the office's retry, so Ada ends up absent. The office learns of a conflict, but the ending lists nothing, and adding `wait 2s; resolve office 4B` leaves out `ada=present`. This is case 4 with the roles swapped, and it's close to the harm that SPEC.md names. A correction is only protected once the record has accepted it.
+9. **Pressing Submit after a resolve that gets no answer puts back what the resolve left out.**
+   `submit office 4B ada=present; wait 1s; submit room 4B ada=absent ben=present; wait 1s; lose record; resolve room 4B; wait 500ms; submit room 4B ada=absent ben=present`
+   The resolve spares the office's mark. The press has more marks than the resolve submitted, so it's no repeat, and Ada ends up absent. Unlike case 1, this follows the ticket, so deciding that case won't settle it.
+10. **A fault that never strikes passes for a test.** `submit room 4B ada=absent; lose room; wait 1s; crash record 1s after-save` loses nothing and crashes nothing, since each fault comes too late, and nothing says so. It misleads just as the misspelt node did, which is now refused.
+11. **Random faults can end before a scripted outage does.** `offline record 1h; submit room 4B ada=absent` with `--loss 100` is accepted at the first try after the outage. Random faults stop ten minutes after the last step, so without a `wait`, the recovery from a long outage is only ever tried on a perfect network.
+12. **A pasted no-break space makes a second pupil.** With `_` for U+00A0, `submit office 4B ada=present; wait 1s; submit room 4B _ada=absent; wait 1s; resolve room 4B` ends with what reads as `ada=present  ada=absent`. Names are compared byte for byte, but this difference looks like a space.
+13. **A pupil whose name begins with `#` hides the rest of the roll.** `submit room 4B ada=absent #7=absent ben=absent` records only Ada, with no warning, since the rest is a comment.
