@@ -41,23 +41,26 @@ test "an empty script leaves the record empty" with scenarios {
   })
 }
 
-test "what's still to resolve is sorted by device and then roll, byte for byte" with scenarios {
+test "each list of marks is sorted by device and then roll, byte for byte" with scenarios {
+  (pupil, heading) = each(("ben", "Still to resolve"), ("ada", "Lost to somebody else's mark"))
   places = ["b x", "a y", "é x", "a Z", "a-b x", "B x"]
   story = ["x", "y", "Z"].map(name => "submit office {name} ada=present\n").join("")
     + "wait 1s\n"
-    + places.map(place => "submit {place} ben=absent\n").join("")
-  lines = ["B x", "a Z", "a y", "a-b x", "b x", "é x"].map(place => "  {place}: ben=absent\n")
+    + places.map(place => "submit {place} {pupil}=absent\n").join("")
+  lines = ["B x", "a Z", "a y", "a-b x", "b x", "é x"].map(place => "  {place}: {pupil}=absent\n")
   with_tool(() => {
     expect run_command("play -", input: story).stdout
-      .ends_with("\nStill to resolve:\n{lines.join("")}Every rule held.\n")
+      .ends_with("\n{heading}:\n{lines.join("")}Every rule held.\n")
   })
 }
 
-test "the ending has no heading if all that's open has lost to other marks" with scenarios {
-  story = "submit office 4B ada=present\nwait 1s\nsubmit room 4B ada=absent\n"
+test "the ending has no heading for a list that's empty" with scenarios {
+  (mark, lost) =
+    each(("present", ""), ("absent", "Lost to somebody else's mark:\n  room 4B: ada=absent\n"))
+  story = "submit office 4B ada=present\nwait 1s\nsubmit room 4B ada={mark}\n"
   with_tool(() => {
     expect run_command("play -", input: story).stdout
-      .ends_with("\n  4B at revision 1: ada=present\nEvery rule held.\n")
+      .ends_with("\n  4B at revision 1: ada=present\n{lost}Every rule held.\n")
   })
 }
 

@@ -24,4 +24,6 @@ The official record:
   4B at revision 1: ada=present
 Still to resolve:
   room 4B: ben=present
+Lost to somebody else's mark:
+  room 4B: ada=absent
 Every rule held.

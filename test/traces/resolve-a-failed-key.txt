@@ -37,4 +37,6 @@
 The official record:
   4B at revision 1: ada=absent
   5C at revision 2: dee=absent eve=present
+Lost to somebody else's mark:
+  room 5C: dee=present
 Every rule held.

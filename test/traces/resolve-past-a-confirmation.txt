@@ -35,4 +35,6 @@
 
 The official record:
   4B at revision 3: ada=present ben=absent
+Lost to somebody else's mark:
+  room 4B: ada=absent
 Every rule held.

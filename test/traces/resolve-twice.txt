@@ -38,4 +38,6 @@
 
 The official record:
   4B at revision 3: ada=present ben=present cy=present
+Lost to somebody else's mark:
+  room 4B: ada=absent ben=absent
 Every rule held.

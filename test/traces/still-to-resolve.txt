@@ -55,4 +55,8 @@ Still to resolve:
   nurse 5C: flo=absent
   room 4B: cy=present
   room 5C: eve=present
+Lost to somebody else's mark:
+  nurse 4B: ada=absent
+  room 4B: ada=absent ben=absent
+  room 5C: dee=present
 Every rule held.
