@@ -18,6 +18,7 @@ The ticket on repeats makes every `submit` with just the marks of an unanswered 
 10. Nothing goes missing unnoticed. When a run ends, the latest mark that my device saved for each pupil has been accepted, or has lost to somebody else's that I hadn't seen, or is listed as still to resolve.
 11. If I press Submit several times running, with the same marks and nothing happening in between, they're entered once.
 12. A repeat takes no key, sends nothing, and changes nothing on my device.
+13. When a run ends, the latest mark that my device saved for each pupil was in a submission that was accepted, or matches the official mark, or is in just one of the ending's two lists of marks.
 
 ## Other rules that a user would notice
 - There can be many rolls, each with its own revision. One that nobody has taken is empty, and at revision 0. There's no class list, so any pupil can be marked on any roll.

@@ -5,7 +5,7 @@ import ./history { Event, History }
 import ./protocol {
   Mark, Marks, Receipt, RecordedMark, RecordedMarks, Reply, RequestKey, Response, Roll, Submission,
 }
-import ./resolving { Unresolved }
+import ./resolving { ListedMarks }
 
 pub table Violation | message: Str {
   saved_twice       | "the record saved two responses for one key"
@@ -37,6 +37,8 @@ pub table Violation | message: Str {
   undid_newer_mark  | "a resolved mark overwrote a later one, or one that its device hadn't shown"
   wrongly_listed    | "the ending doesn't list just the marks that are still to resolve"
   went_missing      | "a device's latest mark wasn't accepted, beaten or listed as still to resolve"
+  wrongly_lost      | "the ending doesn't list just the marks that lost to somebody else's"
+  lost_silently     | "a mark that was turned away, and isn't the official one, isn't in just one list"
   entered_twice     | "a device entered a repeat as a new submission"
   wrong_repeat      | "a device took new marks for a repeat, or named the wrong key"
   never_settled     | "the nodes were still busy long after the last fault"
@@ -410,13 +412,15 @@ fn Model.check_ending(edit self, history: History) {
   for view in @reached.keys() { @check_taken_in(view) }
   for device in history.devices { @demand(@has_held_all_rolls_of(device), :invented_roll) }
   @check_unresolved(history.unresolved)
+  @check_lost(history)
 }
 
-fn Model.check_unresolved(edit self, unresolved: [Unresolved]) {
-  listed = Map.of(
-    unresolved,
-    line => (View { device: line.device, roll_name: line.roll_name }, line.marks),
-  )
+fn by_view(lines: [ListedMarks]) -> Map<View, Marks> {
+  Map.of(lines, line => (View { device: line.device, roll_name: line.roll_name }, line.marks))
+}
+
+fn Model.check_unresolved(edit self, unresolved: [ListedMarks]) {
+  listed = by_view(unresolved)
   var expected = Map<View, Marks>()
   for view, _ in @open {
     (standing, _) = @sift(view, @current(view.roll_name).revision)
@@ -436,6 +440,34 @@ fn Model.check_unresolved(edit self, unresolved: [Unresolved]) {
   })
 
   @demand(is_all_there and are_repeats_there, :went_missing)
+}
+
+fn Model.check_lost(edit self, history: History) {
+  (unresolved, lost) = (by_view(history.unresolved), by_view(history.lost))
+  var expected = Map<View, Marks>(), is_all_listed = true
+  for view, marks in @last_saved {
+    for pupil, last in marks {
+      if not @was_turned_away(RequestKey { device: view.device, number: last.number }) { continue }
+      official = @versions.get(view.roll_name)?.last()?.marks.get(pupil)?.mark
+      is_unresolved = unresolved.get(view)?.get(pupil) == last.mark
+      if official is some(other) and other != last.mark and not is_unresolved {
+        expected.get_or_insert(view, Map())[pupil] = last.mark
+      }
+
+      // This doesn't go by the rule for either list, so it would catch a gap between the two.
+      is_in_one_list = is_unresolved != (lost.get(view)?.get(pupil) == last.mark)
+      if official != last.mark and not is_in_one_list { is_all_listed = false }
+    }
+  }
+
+  @demand(lost == expected and lost.size == history.lost.size, :wrongly_lost)
+  @demand(is_all_listed, :lost_silently)
+}
+
+fn Model.was_turned_away(self, key: RequestKey) -> Bool {
+  @answered.has(key)
+    and @made.get(key) is some(made)
+    and @true_answer(made.submission) is some(:conflict(_) | :key_reused)
 }
 
 // A repeat's mark counts as saved. So it's listed or is the official one, or else somebody else has

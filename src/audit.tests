@@ -53,7 +53,7 @@ test "it notices wrong replies" {
 test "it notices wrong saves" {
   corrected = roll(2, "+ada +ben@1")
   expect found_after(save(morning, :conflict(corrected)))
-    == [:saved_twice, :wrong_final_keys, :wrong_answer]
+    == [:saved_twice, :wrong_final_keys, :wrong_answer, :wrongly_lost, :lost_silently]
   expect found_after(save(submission("lab", 1, 2, "+cy"), :conflict(corrected)))
     == [:misjudged, :wrong_final_keys]
   expect found_after(save(submission("lab", 1, 0, "-ada"), :accepted(roll(3, "-ada +ben@1"))))
@@ -82,7 +82,7 @@ test "it notices a record that has forgotten its rolls" {
 
 test "it notices faulty devices" {
   expect found_after(:device_saved("room", :made(submission("room", 1, 1, "+cy"))))
-    == [:key_made_twice, :wrong_answer, :went_missing]
+    == [:key_made_twice, :wrong_answer, :went_missing, :wrongly_lost, :lost_silently]
   expect found_after(:device_saved("room", :made(submission("room", 2, 1, "+cy"))))
     == [:unanswered, :went_missing]
 
@@ -332,17 +332,32 @@ fn unresolved_run() -> History {
   simulation.run(steps, 0, Rates {})
 }
 
-fn found_if_listed(lines: [Str]) -> List<Violation> {
-  unresolved = lines.map(text => Unresolved { device: "room", roll_name: "4B", marks: marks(text) })
-  violations(History { ..unresolved_run(), unresolved })
+fn found_if_listed(unresolved: [Str], lost: [Str] = ["-ada"]) -> List<Violation> {
+  violations(History {
+    ..unresolved_run(),
+    unresolved: unresolved.map(listing),
+    lost: lost.map(listing),
+  })
+}
+
+fn listing(text: Str) -> ListedMarks {
+  ListedMarks { device: "room", roll_name: "4B", marks: marks(text) }
 }
 
 test "it notices an ending that lists too much or too little" {
   expect found_if_listed(["+ben"]) == []
-  expect found_if_listed(["-ada +ben"]) == [:wrongly_listed]
+  expect found_if_listed(["-ada +ben"], lost: []) == [:wrongly_listed]
   expect found_if_listed(["+ben", "+ben"]) == [:wrongly_listed]
-  expect found_if_listed(["-ben"]) == [:wrongly_listed, :went_missing]
-  expect found_if_listed([]) == [:wrongly_listed, :went_missing]
+  expect found_if_listed(["-ben"]) == [:wrongly_listed, :went_missing, :lost_silently]
+  expect found_if_listed([]) == [:wrongly_listed, :went_missing, :lost_silently]
+}
+
+test "it notices an ending that's wrong about what was lost, or has a mark in both lists" {
+  expect found_if_listed(["+ben"], lost: []) == [:wrongly_lost, :lost_silently]
+  expect found_if_listed(["+ben"], lost: ["+ada"]) == [:wrongly_lost, :lost_silently]
+  expect found_if_listed(["+ben"], lost: ["-ada +ben"]) == [:wrongly_lost, :lost_silently]
+  expect found_if_listed(["+ben"], lost: ["-ada +cy"]) == [:wrongly_lost]
+  expect found_if_listed(["+ben"], lost: ["-ada", "-ada"]) == [:wrongly_lost]
 }
 
 test "it notices a dropped mark, unless somebody else's that wasn't shown has beaten it" {

@@ -3,7 +3,7 @@ import ./device { Device, Entry, Repeat }
 import ./faults { Crash, Node }
 import ./protocol { Receipt, Reply, Request }
 import ./record { Record }
-import ./resolving { Unresolved }
+import ./resolving { ListedMarks }
 
 pub type Message = from_device(Text, Request) | to_device(Text, Reply)
 
@@ -46,6 +46,7 @@ pub data History {
   events: List<TimedEvent>,
   record: Record,
   devices: List<Device>,
-  unresolved: List<Unresolved>,  // What the ending lists.
-  has_settled: Bool,             // False if the run had to be stopped.
+  unresolved: List<ListedMarks>,  // What the ending lists as still to resolve.
+  lost: List<ListedMarks>,        // What it lists as lost to somebody else's mark.
+  has_settled: Bool,              // False if the run had to be stopped.
 }

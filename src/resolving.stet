@@ -63,11 +63,12 @@ pub spec fn last_to_name(device: Device, keys: [RequestKey], pupil: Str) -> Subm
   last_to_name(device, keys[..keys.size - 1], pupil)
 }
 
-// The marks that a device would submit by resolving a roll, if it were showing the official one.
-pub data Unresolved { device: Text, roll_name: Text, marks: Marks }
+// A line in one of the ending's two lists of marks.
+pub data ListedMarks { device: Text, roll_name: Text, marks: Marks }
 
-// Sorted by device and then roll. Each has at least one mark.
-pub fn still_to_resolve(devices: [Device], record: Record) -> List<Unresolved> {
+// The marks that each device would submit by resolving a roll, if it were showing the official one.
+// They're sorted by device and then roll, and each line has at least one.
+pub fn still_to_resolve(devices: [Device], record: Record) -> List<ListedMarks> {
   // Every mark that stands is listed.
   claim every device in devices {
     every name: Text {
@@ -91,12 +92,12 @@ pub fn still_to_resolve(devices: [Device], record: Record) -> List<Unresolved> {
     }
   }
 
-  var found = List<Unresolved>()
+  var found = List<ListedMarks>()
   for device in devices {
     for roll_name, _ in device.open {
       marks = sift(device, roll_name, record.roll(roll_name)).standing
       if not marks.is_empty() {
-        found.push(Unresolved { device: device.name, roll_name, marks })
+        found.push(ListedMarks { device: device.name, roll_name, marks })
       }
     }
   }

@@ -56,6 +56,7 @@ fn run_until(deadline: Duration, steps: [Step], seed: Int, rates: Rates) -> Hist
   devices = world.devices.map((_, machine) => machine.device)
   History {
     unresolved: resolving.still_to_resolve(devices, world.record.record),
+    lost: [],
     record: world.record.record,
     devices,
     has_settled: world.agenda.is_empty(),
