@@ -31,7 +31,6 @@ The ticket on repeats makes every `submit` with just the marks of an unanswered 
 - `resolve` closes all of a device's open submissions for a roll, and takes each pupil's latest mark among them. It leaves that mark out if anybody's accepted submission has named the pupil since the revision that the mark's submission carried, even to confirm a mark, or if a later submission that the device saved for that roll names the pupil, even an unanswered or held one. It goes by the roll that the device is showing, and sends no `look`.
 - The marks that remain are one ordinary submission, which is open in its turn if it's turned away. If none remain, no key is taken and nothing is sent. Either way resolving is one save, and a sweep counts it among the `resolutions saved`. With nothing open, nothing is saved, so a planned crash goes on waiting.
 - The trace's `leaving out` lists only each pupil's latest open mark, and not the earlier ones that it replaced.
-- The ending lists, by device and then roll, the marks that `resolve` would submit if the device were showing the official roll. They break no rule, and don't change the exit code.
 - Keys are never forgotten, so a retry of any age gets its response.
 - The record trusts each submission's revision and key. One that claims a revision that the roll only reaches while it's on its way is accepted, and can undo a correction. One that's sent under a key that a device hasn't used yet makes that device's own submission fail. Only `inject` can do either.
 - Names of pupils, rolls and nodes are compared byte for byte. `Zoë` and `zoë` are two pupils, as are the two ways to encode `ë`.

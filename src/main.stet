@@ -83,7 +83,7 @@ fn print_run(history: History) -> Bool {
   violations = audit.violations(history)
   io.with_stdout(add => {
     for timed in history.events { add(report.trace_lines(timed)) }
-    add("\n{report.official_rolls(history)}{report.still_to_resolve(history)}")
+    add("\n{report.official_rolls(history)}{report.listed_marks(history)}")
     add(report.verdict(violations))
   })
 

@@ -98,6 +98,13 @@ test "a made-up day is rough, unless the options calm it" with scenarios {
   })
 }
 
+test "a made-up day lists its lost marks, and a sweep doesn't" with scenarios {
+  with_tool(() => {
+    expect run_command("day --seed 2").stdout.contains("\nLost to somebody else's mark:\n  ")
+    expect not run_command("sweep 1 --seed 2").stdout.contains("Lost")
+  })
+}
+
 test "a sweep runs the very days that day prints" with scenarios {
   with_tool(() => {
     traces_of_days = ["9223372036854775807", "-9223372036854775808"].map(

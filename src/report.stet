@@ -4,6 +4,7 @@ import ./device { Entry }
 import ./faults { Crash, Node, latency }
 import ./history { Event, History, Message, TimedEvent }
 import ./protocol { Mark, Marks, Receipt, RequestKey, Response, Roll, Submission }
+import ./resolving { ListedMarks }
 import ./tally { Incident, Tally }
 
 // A line such as "   1:02.020  record  gets room#1", or nothing for an event that's only audited.
@@ -31,12 +32,19 @@ pub fn official_rolls(history: History) -> Text {
   "The official record:\n{lines.join("")}"
 }
 
-pub fn still_to_resolve(history: History) -> Text {
-  lines = history.unresolved.map(unresolved => {
-    "  {unresolved.device} {unresolved.roll_name}: {describe_marks(unresolved.marks)}\n"
-  })
+pub fn listed_marks(history: History) -> Text {
+  headed_list("Still to resolve", history.unresolved.map(describe_listed))
+    + headed_list("Lost to somebody else's mark", history.lost.map(describe_listed))
+}
 
-  if lines.is_empty() { "" } else { "Still to resolve:\n{lines.join("")}" }
+// An empty list is left out, heading and all.
+fn headed_list(heading: Str, items: [Text]) -> Text {
+  lines = items.map(item => "  {item}\n")
+  if lines.is_empty() { "" } else { "{heading}:\n{lines.join("")}" }
+}
+
+fn describe_listed(listed: ListedMarks) -> Text {
+  "{listed.device} {listed.roll_name}: {describe_marks(listed.marks)}"
 }
 
 pub fn totals(tally: Tally) -> Text {

@@ -138,7 +138,7 @@ fn is_named_since(roll: Roll, pupil: Str, revision: Int) -> Bool {
   roll.marks.get(pupil) is some(recorded) and recorded.named_at > revision
 }
 
-fn is_queued(device: Device, roll_name: Str, pupil: Str) -> Bool {
+pub fn is_queued(device: Device, roll_name: Str, pupil: Str) -> Bool {
   device.queues.get(roll_name) is some(queue)
     and queue.entered.any(entered => entered.marks.has(pupil))
 }

@@ -3,6 +3,7 @@
 import ./device { Timer }
 import ./faults { Crash, Faults, Mishap, Node, Rates }
 import ./history { Event, History, Message, TimedEvent }
+import ./losses
 import ./machines { DeviceInput, DeviceMachine, RecordMachine }
 import ./protocol { Marks, Request, Submission }
 import ./resolving
@@ -56,7 +57,7 @@ fn run_until(deadline: Duration, steps: [Step], seed: Int, rates: Rates) -> Hist
   devices = world.devices.map((_, machine) => machine.device)
   History {
     unresolved: resolving.still_to_resolve(devices, world.record.record),
-    lost: [],
+    lost: losses.lost_marks(devices, world.record.record),
     record: world.record.record,
     devices,
     has_settled: world.agenda.is_empty(),

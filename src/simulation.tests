@@ -155,6 +155,19 @@ test "a run that's still busy at its deadline is stopped" {
   expect not history.has_settled and times_sent(history, room) == [0s, 1s, 3s]
 }
 
+test "a mark isn't lost while a later one for the pupil is unanswered" {
+  beaten: List<Step> = [
+    :submit("desk", "4B", marks("+ada")),
+    take_roll,
+    :wait(1s),
+    :offline(:record, 1m),
+  ]
+  (first, held) = (each("-ada", "+cy"), each("-ada -ben", "-cy"))
+  later = [first, held].map(text => Step.submit("room", "4B", marks(text)))
+  lost = run_until(5s, beaten + later, 0, Rates {}).lost.map(line => line.marks)
+  expect lost == if first == "+cy" and held == "-cy" { [marks("-ada")] } else { [] }
+}
+
 test "a long chain of planned faults is given time to settle" {
   fault = each(
     Step.mishap(room, :lose),

@@ -52,6 +52,8 @@ awk 'BEGIN {
 "$PROGRAM" play backlog > out
 grep -q 'resolves room#1 room#2 .* room#110000, leaving out ada=absent$' out
 grep -q '^  4B at revision 2: ada=present pupil0=present .* pupil9=present$' out
+[ "$(tail -n 3 out | head -n 2)" = "Lost to somebody else's mark:
+  room 4B: ada=absent" ]
 
 # The office keeps getting in first in fifty classes, whose teachers resolve, on a rough network.
 awk 'BEGIN {

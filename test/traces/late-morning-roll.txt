@@ -27,4 +27,6 @@
 
 The official record:
   4B at revision 2: ada=present ben=present
+Lost to somebody else's mark:
+  room 4B: ada=absent
 Every rule held.
