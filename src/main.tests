@@ -182,3 +182,12 @@ test "a script that misspells a resolve's device plays nothing, and exits with 2
       == CommandResult { exit_code: 2, stderr: "rollcall: line 3: {problem}\n" }
   })
 }
+
+test "a pupil whose name begins with # is refused, and isn't taken for a comment" with scenarios {
+  with_tool(() => {
+    problem = "a name can't begin with #, and a space after it makes a comment"
+    story = "look room 4B\nsubmit room 4B ada=absent #7=absent ben=absent\n"
+    expect run_command("play -", input: story)
+      == CommandResult { exit_code: 2, stderr: "rollcall: line 2: {problem}\n" }
+  })
+}
