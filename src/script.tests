@@ -170,3 +170,59 @@ test "a script is refused at its first fault or resolve for a node that takes no
   // A line that can't be read is reported first, though it comes later.
   expect mistake_in("{script}\nwait")?.problem == :wait_usage
 }
+
+table Commented | words: Str                      | has_marks: Bool {
+  nothing       | ""                              | false
+  submit        | "submit room 4B ada=absent"     | true
+  inject        | "inject room 1 4B 0 ada=absent" | true
+  look          | "look room 4B"                  | false
+  lose          | "lose record"                   | false
+  wait          | "wait 1s"                       | false
+}
+
+table NamePiece | chars: Str {
+  hash          | "#"
+  digit         | "7"
+  letter        | "ë"
+}
+
+type Spelling = List<NamePiece> where it.size <= 3
+
+fn marks_in(step: Step) -> Marks? {
+  if step is :submit(_, _, given) | :inject(Submission { marks: given, .. }) { given } else { none }
+}
+
+test "a line of marks is either refused, or read with every one of them" (
+  others: List<(Spelling, Mark)>,
+  is_injected: Bool,
+) {
+  written = others.map(((spelling, mark)) => (spelling.map(piece => piece.chars).join(""), mark))
+  start = if is_injected { Commented.inject } else { Commented.submit }
+  line = start.words + written.map(((pupil, mark)) => " {pupil}={mark.name}").join("")
+  pupils = Set.of(written.map(((pupil, _)) => pupil))
+  steps = parse(line) catch _ {
+    expect pupils.size < written.size or pupils.any(pupil => pupil.get(0) is none | some('#'))
+    return
+  }
+
+  expect marks_in(steps[0]) == Map.of_pairs(written + [("ada", Mark.absent)])
+}
+
+test "a comment is only refused if it begins like a mark, on a line that takes marks" {
+  line = each(Commented.all)
+  (comment, is_like_mark) = each(
+    ("#7=absent", true),
+    ("#=present is a note", true),
+    ("#a=b=absent", true),
+    ("# ben=absent", false),
+    ("#note #7=absent", false),
+    ("#absent", false),
+    ("#7=absent?", false),
+    ("#too=late", false),
+  )
+  if line.has_marks and is_like_mark {
+    expect mistake_in("{line.words} {comment}")?.message().contains("can't begin with #") == true
+  } else {
+    expect parse("{line.words} {comment}") == parse(line.words)
+  }
+}
