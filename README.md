@@ -11,7 +11,7 @@ Classroom and office devices submit attendance to one record node, over a simula
 
 `--loss`, `--delay`, `--repeat` and `--crash` are percentages for random faults. They're 0 for `play`, and 20, 20, 20 and 5 for `day` and `sweep`. `play -` reads standard input. The exit code is 0 if every rule held, 1 if one broke, and 2 for bad input or lost output. If the reader of a trace stops early, as `head` does, it's the usual 141.
 
-A script has a step on each line, which ends with LF, CR or CR LF, and a word that begins with `#` starts a comment. Devices and rolls exist as soon as they're named. A NODE is `record`, or the DEVICE of some `submit`, `look` or `inject` step, earlier or later. A script that names any other node, or any other device in a `resolve`, is refused. A MARK is `present` or `absent`, and a TIME is like `250ms` or `1m30s`, up to `24h`. [stories/](stories) has example scripts, and [test/traces/](test/traces) has what they print.
+A script has a step on each line, which ends with LF, CR or CR LF, and a word that begins with `#` starts a comment. So a name can't begin with `#`: a `submit` or `inject` line is refused if that word ends in `=present` or `=absent`, as `#7=absent` does, while `# ben=absent` is a comment. Devices and rolls exist as soon as they're named. A NODE is `record`, or the DEVICE of some `submit`, `look` or `inject` step, earlier or later. A script that names any other node, or any other device in a `resolve`, is refused. A MARK is `present` or `absent`, and a TIME is like `250ms` or `1m30s`, up to `24h`. [stories/](stories) has example scripts, and [test/traces/](test/traces) has what they print.
 
 | Step | What happens |
 |-|-|

@@ -22,6 +22,7 @@ pub table Problem  | message: Str {
   crash_usage      | "expected crash NODE TIME, and then before-save, after-save or nothing"
   wait_usage       | "expected wait TIME"
   bad_name         | "a name can't be empty, or have = or a control character in it"
+  mark_as_comment  | "a name can't begin with #, and a space after it makes a comment"
   record_as_device | "record is the record node, and not a device"
   bad_mark         | "expected PUPIL=present or PUPIL=absent"
   repeated_pupil   | "a pupil is marked twice"
@@ -89,10 +90,20 @@ fn faulted_node(step: Step) -> Node? {
 fn parse_line(line: [u8]) -> Step? {
   text = line.utf8() else fail Problem.not_utf8
   var words = text.words().list()
-  if words.find_where(word => word.starts_with("#")) is some(comment) { words.truncate(comment) }
+  if words.find_where(word => word.starts_with("#")) is some(comment) {
+    // As a comment, a pupil such as #7 would take the rest of the roll with it.
+    if words[0] is "submit" | "inject" and ends_in_mark(words[comment]) {
+      fail Problem.mark_as_comment
+    }
+
+    words.truncate(comment)
+  }
+
   verb = try words.first()
   parse_step(verb, words[1..])
 }
+
+fn ends_in_mark(word: Str) -> Bool { Mark.all.any(mark => word.ends_with("={mark.name}")) }
 
 fn parse_step(verb: Str, words: [Str]) -> Step {
   match verb {

@@ -56,6 +56,7 @@ test problem_in {
   "submit room 4B ada"                    => :bad_mark
   "submit room 4B ada=late"               => :bad_mark
   "submit room 4B =absent"                => :bad_name
+  "submit room 4B #7=absent"              => :mark_as_comment
   "submit room 4B ada=absent ada=present" => :repeated_pupil
   "resolve room"                          => :resolve_usage
   "resolve room 4B ada=absent"            => :resolve_usage
