@@ -191,3 +191,18 @@ test "a pupil whose name begins with # is refused, and isn't taken for a comment
       == CommandResult { exit_code: 2, stderr: "rollcall: line 2: {problem}\n" }
   })
 }
+
+test "a name with a pasted space is refused" with scenarios {
+  (story, number) = each(
+    (
+      "submit office 4B ada=present\nwait 1s\nsubmit room 4B \u{a0}ada=absent\nwait 1s\nresolve room 4B\n",
+      3,
+    ),
+    ("submit room 4B ada=absent\nlook office 4B\u{3000}\n", 2),
+  )
+  with_tool(() => {
+    problem = "a name can't have any kind of space in it, such as a no-break space"
+    expect run_command("play -", input: story)
+      == CommandResult { exit_code: 2, stderr: "rollcall: line {number}: {problem}\n" }
+  })
+}
