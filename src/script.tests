@@ -227,3 +227,39 @@ test "a comment is only refused if it begins like a mark, on a line that takes m
     expect parse("{line.words} {comment}") == parse(line.words)
   }
 }
+
+// All of Unicode's White_Space, but for the five that end a word or a line.
+const other_spaces = "\u{b}\u{85}\u{a0}\u{1680}\u{2000}\u{2001}\u{2002}\u{2003}\u{2004}\u{2005}"
+  + "\u{2006}\u{2007}\u{2008}\u{2009}\u{200a}\u{2028}\u{2029}\u{202f}\u{205f}\u{3000}"
+
+// Each place where a step has a name, with NAME in it.
+fn places_for_names() -> List<Text> {
+  deeds: List<Text> = [
+    "submit NAME x x=absent",
+    "submit x NAME x=absent",
+    "submit x x NAME=absent",
+    "inject NAME 1 x 0 x=absent",
+    "inject x 1 NAME 0 x=absent",
+    "inject x 1 x 0 NAME=absent",
+    "resolve NAME x",
+    "resolve x NAME",
+    "look NAME x",
+    "look x NAME",
+  ]
+  deeds + Fault.all.map(fault => "{fault.verb} NAME {fault.rest}")
+}
+
+test "no name in any step has white space anywhere in it" {
+  line = each(places_for_names())
+  for space in other_spaces.chars {
+    for name in ["{space}", "{space}a", "a{space}b", "a{space}"] {
+      expect mistake_in(line.replace("NAME", name))?.message().contains("space") == true
+    }
+  }
+}
+
+test "a name can have any other character that's hard to see" {
+  (line, name) = (each(places_for_names()), each("a\u{200b}", "a\u{2060}", "a\u{feff}", "e\u{308}"))
+  expect mistake_in("look x x\nlook NAME x\n{line}".replace("NAME", name)) is none
+  expect parse("look {name} x") == [:look(name, "x")]
+}
