@@ -33,7 +33,6 @@ The ticket on repeats makes every `submit` with just the marks of an unanswered 
 - The trace's `leaving out` lists only each pupil's latest open mark, and not the earlier ones that it replaced.
 - Keys are never forgotten, so a retry of any age gets its response.
 - The record trusts each submission's revision and key. One that claims a revision that the roll only reaches while it's on its way is accepted, and can undo a correction. One that's sent under a key that a device hasn't used yet makes that device's own submission fail. Only `inject` can do either.
-- Names of pupils, rolls and nodes are compared byte for byte. `Zoë` and `zoë` are two pupils, as are the two ways to encode `ë`.
 - Keys are shared by all rolls. A key belongs to the first contents that the record saves under it, even if those were a conflict.
 - A revision that the roll hasn't reached yet is a conflict too.
 - A retry's response shows the roll as it was at the first try, which may since have been corrected.

@@ -13,6 +13,8 @@ Classroom and office devices submit attendance to one record node, over a simula
 
 A script has a step on each line, which ends with LF, CR or CR LF, and a word that begins with `#` starts a comment. So a name can't begin with `#`: a `submit` or `inject` line is refused if that word ends in `=present` or `=absent`, as `#7=absent` does, while `# ben=absent` is a comment. Devices and rolls exist as soon as they're named. A NODE is `record`, or the DEVICE of some `submit`, `look` or `inject` step, earlier or later. A script that names any other node, or any other device in a `resolve`, is refused. A MARK is `present` or `absent`, and a TIME is like `250ms` or `1m30s`, up to `24h`. [stories/](stories) has example scripts, and [test/traces/](test/traces) has what they print.
 
+The name of a pupil, roll or node is refused if it has `=`, a control character or anything that Unicode counts as white space, such as a pasted no-break space. Other names are compared byte for byte, so two that look alike can still be two pupils: `Zoë` and `zoë`, the two ways to encode `ë`, or a name with and without a zero-width space (U+200B), which isn't white space to Unicode.
+
 | Step | What happens |
 |-|-|
 | `submit DEVICE ROLL PUPIL=MARK...` | The device submits these marks, with a new key and the revision that it last saw. They're held while it has an unanswered submission for that roll, and aren't entered again if they're a [repeat](#pressing-submit-again) |

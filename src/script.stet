@@ -22,6 +22,7 @@ pub table Problem  | message: Str {
   crash_usage      | "expected crash NODE TIME, and then before-save, after-save or nothing"
   wait_usage       | "expected wait TIME"
   bad_name         | "a name can't be empty, or have = or a control character in it"
+  space_in_name    | "a name can't have any kind of space in it, such as a no-break space"
   mark_as_comment  | "a name can't begin with #, and a space after it makes a comment"
   record_as_device | "record is the record node, and not a device"
   bad_mark         | "expected PUPIL=present or PUPIL=absent"
@@ -179,6 +180,7 @@ fn parse_device(word: Str) -> Text {
 
 // Refusing = catches a line that has left out its roll, and has a mark in its place.
 fn parse_name(word: Str) -> Text {
+  if word.chars.any(c => c.is_space()) { fail Problem.space_in_name }
   if word.is_empty() or word.chars.any(c => c == '=' or c.is_unsafe_to_print()) {
     fail Problem.bad_name
   }
