@@ -1,0 +1,2 @@
+submit room 4B ada=absent
+lose room
