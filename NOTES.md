@@ -19,6 +19,7 @@ The ticket on repeats makes every `submit` with just the marks of an unanswered 
 11. If I press Submit several times running, with the same marks and nothing happening in between, they're entered once.
 12. A repeat takes no key, sends nothing, and changes nothing on my device.
 13. When a run ends, the latest mark that my device saved for each pupil was in a submission that was accepted, or matches the official mark, or is in just one of the ending's two lists of marks.
+14. Each fault that my script plans for a message or a save either strikes or is listed.
 
 ## Other rules that a user would notice
 - There can be many rolls, each with its own revision. One that nobody has taken is empty, and at revision 0. There's no class list, so any pupil can be marked on any roll.

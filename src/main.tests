@@ -1,6 +1,7 @@
 // These tests run the real main on a simulated machine.
 import server/scenarios { CommandResult, run_command }
 import ./device { Device }
+import ./faults { Node, latency }
 import ./helpers { roll }
 
 fn with_tool(scene: fn()) { scenarios.run(main, autostart: false, scene) }
@@ -204,5 +205,88 @@ test "a name with a pasted space is refused" with scenarios {
     problem = "a name can't have any kind of space in it, such as a no-break space"
     expect run_command("play -", input: story)
       == CommandResult { exit_code: 2, stderr: "rollcall: line {number}: {problem}\n" }
+  })
+}
+
+table Plan    | verb: Str | rest: Str {
+  lose        | "lose"    | ""
+  delay       | "delay"   | " 1s"
+  repeat      | "repeat"  | " 1s"
+  before_save | "crash"   | " 1s before-save"
+  after_save  | "crash"   | " 1s after-save"
+}
+
+table OtherLine  | words: Str {
+  comment        | "# lose room"
+  submit         | "submit room 4B ada=absent"
+  correct        | "submit desk 4B ada=present"
+  resolve        | "resolve room 4B"
+  inject         | "inject desk 1 4B 0 ben=absent"
+  room_offline   | "offline room 1s"
+  record_offline | "offline record 1s"
+  crash          | "crash room 1s"
+  wait           | "wait 2s"
+}
+
+type Target = room | desk | record
+type DrawnLine = plan(Plan, Target) | other(OtherLine)
+
+fn DrawnLine.words(self) -> Text {
+  match self {
+    :plan(plan, target) => "{plan.verb} {target.name}{plan.rest}"
+    :other(line) => line.words
+  }
+}
+
+// Goes by what happened in a run with no random faults, and puts each fault in a script's words.
+fn struck_in(history: History) -> List<Text> {
+  var struck = List<Text>(), online_from = Map<Node, Duration>()
+  for timed in history.events {
+    match timed.event {
+      :went_offline(node, span) => online_from[node] = timed.at + span
+      :sent(message, travel_times) => {
+        node = message.sender()
+        match travel_times {
+          [] if timed.at >= (online_from.get(node) else 0s) => struck.push("lose {node}")
+          [late] if late > latency => struck.push("delay {node} {late - latency}")
+          [first, again] => struck.push("repeat {node} {again - first}")
+          else => {}
+        }
+      }
+      :crashed(node, crash) => if crash.point is some(point) {
+        struck.push("crash {node} {crash.downtime} {point.name.replace("_", "-")}")
+      }
+      else => {}
+    }
+  }
+
+  struck
+}
+
+test "each planned fault either strikes or is listed" (lines: List<DrawnLine>) with scenarios {
+  story = "look room 4B\nlook desk 4B\n" + lines.map(line => line.words()).join("\n")
+  var struck = struck_in(simulation.run(script.parse(story), 0, Rates {})), listed = ""
+  for index, line in lines {
+    if line is not :plan(_, _) { continue }
+    match struck.find(line.words()) {
+      some(at) => { _ = struck.remove(at) }
+      none => listed.add("  line {index + 3}: {line.words()}\n")
+    }
+  }
+
+  expect struck == []
+  expected: Text? = if listed.is_empty() { none } else { "{listed}Every rule held.\n" }
+  with_tool(() => {
+    result = run_command("play -", input: story)
+    expect result.exit_code == 0
+    expect result.stdout.cut_text("Faults that never struck:\n").1 == expected
+  })
+}
+
+test "a random fault doesn't pass for a planned one" with scenarios {
+  (fault, option) = each(("lose record", "--loss"), ("crash record 1s after-save", "--crash"))
+  with_tool(() => {
+    expect run_command("play - {option} 100", input: "{fault}\nlook room 4B").stdout
+      .ends_with("\nFaults that never struck:\n  line 1: {fault}\nEvery rule held.\n")
   })
 }
