@@ -1,6 +1,6 @@
 # rollcall
 
-Classroom and office devices submit attendance to one record node, over a simulated network that loses, delays and repeats messages while nodes crash. Retries are safe, pressing Submit again doesn't enter a roll twice ([with two exceptions](#pressing-submit-again)), a late roll can't undo a correction, and one that's turned away can be resolved without typing it again. Every run is audited against the thirteen rules that must always hold, in [NOTES.md](NOTES.md), and the same seed always gives the same run.
+Classroom and office devices submit attendance to one record node, over a simulated network that loses, delays and repeats messages while nodes crash. Retries are safe, pressing Submit again doesn't enter a roll twice ([with two exceptions](#pressing-submit-again)), a late roll can't undo a correction, and one that's turned away can be resolved without typing it again. Every run is audited against the rules that must always hold, in [NOTES.md](NOTES.md) (all but the last, which is about the simulator), and the same seed always gives the same run.
 
 ## Running it
 
@@ -92,6 +92,7 @@ Add `resolve room 4B`, and her device submits the rest of her roll, and leaves t
 After the official record, `play` and `day` print these lists, and then the verdict. An empty list is left out. None of them breaks a rule or changes the exit code.
 - **Still to resolve** has the marks that `resolve` would submit if the device were showing the official roll. They're sorted by device, roll and pupil.
 - **Lost to somebody else's mark** is sorted in the same way, and goes by the last submission that a device saved that names a pupil on a roll. Its mark is listed if it was a conflict or failed for its key, the official roll has the other mark, and it isn't still to resolve. So a mark that `resolve` left out stays listed, while one that was accepted and later corrected isn't, nor is an injected one. The office's correction is listed here if a slow morning roll reaches the record first.
+- **Faults that never struck** has each `lose`, `delay`, `repeat`, and `crash` with `before-save` or `after-save`, that's still waiting when the run ends, as in `line 2: lose room`. They're in the script's order. A fault has to be planned before the message or the save that it's meant for. A made-up day plans none.
 
 ## How it works
 

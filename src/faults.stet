@@ -28,11 +28,14 @@ pub type Mishap = lose | delay(Duration) | repeat(Duration)
 // With no point, the crash comes between two of the node's inputs.
 pub data Crash { point: CrashPoint?, downtime: Duration }
 
+// A fault that's waiting to strike, and the position of the step that planned it.
+pub data Planned<F> { fault: F, position: Int }
+
 pub type Faults {
   rng: random.Rng,
   rates: Rates,
   calm_from: Duration,  // Random faults stop then, so that every run ends, even at 100% loss.
-  planned_mishaps: Map<Node, Deque<Mishap>> = Map(),
+  planned_mishaps: Map<Node, Deque<Planned<Mishap>>> = Map(),
   offline_until: Map<Node, Duration> = Map(),
 }
 
@@ -41,8 +44,17 @@ pub fn Faults.new(seed: Int, rates: Rates, calm_from: Duration) -> Faults {
 }
 
 // The mishap strikes the sender's next message that has none planned yet.
-pub fn Faults.plan(edit self, sender: Node, mishap: Mishap) {
+pub fn Faults.plan(edit self, sender: Node, mishap: Planned<Mishap>) {
   @planned_mishaps.get_or_insert(sender, Deque()).push_back(mishap)
+}
+
+// Returns the positions of the steps whose mishaps haven't struck.
+pub fn Faults.still_waiting(self) -> List<Int> { positions(@planned_mishaps) }
+
+pub fn positions<F>(queues: Map<Node, Deque<Planned<F>>>) -> List<Int> {
+  var found = List<Int>()
+  for _, queue in queues { found.append(queue.map(planned => planned.position)) }
+  found
 }
 
 pub fn Faults.disconnect(edit self, node: Node, until: Duration) {
@@ -58,7 +70,7 @@ pub fn Faults.is_offline(self, node: Node, now: Duration) -> Bool {
 pub fn Faults.transmit(edit self, sender: Node, now: Duration) -> List<Duration> {
   if @is_offline(sender, now) { return [] }
   if edit @planned_mishaps.get(sender) is some(planned) and planned.pop_front() is some(mishap) {
-    return match mishap {
+    return match mishap.fault {
       :lose => []
       :delay(extra) => [latency + extra]
       :repeat(gap) => [latency, latency + gap]

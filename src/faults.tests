@@ -2,9 +2,13 @@ const room = Node.device("room")
 
 test "planned mishaps strike their sender's next messages, in order" {
   var faults = Faults(1, Rates {}, 1h)
-  for mishap in [Mishap.lose, :delay(5s), :repeat(1m)] { faults.plan(room, mishap) }
+  for position, fault in [Mishap.lose, :delay(5s), :repeat(1m)] {
+    faults.plan(room, Planned { fault, position })
+  }
+
   expect faults.transmit(:record, 0s) == [20ms]
   expect faults.transmit(room, 0s) == []
+  expect faults.still_waiting() == [1, 2]
   expect faults.transmit(room, 0s) == [5s + 20ms]
   expect faults.transmit(room, 0s) == [20ms, 1m + 20ms]
   expect faults.transmit(room, 0s) == [20ms]

@@ -7,7 +7,7 @@ import ./faults { Percent, Rates }
 import ./history { History }
 import ./report
 import ./school_day
-import ./script
+import ./script { Line }
 import ./simulation { Step }
 import ./tally { Tally }
 
@@ -67,10 +67,12 @@ default Simulator = RealNodes {}
 fn run(options: Options) -> Bool {
   match options.command {
     :play(file) => {
-      steps = script.parse(io.reader_or_stdin(file.path()).read_all())
-      print_run(Simulator.run(steps, options.seed, options.rates(Rates {})))
+      parsed = script.parse(io.reader_or_stdin(file.path()).read_all())
+      history = Simulator.run(parsed.steps, options.seed, options.rates(Rates {}))
+      print_run(history, history.unstruck.map(position => parsed.lines[position]))
     }
-    :day => print_run(run_day(options.seed, options.rates(rough_rates)))
+    // A made-up day plans no faults.
+    :day => print_run(run_day(options.seed, options.rates(rough_rates)), unstruck: [])
     :sweep(days) => sweep(options.seed, days, options.rates(rough_rates))
   }
 }
@@ -79,11 +81,12 @@ fn run_day(seed: Int, rates: Rates) -> History {
   Simulator.run(school_day.generate(seed), seed, rates)
 }
 
-fn print_run(history: History) -> Bool {
+fn print_run(history: History, unstruck: [Line]) -> Bool {
   violations = audit.violations(history)
   io.with_stdout(add => {
     for timed in history.events { add(report.trace_lines(timed)) }
     add("\n{report.official_rolls(history)}{report.listed_marks(history)}")
+    add(report.unstruck_faults(unstruck))
     add(report.verdict(violations))
   })
 

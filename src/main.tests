@@ -265,7 +265,7 @@ fn struck_in(history: History) -> List<Text> {
 
 test "each planned fault either strikes or is listed" (lines: List<DrawnLine>) with scenarios {
   story = "look room 4B\nlook desk 4B\n" + lines.map(line => line.words()).join("\n")
-  var struck = struck_in(simulation.run(script.parse(story), 0, Rates {})), listed = ""
+  var struck = struck_in(simulation.run(script.parse(story).steps, 0, Rates {})), listed = ""
   for index, line in lines {
     if line is not :plan(_, _) { continue }
     match struck.find(line.words()) {

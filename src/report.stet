@@ -5,6 +5,7 @@ import ./faults { Crash, Node, latency }
 import ./history { Event, History, Message, TimedEvent }
 import ./protocol { Mark, Marks, Receipt, RequestKey, Response, Roll, Submission }
 import ./resolving { ListedMarks }
+import ./script { Line }
 import ./tally { Incident, Tally }
 
 // A line such as "   1:02.020  record  gets room#1", or nothing for an event that's only audited.
@@ -35,6 +36,10 @@ pub fn official_rolls(history: History) -> Text {
 pub fn listed_marks(history: History) -> Text {
   headed_list("Still to resolve", history.unresolved.map(describe_listed))
     + headed_list("Lost to somebody else's mark", history.lost.map(describe_listed))
+}
+
+pub fn unstruck_faults(lines: [Line]) -> Text {
+  headed_list("Faults that never struck", lines.map(line => "line {line.number}: {line.words}"))
 }
 
 // An empty list is left out, heading and all.

@@ -39,18 +39,26 @@ pub fn BadLine.message(self) -> Text {
   if @found is some(word) { "{@problem.message}, but found {word}" } else { @problem.message }
 }
 
-data Line { number: Int, step: Step }
+// A line's number, and its words with single spaces and no comment.
+pub data Line { number: Int, words: Text }
 
-pub fn parse(script: [u8]) -> List<Step> {
-  var lines = List<Line>()
-  for index, line in tidied(script).lines() {
+// Each step was read from the line that's at the same position.
+pub data Script { steps: List<Step>, lines: List<Line> } where steps.size == lines.size
+
+pub fn parse(source: [u8]) -> Script {
+  var steps = List<Step>(), lines = List<Line>()
+  for index, line in tidied(source).lines() {
     number = index + 1
-    parsed = parse_line(line) catch problem { fail BadLine { number, problem } }
-    if parsed is some(step) { lines.push(Line { number, step }) }
+    words = words_before_comment(line) catch problem { fail BadLine { number, problem } }
+    verb = words.first() else continue
+    step = parse_step(verb, words[1..]) catch problem { fail BadLine { number, problem } }
+    steps.push(step)
+    lines.push(Line { number, words: words.join(" ") })
   }
 
-  check_nodes(lines)
-  lines.map(line => line.step)
+  script = Script { steps, lines }
+  check_nodes(script)
+  script
 }
 
 // Returns the script with no byte-order mark, and with LF for each CR LF or bare CR.
@@ -60,14 +68,15 @@ fn tidied(script: [u8]) -> List<u8> {
 
 // A fault or a resolve for a device that does nothing else would test nothing, so its name is taken
 // to be misspelt.
-fn check_nodes(lines: [Line]) {
-  devices = Set.of(lines.filter_map(line => acting_device(line.step)))
-  for line in lines {
-    if faulted_node(line.step) is some(:device(name)) and not devices.has(name) {
+fn check_nodes(script: Script) {
+  devices = Set.of(script.steps.filter_map(acting_device))
+  for position, step in script.steps {
+    line = script.lines[position]
+    if faulted_node(step) is some(:device(name)) and not devices.has(name) {
       fail BadLine { number: line.number, problem: :unknown_node, found: name }
     }
 
-    if line.step is :resolve(name, _) and not devices.has(name) {
+    if step is :resolve(name, _) and not devices.has(name) {
       fail BadLine { number: line.number, problem: :unknown_device, found: name }
     }
   }
@@ -88,7 +97,7 @@ fn faulted_node(step: Step) -> Node? {
   }
 }
 
-fn parse_line(line: [u8]) -> Step? {
+fn words_before_comment(line: [u8]) -> List<Str> {
   text = line.utf8() else fail Problem.not_utf8
   var words = text.words().list()
   if words.find_where(word => word.starts_with("#")) is some(comment) {
@@ -100,8 +109,7 @@ fn parse_line(line: [u8]) -> Step? {
     words.truncate(comment)
   }
 
-  verb = try words.first()
-  parse_step(verb, words[1..])
+  words
 }
 
 fn ends_in_mark(word: Str) -> Bool { Mark.all.any(mark => word.ends_with("={mark.name}")) }

@@ -33,11 +33,11 @@ test "it reads every kind of step" {
     :crash(:record, Crash { point: :after_save, downtime: 5s }),
     :wait(2s),
   ]
-  expect parse(script) == expected
+  expect parse(script).steps == expected
 }
 
-expect parse("") == []
-expect parse("look room class#4 #note") == [:look("room", "class#4")]
+expect parse("").steps == []
+expect parse("look room class#4 #note").steps == [:look("room", "class#4")]
 expect parse("wait 1s\n\nwait") fails BadLine { number: 3, problem: :wait_usage, found: none }
 expect parse([0xff]) fails BadLine { number: 1, problem: :not_utf8, found: none }
 
@@ -113,7 +113,11 @@ test "a script means what its lines do, in any layout" (
   if lines.find(:mistake) is some(index) {
     expect mistake_in(script) == BadLine { number: index + 1, problem: :wait_usage }
   } else {
-    expect parse(script) == lines.flat_map(line => parse(line.words))
+    parsed = parse(script)
+    expect parsed.steps == lines.flat_map(line => parse(line.words).steps)
+    for line in parsed.lines {
+      expect line.words == lines[line.number - 1].words.cut('#').0.trim()
+    }
   }
 }
 
@@ -201,12 +205,12 @@ test "a line of marks is either refused, or read with every one of them" (
   start = if is_injected { Commented.inject } else { Commented.submit }
   line = start.words + written.map(((pupil, mark)) => " {pupil}={mark.name}").join("")
   pupils = Set.of(written.map(((pupil, _)) => pupil))
-  steps = parse(line) catch _ {
+  parsed = parse(line) catch _ {
     expect pupils.size < written.size or pupils.any(pupil => pupil.get(0) is none | some('#'))
     return
   }
 
-  expect marks_in(steps[0]) == Map.of_pairs(written + [("ada", Mark.absent)])
+  expect marks_in(parsed.steps[0]) == Map.of_pairs(written + [("ada", Mark.absent)])
 }
 
 test "a comment is only refused if it begins like a mark, on a line that takes marks" {
@@ -261,5 +265,5 @@ test "no name in any step has white space anywhere in it" {
 test "a name can have any other character that's hard to see" {
   (line, name) = (each(places_for_names()), each("a\u{200b}", "a\u{2060}", "a\u{feff}", "e\u{308}"))
   expect mistake_in("look x x\nlook NAME x\n{line}".replace("NAME", name)) is none
-  expect parse("look {name} x") == [:look(name, "x")]
+  expect parse("look {name} x").steps == [:look(name, "x")]
 }

@@ -1,7 +1,7 @@
 // Runs the nodes through a script, on a simulated network and clock. The same script, seed and
 // rates always give the same run.
 import ./device { Timer }
-import ./faults { Crash, Faults, Mishap, Node, Rates }
+import ./faults { Crash, Faults, Mishap, Node, Planned, Rates }
 import ./history { Event, History, Message, TimedEvent }
 import ./losses
 import ./machines { DeviceInput, DeviceMachine, RecordMachine }
@@ -52,12 +52,13 @@ fn run_until(deadline: Duration, steps: [Step], seed: Int, rates: Rates) -> Hist
   }
 
   var world = World { faults: Faults(seed, rates, script_length + rough_tail) }
-  for step in steps { world.follow(step) }
+  for position, step in steps { world.follow(position, step) }
   world.advance_to(deadline)
   devices = world.devices.map((_, machine) => machine.device)
   History {
     unresolved: resolving.still_to_resolve(devices, world.record.record),
     lost: losses.lost_marks(devices, world.record.record),
+    unstruck: (world.faults.still_waiting() + faults.positions(world.planned_crashes)).sorted(),
     record: world.record.record,
     devices,
     has_settled: world.agenda.is_empty(),
@@ -81,11 +82,11 @@ type World {
   devices: Map<Text, DeviceMachine> = Map(),   // Each is added when it's first used.
   screens: Map<Text, Map<Text, Int>> = Map(),  // What each device last showed of each roll.
   down: Set<Node> = Set(),
-  planned_crashes: Map<Node, Deque<Crash>> = Map(),  // Each waits for a save.
+  planned_crashes: Map<Node, Deque<Planned<Crash>>> = Map(),  // Each waits for a save.
   events: List<TimedEvent> = [],
 }
 
-fn World.follow(edit self, step: Step) {
+fn World.follow(edit self, position: Int, step: Step) {
   @advance_to(@now)  // The last step may have crashed a node that restarts at once.
   if needed_node(step) is some(node) and @down.has(node) {
     @log(:ignored_step(node))
@@ -100,13 +101,15 @@ fn World.follow(edit self, step: Step) {
       @log(:misbehaved(:device(submission.key.device)))
       @send(:from_device(submission.key.device, :submit(submission)))
     }
-    :mishap(sender, mishap) => @faults.plan(sender, mishap)
+    :mishap(sender, mishap) => @faults.plan(sender, Planned { fault: mishap, position })
     :offline(node, span) => {
       @faults.disconnect(node, @now + span)
       @log(:went_offline(node, span))
     }
     :crash(node, crash) if crash.point is none => @crash_now(node, crash.downtime)
-    :crash(node, crash) => @planned_crashes.get_or_insert(node, Deque()).push_back(crash)
+    :crash(node, crash) => {
+      @planned_crashes.get_or_insert(node, Deque()).push_back(Planned { fault: crash, position })
+    }
     :wait(span) => @advance_to(@now + span)
   }
 }
@@ -203,7 +206,7 @@ fn Threat.crash(self) -> Crash? {
 }
 
 fn World.threat_to(edit self, node: Node) -> Threat {
-  if @planned_crashes.get(node)?.first() is some(crash) { return :planned(crash) }
+  if @planned_crashes.get(node)?.first() is some(next) { return :planned(next.fault) }
   if @faults.random_crash(@now) is some(crash) { :random(crash) } else { :safe }
 }
 

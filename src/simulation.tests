@@ -66,12 +66,12 @@ test "each change of the revision on a device's screen is logged, and a crash ma
 test "a device that lost a roll in a crash would be seen going back" {
   var world = World { faults: Faults(0, Rates {}, 0s) }
   world.screens["room"] = Map.of_pairs([("4B", 1)])  // The device itself knows nothing of it.
-  world.follow(:crash(room, Crash {
+  world.follow(0, :crash(room, Crash {
     point: each(none, CrashPoint.before_save, :after_save),
     downtime: 1s,
   }))
 
-  world.follow(take_roll)
+  world.follow(1, take_roll)
   expect world.events.any(timed => timed.event == :showed("room", "4B", 0))
 }
 

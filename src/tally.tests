@@ -15,7 +15,7 @@ test "it counts each kind of incident" {
     resolve office 4B
     """
   var tally = Tally()
-  tally.add(simulation.run(script.parse(story), 0, Rates {}))
+  tally.add(simulation.run(script.parse(story).steps, 0, Rates {}))
 
   // The room tries four times, and the record replies once. The other two are a round trip each.
   // The office's first resolve leaves it nothing to send, and its second saves nothing.

@@ -68,3 +68,14 @@ awk 'BEGIN {
 "$PROGRAM" play contested --loss 20 --delay 20 --repeat 20 --crash 5 > out
 [ "$(grep -c ' resolves ' out)" -gt 100 ]
 grep -qx 'Still to resolve:' out
+
+# Fifty thousand devices each lose a mark, and plan two faults too late.
+awk 'BEGIN {
+  print "submit office 4B ada=present"
+  for (i = 0; i < 50000; i++) print "submit room" i " 4B ada=absent\nlose room" i
+  print "wait 1s"
+  for (i = 0; i < 50000; i++) print "crash record 1s after-save"
+}' > late
+"$PROGRAM" play late > out
+[ "$(grep -c '^  room[0-9]* 4B: ada=absent$' out)" = 50000 ]
+[ "$(grep -c '^  line [0-9]*: ' out)" = 100000 ]
