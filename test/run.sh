@@ -24,9 +24,15 @@ echo dance | "$PROGRAM" play - > out 2> err || code=$?
 [ ! -s out ]
 grep -q 'line 1: expected submit' err
 
-# A verdict that couldn't be written mustn't look like a pass. Not every system has a full device.
+"$PROGRAM" --help > out
+expect_line out 'usage: rollcall [options] COMMAND'
+expect_line out '  -h, --help'
+"$PROGRAM" play --help > out
+expect_line out 'usage: rollcall play [options] SCRIPT'
+
+# Output that couldn't be written mustn't look like a pass. Not every system has a full device.
 if [ -c /dev/full ]; then
-  for command in 'play -' day 'sweep 1'; do
+  for command in 'play -' day 'sweep 1' --help -h help 'play --help' 'day -h' 'help sweep'; do
     code=0
     "$PROGRAM" $command < /dev/null > /dev/full 2> err || code=$?
     [ "$code" = 2 ]
