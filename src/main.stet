@@ -112,6 +112,15 @@ fn sweep(first_seed: Int, days: Days, rates: Rates) -> Bool {
   true
 }
 
+// Returns the exit code. If cli printed the help itself, losing it would give 101.
+fn print_help(lines: [LogLine]) -> u8 {
+  io.with_stdout(add => for line in lines { add("{line.unquoted()}\n") }) catch reason {
+    return io.report(2, "rollcall: {reason}")
+  }
+
+  0
+}
+
 fn main() -> u8 {
   // It only exits with 0 if every run was audited, and the audit found nothing.
   claim if result == 0 {
@@ -124,7 +133,10 @@ fn main() -> u8 {
 
   claim never uses simulation.run except [Simulator.run]
 
-  options = cli.read<Options>("rollcall") catch e { return cli.report(e) }
+  options = cli.read<Options>("rollcall", prints_help: false) catch e {
+    return if e.reason is :help { print_help(e.help) } else { cli.report(e) }
+  }
+
   has_rules_held = run(options) catch e {
     return match e {
       script.BadLine(bad) => {
