@@ -4,11 +4,13 @@ part mark_lemmas
 
 import ./backlog { is_last_naming }
 import ./device { Device, Entry, contradicts, is_repeat, is_uncontradicted }
+import ./losses { is_latest, lost_mark, mark_under }
 import ./machines { CrashPoint }
 import ./order { is_kept, is_orderly }
 import ./pressing_again
 import ./protocol { Mark, Marks, Reply, RequestKey, Roll, Submission }
-import ./resolving { last_to_name, standing_mark }
+import ./record { Record }
+import ./resolving { ListedMarks, last_to_name, standing_mark }
 import ./school { School, Turn, has_held, is_device_turn, is_own, is_turn_taken }
 import ./tracking { keeps_track, named_by, school_after }
 
@@ -125,6 +127,51 @@ pub fn no_mark_goes_missing(
 
   proof ends_accounted_for(school, followed, shown)
   proof_only(is_accepted_or_beaten or is_listed or (was_repeat and has_stayed_official))
+}
+
+// The harm that a silent ending could do. Once the last submission to name the pupil is answered,
+// it has the mark that the user last entered. It was accepted, or that's the official mark, or it's
+// in just one of the two lists.
+pub fn no_mark_is_lost_silently(
+  earlier: [Turn],
+  marking: Marking,
+  meanwhile: [Turn],
+  key: RequestKey,
+  device_name: Str,
+) -> ProofOnly<Bool> {
+  proved require every turn in meanwhile { is_left_alone(marking.roll_name, marking.pupil, turn) }
+  claim result
+
+  Marking { roll_name, pupil, .. } = marking
+  var school = school_after(device_name, earlier)
+  followed = follow(edit school, marking, meanwhile)
+  (record, device) = (school.record_node.record, school.device_node.device)
+  unresolved = resolving.still_to_resolve([device], record)
+  lost = losses.lost_marks([device], record)
+
+  proof ends_official_or_listed(school, followed, key)
+  proof lists_just_what_is_lost(lost, device, record, followed, key)
+  prove is_in(unresolved, device.name, followed)
+    == (stands(device, followed, record.roll(roll_name)) == followed.mark)
+  proof_only(
+    if mark_under(device, key, roll_name, pupil) is some(mark)
+        and is_latest(device, key, roll_name, pupil) {
+      marking.marks.get(pupil) == mark
+        and (device.responses.get(key) is some(:accepted(_))
+          or record.roll(roll_name).marks.get(pupil)?.mark == mark
+          or is_in(unresolved, device.name, followed) != is_in(lost, device.name, followed))
+    } else {
+      true
+    }
+  )
+}
+
+spec fn is_in(list: [ListedMarks], device_name: Str, followed: Followed) -> Bool {
+  any line in list {
+    line.device == device_name
+      and line.roll_name == followed.roll_name
+      and line.marks.get(followed.pupil) == followed.mark
+  }
 }
 
 // `number` is that of the key that the mark was entered under, and `shown` the revision that was on

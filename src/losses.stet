@@ -1,17 +1,42 @@
 // Finds the marks that lost to somebody else's, and that no resolve would bring back.
+part loss_terms
+
 import ./device { Device }
-import ./protocol { Mark, Marks, Roll, Submission }
+import ./protocol { Mark, Marks, RequestKey, Roll, Submission }
 import ./record { Record }
-import ./resolving { ListedMarks }
+import ./resolving { ListedMarks, standing_mark }
 
 // A pupil's mark in one of a device's submissions, and the number of that one's key.
 data SavedMark { mark: Mark, number: Int, is_turned_away: Bool }
 
 // Sorted by device and then roll. Each line has at least one mark.
 pub fn lost_marks(devices: [Device], record: Record) -> List<ListedMarks> {
+  // Every mark that's lost is listed, if its device's keys have distinct numbers.
+  claim every device in devices {
+    every name: Text { is_covered(result, device, name, record.roll(name)) }
+  }
+
+  // Nothing else is.
+  claim every line in result { is_true_line(line, devices, record) }
+
   var found = List<ListedMarks>()
-  for device in devices {
-    for roll_name, latest in latest_marks(device) {
+  for at, device in devices {
+    invariant every line in found { is_true_line(line, devices, record) }
+    invariant every done in 0..at {
+      every name: Text { is_covered(found, devices[done], name, record.roll(name)) }
+    }
+
+    by_roll = latest_marks(device)
+    for roll_name, latest in by_roll {
+      invariant every line in found { is_true_line(line, devices, record) }
+      invariant every done in 0..at {
+        every name: Text { is_covered(found, devices[done], name, record.roll(name)) }
+      }
+
+      invariant every name: Text {
+        _rest.has(name) or is_covered(found, device, name, record.roll(name))
+      }
+
       marks = lost_on_roll(device, roll_name, record.roll(roll_name), latest)
       if not marks.is_empty() {
         found.push(ListedMarks { device: device.name, roll_name, marks })
@@ -28,9 +53,25 @@ fn lost_on_roll(
   official: Roll,
   latest: Map<Text, SavedMark>,
 ) -> Marks {
+  proved require are_latest(device, roll_name, latest)
+  claim are_lost(device, roll_name, official, result)
+  claim if has_distinct_numbers(device) {
+    has_all_lost(device, roll_name, official, result)
+      and if result.is_empty() { has_lost_nothing(device, roll_name, official) }
+  }
+
   standing = resolving.sift(device, roll_name, official).standing
   var lost: Marks = Map()
   for pupil, saved in latest {
+    invariant every name: Text {
+      lost.get(name)
+        == if _rest.has(name) {
+          none
+        } else {
+          lost_of(device, roll_name, official, name, latest.get(name))
+        }
+    }
+
     is_beaten = saved.is_turned_away
       and official.marks.get(pupil) is some(recorded)
       and recorded.mark != saved.mark
@@ -44,8 +85,31 @@ fn lost_on_roll(
 
 // By roll and pupil. This can't go by what's open, since a resolve closes what it leaves out.
 fn latest_marks(device: Device) -> Map<Text, Map<Text, SavedMark>> {
+  claim every name, marks in result { are_latest(device, name, marks) }
+  claim every name: Text {
+    every roll: Roll { result.has(name) or has_lost_nothing(device, name, roll) }
+  }
+
   var latest = Map<Text, Map<Text, SavedMark>>()
   for key, made in device.submissions {
+    invariant every name: Text {
+      every pupil: Text {
+        if latest.get(name)?.get(pupil) is some(saved) {
+          any source: RequestKey { saved_under(device, source, name, pupil) == saved }
+        }
+      }
+    }
+
+    invariant every done: RequestKey {
+      if device.submissions.get(done) is some(earlier) and not _rest.has(done) {
+        latest.get(earlier.roll_name) is some(marks) and every pupil: Text {
+          if earlier.marks.has(pupil) {
+            marks.get(pupil) is some(saved) and saved.number >= done.number
+          }
+        }
+      }
+    }
+
     is_turned_away = device.responses.get(key) is some(:conflict(_) | :key_reused)
     keep_later(edit latest.get_or_insert(made.roll_name, Map()), made, is_turned_away)
   }
@@ -54,7 +118,17 @@ fn latest_marks(device: Device) -> Map<Text, Map<Text, SavedMark>> {
 }
 
 fn keep_later(edit latest: Map<Text, SavedMark>, made: Submission, is_turned_away: Bool) {
+  claim every pupil: Text {
+    latest.get(pupil) == later_of((old latest).get(pupil), made, is_turned_away, pupil)
+  }
+
   for pupil, mark in made.marks {
+    invariant every name: Text {
+      before = (old latest).get(name)
+      latest.get(name)
+        == if _rest.has(name) { before } else { later_of(before, made, is_turned_away, name) }
+    }
+
     if latest.get(pupil) is some(other) and other.number > made.key.number { continue }
     latest[pupil] = SavedMark { mark, number: made.key.number, is_turned_away }
   }

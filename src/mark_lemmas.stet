@@ -413,3 +413,46 @@ proof fn ends_accounted_for(school: School, followed: Followed, shown: Roll) {
     settled_is_decided(school, followed, shown, device.submissions[key])
   }
 }
+
+// A latest mark that doesn't stand is for a pupil who's on the official roll, so none falls between
+// the two lists.
+proof fn ends_official_or_listed(school: School, followed: Followed, key: RequestKey) {
+  spec device = school.device_node.device
+  spec official = school.record_node.record.roll(followed.roll_name)
+
+  require keeps_track(school) and is_followed(school, followed)
+
+  claim losses.has_distinct_numbers(device)
+  claim if mark_under(device, key, followed.roll_name, followed.pupil) is some(mark)
+      and is_latest(device, key, followed.roll_name, followed.pupil) {
+    mark == followed.mark
+      and (device.responses.get(key) is some(:accepted(_))
+        or official.marks.get(followed.pupil)?.mark == mark
+        or stands(device, followed, official) == mark
+        or lost_mark(device, key, followed.roll_name, official, followed.pupil) == mark)
+  }
+
+  if is_open(device, followed) { open_mark_stands(school, followed, official) }
+  tracking.held_roll_dates_marks(school.record_node.record, followed.roll_name, official)
+  prove if is_settled(school, followed) { official.marks.has(followed.pupil) }
+}
+
+proof fn lists_just_what_is_lost(
+  lost: [ListedMarks],
+  device: Device,
+  record: Record,
+  followed: Followed,
+  key: RequestKey,
+) {
+  spec official = record.roll(followed.roll_name)
+
+  require losses.has_distinct_numbers(device)
+  require losses.is_covered(lost, device, followed.roll_name, official)
+  require every line in lost { losses.is_true_line(line, [device], record) }
+
+  claim if lost_mark(device, key, followed.roll_name, official, followed.pupil) == followed.mark {
+    is_in(lost, device.name, followed)
+  }
+
+  claim if is_in(lost, device.name, followed) { stands(device, followed, official) is none }
+}
