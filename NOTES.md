@@ -1,9 +1,7 @@
 # Notes
 
 ## Open questions about the spec
-The ticket on repeats makes every `submit` with just the marks of an unanswered submission a repeat, whose marks count as saved. In two cases that would break a rule below, so there the rule is kept, and the marks are an ordinary new submission. Is that what the owner wants?
-- **She changes a mark and changes it back:** `ada=absent`, `ada=present`, `ada=absent`, with none answered yet. As a repeat, her last mark would lose to her second, and a resolve would submit the second over it (rules 9 and 10).
-- **She enters a mark again after her device has shown a different one:** `ada=absent` is unanswered, a `look` brings the office's newer `ada=present`, and she submits `ada=absent`. As a repeat, it would lose to a mark that she had seen, and wouldn't be listed as still to resolve (rule 10). As a new submission, it overwrites the office's. The device can't tell whose mark it's showing, or whether the unanswered submission got in first, so neither makes a difference.
+None.
 
 ## What must always hold
 1. If I send a submission again, I get the very response that was recorded the first time, and nothing changes, even if the record node crashed before it replied.
@@ -25,7 +23,7 @@ The ticket on repeats makes every `submit` with just the marks of an unanswered 
 - There can be many rolls, each with its own revision. One that nobody has taken is empty, and at revision 0. There's no class list, so any pupil can be marked on any roll.
 - A submission changes only the pupils that it names. It raises the revision even if it changes no mark.
 - A submission's contents are its roll, its revision and its marks, in any order.
-- A `submit` is a repeat if one of the device's unanswered submissions for that roll has just those marks, and none of them has been contradicted. A mark is contradicted if the last unanswered submission to name the pupil has the other mark, or if the device is showing the other mark, from a revision after the one that that submission would carry if it were sent now. If several have just those marks, the trace names the last.
+- A `submit` is a repeat if one of the device's unanswered submissions for that roll has just those marks, and none of them has been contradicted. A mark is contradicted if the last unanswered submission to name the pupil has the other mark, or if the device is showing the other mark, from a revision after the one that that submission would carry if it were sent now. A contradicted mark makes an ordinary submission, whoever's mark the device is showing. If several have just those marks, the trace names the last.
 - A repeat isn't a save, so a planned crash goes on waiting, though a random one can follow it. What a `resolve` submits is never a repeat.
 - A conflict turns away the whole submission, even if it's about other children. If the office marks one child before the morning roll arrives, none of that roll is recorded until the teacher resolves it.
 - A saved submission is open from when its device learns that it was a conflict or failed for its key, until it's resolved. Entering its marks again by hand doesn't close it, and no crash does. An injected message is never open, and its marks count as somebody else's, whatever its key, unless the device makes that very submission too.
