@@ -143,6 +143,8 @@ For a teacher's latest mark for a pupil, however often it's turned away and reso
 - However late the mark arrives, it can only be accepted if nobody else has marked the pupil since her revision, and her device has sent nothing later for that roll.
 - Once all of her submissions for the roll are answered, the mark has been accepted, or somebody else has marked the pupil since her revision, or it's listed as still to resolve. A repeat's mark may instead have been official at her revision, and still be.
 - That list has just the marks that a resolve would submit if the device were showing the official roll, and no empty line ([src/resolving.stet](src/resolving.stet)).
+- Once all of her submissions that name the pupil are answered, the last of them has her mark. It was accepted, or that's the official mark, or it's in just one of the two lists: still to resolve, or lost to somebody else's mark.
+- The list of lost marks has just those that are [described above](#the-ending), and no empty line ([src/losses.stet](src/losses.stet)).
 
 For the command ([src/main.stet](src/main.stet)): it only exits with 0 if the audit was given every run, and found nothing.
 
@@ -159,9 +161,11 @@ For the command ([src/main.stet](src/main.stet)): it only exits with 0 if the au
 - That every submission is answered once the faults stop, and so that a device with a roll and its keys to itself has all of them accepted.
 - The exact revision that a held submission carries, and the order in which a restart sends submissions for different rolls.
 - That a device's `look` sends its request.
-- That the list of what's still to resolve is made from all of the devices, has one line for each device and roll, and is sorted and printed.
+- That each of the ending's two lists of marks is made from all of the devices, has one line for each device and roll, and is sorted and printed.
+- That each fault that a script plans for a message or a save either strikes or is listed, with its line.
 - That the command plays the script or the days that it was asked to, with the faults that were asked for.
 - That a broken rule is printed, that it gives exit code 1, and that a sweep stops there with the right seed.
+- That lost output, including the help, gives exit code 2.
 - The exact retry timing, the simulated network, the script reader, the printed output and the audit itself.
 
-The audit ([src/audit.stet](src/audit.stet)) follows each run with a separate model, and the tests put thousands of made-up days and generated scripts through it. It sees all that's saved and sent, what's taken for a repeat, what's listed as still to resolve, and the revision that a device shows after each reply and each crash. It compares the marks that a device shows only at the end of the run.
+The audit ([src/audit.stet](src/audit.stet)) follows each run with a separate model, and the tests put thousands of made-up days and generated scripts through it. It sees all that's saved and sent, what's taken for a repeat, what's listed as still to resolve or as lost, and the revision that a device shows after each reply and each crash. It compares the marks that a device shows only at the end of the run.
