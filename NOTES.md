@@ -11,13 +11,10 @@ None.
 5. Once my device has saved a submission, no crash loses it. From the time that its turn comes, the device keeps sending that same one until it's answered, and shows me the true answer. It never gives two submissions one key.
 6. My device never goes back to an older roll than one that it has shown me.
 7. My device sends my submissions for one roll one at a time, in the order I entered them. If nobody else submits to that roll or uses my keys, all that it saved are accepted, whatever is lost, delayed, repeated or crashes.
-8. My marks never overwrite anybody else's that my device hadn't shown when I entered them.
-9. A mark that I resolve never overwrites a later one of mine, or anybody else's that my device hadn't shown when I first entered it.
-10. Nothing goes missing unnoticed. When a run ends, the latest mark that my device saved for each pupil has been accepted, or has lost to somebody else's that I hadn't seen, or is listed as still to resolve.
-11. If I press Submit several times running, with the same marks and nothing happening in between, they're entered once.
-12. A repeat takes no key, sends nothing, and changes nothing on my device.
-13. When a run ends, the latest mark that my device saved for each pupil was in a submission that was accepted, or matches the official mark, or is in just one of the ending's two lists of marks.
-14. Each fault that my script plans for a message or a save either strikes or is listed.
+8. My marks never overwrite anybody else's that my device hadn't shown when I first entered them, even if I resolve them. Nor does a mark that I resolve overwrite a later one of mine.
+9. Nothing goes missing unnoticed. When a run ends, the latest mark that my device saved for each pupil has been accepted, or has lost to somebody else's that I hadn't seen, or is listed as still to resolve. Unless it was in a submission that was accepted, or matches the official mark, it's in just one of the ending's two lists of marks.
+10. If I press Submit several times running, with the same marks and nothing happening in between, they're entered once. Any press that's a repeat takes no key, sends nothing, and changes nothing on my device.
+11. Each fault that my script plans for a message or a save either strikes or is listed.
 
 ## Other rules that a user would notice
 - There can be many rolls, each with its own revision. One that nobody has taken is empty, and at revision 0. There's no class list, so any pupil can be marked on any roll.

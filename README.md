@@ -1,6 +1,6 @@
 # rollcall
 
-Classroom and office devices submit attendance to one record node, over a simulated network that loses, delays and repeats messages while nodes crash. Retries are safe, pressing Submit again doesn't enter a roll twice ([with two exceptions](#pressing-submit-again)), a late roll can't undo a correction, and one that's turned away can be resolved without typing it again. Every run is audited against the rules that must always hold, in [NOTES.md](NOTES.md) (all but the last, which is about the simulator), and the same seed always gives the same run.
+Classroom and office devices submit attendance to one record node, over a simulated network that loses, delays and repeats messages while nodes crash. Retries are safe, pressing Submit again doesn't enter a roll twice ([with two exceptions](#pressing-submit-again)), a late roll can't undo a correction, and one that's turned away can be resolved without typing it again. Every run is audited against the rules that must always hold, in [NOTES.md](NOTES.md) (apart from the one about planned faults, which is only tested), and the same seed always gives the same run.
 
 ## Running it
 
