@@ -9,12 +9,23 @@ fn with_tool(scene: fn()) { scenarios.run(main, autostart: false, scene) }
 const stories = embed "../stories/"
 const traces = embed "../test/traces/"
 
+fn trace_named(name: Str) -> Text {
+  (_, trace) = traces.first_where(((traced, _)) => traced == name) else panic("it has no trace")
+  trace.utf8_lossy()
+}
+
 test "each story prints its trace" with scenarios {
   (name, story) = stories[each(0..stories.size)]
-  (_, trace) = traces.first_where(((traced, _)) => traced == name) else panic("it has no trace")
   with_tool(() => {
     scenarios.write_file("story", story)
-    expect run_command("play story") == CommandResult { stdout: trace.utf8_lossy() }
+    expect run_command("play story") == CommandResult { stdout: trace_named(name) }
+  })
+}
+
+test "a seed gives the days that it always has" with scenarios {
+  (command, name) = each(("day --seed 7", "day-7.txt"), ("sweep 3 --seed 7", "sweep-3-from-7.txt"))
+  with_tool(() => {
+    expect run_command(command) == CommandResult { stdout: trace_named(name) }
   })
 }
 
@@ -160,6 +171,12 @@ test "bad input runs nothing, and exits with 2" with scenarios {
   with_tool(() => {
     expect run_command("play -", input: "look room 4B\nwait\n")
       == CommandResult { exit_code: 2, stderr: "rollcall: line 2: expected wait TIME\n" }
+    expect run_command("play -", input: "lose recrod\nsubmit room 4B ada=absent\nwait 24h1s\n")
+      == CommandResult {
+        exit_code: 2,
+        stderr: "rollcall: line 3: expected a time from 0s to 24h, such as 250ms or 1m30s\n",
+      }
+
     expect run_command("play x")
       == CommandResult { exit_code: 2, stderr: "rollcall: \"x\": no such file or folder\n" }
     expect run_command("play - --loss 101").exit_code == 2
