@@ -161,12 +161,11 @@ pub spec fn is_next(next: Entered, before: Device, roll_name: Str) -> Bool {
 // What `receive` does.
 
 pub spec fn takes_in(reply: Reply, before: Device, after: Device) -> Bool {
-  // A submission is settled by the first receipt for those very contents, and by nothing else.
+  awaited = awaited_receipt(reply, before)
+
+  // A submission is answered by the receipt that's awaited, and by nothing else.
   has_responses = every key: RequestKey {
-    if reply is :receipt(receipt)
-        and receipt.submission.key == key
-        and before.submissions.get(key) == receipt.submission
-        and not before.responses.has(key) {
+    if awaited is some(receipt) and receipt.submission.key == key {
       identical(after.responses.get(key), some(receipt.response))
     } else {
       identical(after.responses.get(key), before.responses.get(key))
@@ -180,7 +179,7 @@ pub spec fn takes_in(reply: Reply, before: Device, after: Device) -> Bool {
 
   // That receipt, and nothing else, takes the first from its roll's queue and releases the next.
   has_queues = every name: Text {
-    if settling(reply, before) is some(receipt) and receipt.submission.roll_name == name {
+    if awaited is some(receipt) and receipt.submission.roll_name == name {
       before.queue(name).size > 0 and identical(after.queue(name), before.queue(name)[1..])
     } else {
       identical(after.queue(name), before.queue(name))
@@ -188,7 +187,7 @@ pub spec fn takes_in(reply: Reply, before: Device, after: Device) -> Bool {
   }
 
   has_submissions = every key: RequestKey {
-    if settling(reply, before) is some(receipt)
+    if awaited is some(receipt)
         and before.released_by(receipt) is some(released)
         and released.key == key {
       identical(after.submissions.get(key), some(released))
@@ -199,7 +198,7 @@ pub spec fn takes_in(reply: Reply, before: Device, after: Device) -> Bool {
 
   // It opens that submission if it was turned away, and nothing else opens or closes any.
   has_open = every name: Text {
-    if settling(reply, before) is some(receipt) {
+    if awaited is some(receipt) {
       identical(
         after.open_keys(name),
         open_after(before.open_keys(name), :answered(receipt, none), name),
@@ -212,8 +211,8 @@ pub spec fn takes_in(reply: Reply, before: Device, after: Device) -> Bool {
   has_responses and has_rolls and has_queues and has_submissions and has_open
 }
 
-// Returns the reply's receipt, if it's one that the device is waiting for.
-pub spec fn settling(reply: Reply, device: Device) -> Receipt? {
+// Returns the reply's receipt, if it's the first for the very contents that the device is sending.
+pub spec fn awaited_receipt(reply: Reply, device: Device) -> Receipt? {
   :receipt(receipt) = reply else return none
   key = receipt.submission.key
   is_awaited = device.submissions.get(key) == receipt.submission and not device.responses.has(key)
@@ -223,12 +222,8 @@ pub spec fn settling(reply: Reply, device: Device) -> Receipt? {
 // Returns none for a receipt that the device isn't waiting for.
 pub spec fn roll_offered(reply: Reply, device: Device, name: Str) -> Roll? {
   match reply {
-    :roll(offered_name, roll) if offered_name == name => roll
-    :receipt(receipt)
-      if device.submissions.get(receipt.submission.key) == receipt.submission
-        and not device.responses.has(receipt.submission.key) =>
-          roll_in_entry(:answered(receipt, none), name)
-    else => none
+    :roll(offered_name, roll) => if offered_name == name { roll } else { none }
+    :receipt(_) => roll_in_entry(:answered(try awaited_receipt(reply, device), none), name)
   }
 }
 

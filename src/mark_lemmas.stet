@@ -248,7 +248,7 @@ proof fn reply_follows(reply: Reply, before: School, after: School, followed: Fo
   if is_queued(old_device, followed) and not is_queued(new_device, followed) {
     first = old_device.queue(followed.roll_name)[0]
     prove carries(first, followed)
-    prove device.settling(reply, old_device) is some(receipt)
+    prove device.awaited_receipt(reply, old_device) is some(receipt)
       and receipt.submission.key == first.key
       and receipt.submission.roll_name == followed.roll_name
     prove new_device.submissions.get(first.key) is some(made) and carries(made, followed)
