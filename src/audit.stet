@@ -108,13 +108,11 @@ type Model {
 
 fn Model.follow(edit self, position: Int, event: Event) {
   @check_due(event)
-  if event is :device_saved(name, :made(submission) | :held(submission, _)) {
-    @check_is_new(View { device: name, roll_name: submission.roll_name }, submission.marks)
-  }
-
   match event {
-    :device_saved(name, :made(submission)) => @check_entered(position, name, submission, none)
-    :device_saved(name, :held(held, ahead)) => @check_entered(position, name, held, ahead)
+    :device_saved(name, :submitted(entered)) => {
+      @check_is_new(name, entered.submission)
+      @check_entered(position, name, entered)
+    }
     :device_saved(name, :answered(receipt, released)) => @check_answer(name, receipt, released)
     :device_saved(name, :resolved(resolution, remainder)) => {
       @check_resolved(position, name, resolution, remainder)
@@ -148,16 +146,11 @@ fn Model.check_due(edit self, event: Event) {
   @demand(is_sent or is_excused, :not_sent_at_once)
 }
 
-fn Model.check_entered(
-  edit self,
-  position: Int,
-  name: Str,
-  submission: Submission,
-  held_behind: RequestKey?,
-) {
+fn Model.check_entered(edit self, position: Int, name: Str, entered: Entered) {
+  submission = entered.submission
   view = View { device: name, roll_name: submission.roll_name }
   ahead = @queue(name, submission.roll_name).last()?.submission.key
-  @demand(held_behind == ahead, :wrongly_held)
+  @demand(entered.behind == ahead, :wrongly_held)
   @demand(not @origins.has(submission.key), :key_made_twice)
   @demand(submission.seen_revision == (@shown.get(view) else 0), :wrong_basis)
   @check_taken_in(view)
@@ -167,7 +160,7 @@ fn Model.check_entered(
   }
 
   @queue(name, submission.roll_name).push_back(Placed { submission, position })
-  if held_behind is none { @made[submission.key] = Placed { submission, position } }
+  if entered.behind is none { @made[submission.key] = Placed { submission, position } }
   @last_alike[(view, spelling(submission.marks))] = submission.key
   edit last_saved = @last_saved.get_or_insert(view, Map())
   for pupil, mark in submission.marks {
@@ -175,10 +168,11 @@ fn Model.check_entered(
   }
 }
 
-fn Model.check_is_new(edit self, view: View, marks: Marks) {
-  @demand(@repeated_key(view, marks) is none, :entered_twice)
+fn Model.check_is_new(edit self, name: Str, submission: Submission) {
+  view = View { device: name, roll_name: submission.roll_name }
+  @demand(@repeated_key(view, submission.marks) is none, :entered_twice)
   if edit @repeated.get(view) is some(repeated) {
-    for pupil, _ in marks { repeated.swap_remove(pupil) }
+    for pupil, _ in submission.marks { repeated.swap_remove(pupil) }
   }
 }
 
@@ -222,14 +216,15 @@ fn Model.check_resolved(
   closed = @open.swap_remove(view)
   @demand(closed?.map(open => open.key) == resolution.closed, :wrongly_closed)
   @demand(resolution.left_out == left_out, :wrongly_resolved)
-  Entered { submission, behind } = remainder else {
+  entered = remainder else {
     @demand(standing.is_empty(), :wrongly_resolved)
     return
   }
 
+  submission = entered.submission
   is_right = submission.roll_name == view.roll_name and submission.marks == standing
   @demand(is_right and not standing.is_empty(), :wrongly_resolved)
-  @check_entered(position, name, submission, behind)
+  @check_entered(position, name, entered)
   if closed is some(sources) { @inherit_origins(submission.key, sources) }
 }
 

@@ -1,5 +1,5 @@
 // The real nodes never break a rule, so these tests forge the histories of nodes that do.
-import ./helpers { marks, roll, submission }
+import ./helpers { marks, roll, submission, submitted }
 import ./faults { Crash, Rates }
 import ./history { TimedEvent }
 import ./machines { CrashPoint }
@@ -69,7 +69,7 @@ test "it notices a roll that's wrong about when a pupil was last named" {
 test "it notices a late roll that undoes a correction, even if its revision looks right" {
   late = submission("lab", 1, 2, "-ada")
   var history = good_run()
-  history.events.insert(0, TimedEvent { at: 0s, event: :device_saved("lab", :made(late)) })
+  history.events.insert(0, TimedEvent { at: 0s, event: :device_saved("lab", submitted(late)) })
   history.events.push(TimedEvent { at: 1h, event: save(late, :accepted(roll(3, "-ada +ben@1"))) })
   expect violations(history)
     == [:wrong_basis, :undid_later_work, :wrong_final_rolls, :wrong_final_keys, :unanswered]
@@ -81,9 +81,9 @@ test "it notices a record that has forgotten its rolls" {
 }
 
 test "it notices faulty devices" {
-  expect found_after(:device_saved("room", :made(submission("room", 1, 1, "+cy"))))
+  expect found_after(:device_saved("room", submitted(submission("room", 1, 1, "+cy"))))
     == [:key_made_twice, :wrong_answer, :went_missing, :wrongly_lost, :lost_silently]
-  expect found_after(:device_saved("room", :made(submission("room", 2, 1, "+cy"))))
+  expect found_after(:device_saved("room", submitted(submission("room", 2, 1, "+cy"))))
     == [:unanswered, :went_missing]
 
   var history = good_run()
@@ -100,14 +100,14 @@ test "it notices a device that ends on an older roll than it had shown" {
   var history = good_run()
   edit desk = history.devices[1]
   own = desk.submissions.values()[0]
-  desk = Device.recover("desk", [:made(own), :saw("4B", roll(1, "-ada +ben"))])
+  desk = Device.recover("desk", [submitted(own), :saw("4B", roll(1, "-ada +ben"))])
   expect violations(history) == [:unanswered, :went_back]
 }
 
 test "it notices a submission from any revision but the one that its device last saw" {
   // The room has seen revision 1, though the record is at 2.
   forged = submission("room", 2, each(0, 2), "+cy")
-  expect found_after(:device_saved("room", :made(forged)))
+  expect found_after(:device_saved("room", submitted(forged)))
     == [:wrong_basis, :unanswered, :went_missing]
 }
 
@@ -116,7 +116,7 @@ const news = Event.received(:to_device("room", :roll("4B", roll(2, "+ada +ben@1"
 test "it notices a device that doesn't take in a roll, even if it takes in the next" {
   expect found_after(news) == [:missed_roll]
   expect found_after_all([news, news, :showed("room", "4B", 2)]).has(:missed_roll)
-  stale = Event.device_saved("room", :made(submission("room", 2, 1, "+cy")))
+  stale = Event.device_saved("room", submitted(submission("room", 2, 1, "+cy")))
   expect found_after_all([news, stale, :showed("room", "4B", 2)]).has(:missed_roll)
 
   var history = good_run()
@@ -147,7 +147,7 @@ test "it notices a device that forgets an answer, or shows a wrong one for a whi
 }
 
 test "it notices a device that sends a submission ahead of an earlier one" {
-  saves = [second, third].map(made => Event.device_saved("room", :made(made)))
+  saves = [second, third].map(made => Event.device_saved("room", submitted(made)))
   expect not found_after_all(saves + [sending(second)]).has(:out_of_turn)
   expect found_after_all(saves + [sending(third)]).has(:out_of_turn)
 }
@@ -156,7 +156,7 @@ test "it notices a device that loses to itself, but lets it lose to another" {
   name = each("desk", "room")  // The desk made the last change.
   stale = submission(name, 2, 1, "+cy")
   found = found_after_all([
-    :device_saved(name, :made(stale)),
+    :device_saved(name, submitted(stale)),
     save(stale, :conflict(roll(2, "+ada +ben@1"))),
   ])
   expect found.has(:lost_to_itself) == (name == "desk")
@@ -167,8 +167,8 @@ const second = submission("room", 2, 1, "+cy")
 const third = submission("room", 3, 1, "-cy")
 
 const holding: List<Event> = [
-  :device_saved("room", :made(second)),
-  :device_saved("room", :held(third, second.key)),
+  :device_saved("room", submitted(second)),
+  :device_saved("room", submitted(third, second.key)),
 ]
 
 fn learning(answered: Submission, response: Response, released: Submission?) -> Event {
@@ -177,16 +177,16 @@ fn learning(answered: Submission, response: Response, released: Submission?) -> 
 
 test "it notices a submission that's held wrongly, or isn't held" {
   expect found_after_all(holding) == [:unanswered, :went_missing]
-  expect found_after(:device_saved("room", :held(second, morning.key)))
+  expect found_after(:device_saved("room", submitted(second, morning.key)))
     == [:wrongly_held, :went_missing]
   fourth = submission("room", 4, 1, "+cy")
-  entry = each(device.Entry.made(fourth), :held(fourth, second.key))
+  entry = each(submitted(fourth), submitted(fourth, second.key))
   expect found_after_all(holding + [:device_saved("room", entry)])
     == [:wrongly_held, :unanswered, :went_missing]
 }
 
 test "it notices a held submission that shares a key, or is sent or settled" {
-  expect found_after_all(holding + [:device_saved("room", :held(third, third.key))])
+  expect found_after_all(holding + [:device_saved("room", submitted(third, third.key))])
     == [:entered_twice, :key_made_twice, :unanswered, :went_missing]
   expect found_after_all(holding + [sending(third)])
     == [:sent_unsaved, :out_of_turn, :unanswered, :went_missing]
@@ -221,7 +221,7 @@ test "it notices a released submission that isn't sent at once, unless its devic
 test "it notices a restart that doesn't send what isn't held, in the order of the keys" {
   other = Submission { ..submission("room", 4, 0, "+dee"), roll_name: "5C" }
   sent: List<Submission> = each([second, other], [other, second], [second], [second, third, other])
-  restart: List<Event> = [:device_saved("room", :made(other)), :restarted(:device("room"))]
+  restart: List<Event> = [:device_saved("room", submitted(other)), :restarted(:device("room"))]
   found = found_after_all(holding + restart + sent.map(sending))
   expect found.has(:not_sent_at_once) == (sent != [second, other])
 }
@@ -230,7 +230,7 @@ test "it notices a restart that doesn't send what isn't held, in the order of th
 const turned_away = submission("room", 2, 1, "-ada +cy")
 
 const opening: List<Event> = [
-  :device_saved("room", :made(turned_away)),
+  :device_saved("room", submitted(turned_away)),
   learning(turned_away, :conflict(roll(2, "+ada +ben@1")), none),
   :showed("room", "4B", 2),
 ]
@@ -271,7 +271,7 @@ test "it notices a resolve that submits or leaves out the wrong marks" {
 }
 
 test "it notices a resolve that ignores a later mark, or takes a key for no marks" {
-  later = Event.device_saved("room", :made(submission("room", 3, 2, "-cy")))
+  later = Event.device_saved("room", submitted(submission("room", 3, 2, "-cy")))
   (left_out, rest): (Str, Submission?) = each(
     ("-ada +cy", none),
     ("-ada +cy", submission("room", 4, 2, "")),
@@ -314,7 +314,7 @@ test "it notices a resolved mark that overwrites a later one of its device's own
   (later, rest) = (submission("room", 3, 2, text), submission("room", 4, 3, "+cy"))
   found = found_after_all(
     opening + [
-      :device_saved("room", :made(later)),
+      :device_saved("room", submitted(later)),
       accepting(later),
       resolving_to([2], "-ada", rest),
       accepting(rest),
@@ -365,7 +365,7 @@ test "it notices a dropped mark, unless somebody else's that wasn't shown has be
   text = each("-ada", "-ben", "+cy")
   dropped = submission("room", 2, 1, text)
   found = found_after_all([
-    :device_saved("room", :made(dropped)),
+    :device_saved("room", submitted(dropped)),
     learning(dropped, :key_reused, none),
     resolving_to([2], text, none),
   ])
@@ -376,7 +376,7 @@ test "a mark that was on the screen doesn't excuse a dropped one" {
   dropped = submission("room", 2, 2, "-ada")
   found = found_after_all([
     :showed("room", "4B", 2),
-    :device_saved("room", :made(dropped)),
+    :device_saved("room", submitted(dropped)),
     learning(dropped, :key_reused, none),
     resolving_to([2], "-ada", none),
   ])
@@ -390,7 +390,7 @@ fn repeating(number: Int, text: Str) -> Event {
 
 test "it notices a repeat that's entered again" {
   text = each("+cy", "-cy", "-cy +dee")
-  again = Event.device_saved("room", :held(submission("room", 4, 1, text), third.key))
+  again = Event.device_saved("room", submitted(submission("room", 4, 1, text), third.key))
   expect found_after_all(holding + [again]).has(:entered_twice) == (text == "-cy")
 }
 

@@ -12,8 +12,7 @@ pub const longest_wait = 30s
 
 // A line of the device's journal.
 pub type Entry =
-  | made(Submission)
-  | held(Submission, behind: RequestKey)  // It has the revision that the device was showing.
+  | submitted(Entered)
   // One entry has both an answer and the submission that was held for it, as that's to be sent, so
   // no crash can keep one of them and lose the other.
   | answered(Receipt, released: Submission?)
@@ -23,26 +22,19 @@ pub type Entry =
 
 pub data Resolution { roll_name: Text, closed: List<RequestKey>, left_out: Marks }
 
-// A new submission, and the one that it's held behind, if any.
+// A new submission, from a `submit` or a `resolve`, and the one that it's held behind, if any. It
+// has the revision that the device was showing.
 pub data Entered { submission: Submission, behind: RequestKey? }
 
-pub fn Entry.entered(self) -> Entered? {
-  match self {
-    :made(submission) => Entered { submission, behind: none }
-    :held(submission, ahead) => Entered { submission, behind: ahead }
-    :resolved(_, remainder) => remainder
-    :answered(_, _) | :saw(_, _) => none
-  }
+pub fn Entry.entered(self) -> read Entered? {
+  if self is :submitted(entered) | :resolved(_, some(entered)) { entered } else { none }
 }
 
 // Returns the submission that may be sent once this entry is saved.
 pub fn Entry.ready(self) -> Submission? {
-  match self {
-    :made(submission) => submission
-    :answered(_, released) => released
-    :resolved(_, some(Entered { submission, behind: none })) => submission
-    :held(_, _) | :saw(_, _) | :resolved(_, _) => none
-  }
+  if self is :answered(_, released) { return released }
+  entered = try @entered()
+  if entered.behind is none { entered.submission } else { none }
 }
 
 // When the wait is over, the host passes this to `Device.retry`. A crash loses it.
@@ -104,8 +96,7 @@ pub fn Device.submit(edit self, roll_name: Str, marks: Marks) -> List<Action> {
     return [:say_already_saved(Repeat { roll_name, marks, key })]
   }
 
-  Entered { submission, behind } = @next_submission(roll_name, marks)
-  @commit(if behind is some(ahead) { :held(submission, ahead) } else { :made(submission) })
+  @commit(:submitted(@next_submission(roll_name, marks)))
 }
 
 // Closes the roll's open submissions, and submits what still stands of them.
@@ -314,8 +305,9 @@ fn Device.enter(edit self, entry: Entry) {
     @submissions[ready.key] = ready
   }
 
+  if entry.entered() is some(entered) { @enqueue(entered.submission) }
   match entry {
-    :made(submission) | :held(submission, _) => @enqueue(submission)
+    :submitted(_) => {}
     :answered(Receipt { submission, response }, _) => {
       @responses[submission.key] = response
       if edit @queues.get(submission.roll_name) is some(queue) { queue.remove_first() }
@@ -325,10 +317,7 @@ fn Device.enter(edit self, entry: Entry) {
       }
     }
     :saw(name, roll) => @see(name, roll)
-    :resolved(resolution, remainder) => {
-      @open.swap_remove(resolution.roll_name)
-      if remainder is some(entered) { @enqueue(entered.submission) }
-    }
+    :resolved(resolution, _) => { _ = @open.swap_remove(resolution.roll_name) }
   }
 }
 

@@ -1,4 +1,4 @@
-import ./helpers { marks, roll, submission }
+import ./helpers { marks, roll, submission, submitted }
 
 const morning = submission("room", 1, 0, "-ada +ben")
 const first_timer = Timer { key: morning.key, wait: 1s }
@@ -16,7 +16,7 @@ fn receipt(answered: Submission, response: Response) -> Reply {
 test "a submission is saved before it's sent" {
   var device = Device("room")
   expect device.submit("4B", marks("-ada +ben"))
-    == [:save(:made(morning)), :send(:submit(morning)), :set_timer(first_timer)]
+    == [:save(submitted(morning)), :send(:submit(morning)), :set_timer(first_timer)]
 }
 
 test "the wait between retries doubles, up to 30 seconds" {
@@ -68,17 +68,17 @@ test "late replies don't bring back an older roll" {
 }
 
 test "after a crash, it sends what's unanswered and goes on to a new key" {
-  var device = Device.recover("room", [:made(morning)])
+  var device = Device.recover("room", [submitted(morning)])
   expect device.resume() == [:send(:submit(morning)), :set_timer(first_timer)]
   expect device.submit("4B", marks("+cy"))
-    == [:save(:held(submission("room", 2, 0, "+cy"), morning.key))]
+    == [:save(submitted(submission("room", 2, 0, "+cy"), morning.key))]
 }
 
 const correction = submission("room", 2, 0, "+ada")
 
 fn holding_correction() -> Device {
   var device = after_morning_roll()
-  expect device.submit("4B", correction.marks) == [:save(:held(correction, morning.key))]
+  expect device.submit("4B", correction.marks) == [:save(submitted(correction, morning.key))]
   device
 }
 
@@ -124,7 +124,7 @@ test "after any answer, the same marks are a new submission" {
   var device = after_morning_roll()
   response = each(Response.accepted(roll(1, "-ada +ben")), :conflict(roll(1, "+cy")), :key_reused)
   _ = device.receive(receipt(morning, response))
-  expect device.submit("4B", morning.marks)[0] is :save(:made(_))
+  expect device.submit("4B", morning.marks)[0] is :save(:submitted(Entered { behind: none, .. }))
 }
 
 test "later submissions only stop a repeat if they leave a pupil with the other mark" {
@@ -141,7 +141,9 @@ test "later submissions only stop a repeat if they leave a pupil with the other 
   actions = device.submit("4B", morning.marks)
   match repeated {
     some(number) => { expect actions == [already_saved(number, "-ada +ben")] }
-    none => { expect actions is [:save(:held(_, _))] }
+    none => {
+      expect actions is [:save(:submitted(Entered { behind: some(_), .. }))]
+    }
   }
 }
 
@@ -197,7 +199,7 @@ test "only a conflict or a failed key opens a submission, and only for its own r
 test "if no marks remain, resolving takes no key and sends nothing" {
   var device = after_conflict("+ada +ben")
   expect device.resolve("4B") == [closing([1], "-ada +ben", none)]
-  expect device.submit("4B", marks("+cy"))[0] == :save(:made(submission("room", 2, 1, "+cy")))
+  expect device.submit("4B", marks("+cy"))[0] == :save(submitted(submission("room", 2, 1, "+cy")))
 }
 
 test "each pupil's latest mark is judged by the revision that its own submission carried" {

@@ -112,8 +112,7 @@ pub spec fn only_names_key(
 
 // It submits the user's marks, and does nothing else.
 pub spec fn is_right_entry(entry: Entry, before: Device, roll_name: Str, marks: Marks) -> Bool {
-  entry is :made(_) | :held(_, _)
-    and entry.entered() is some(next)
+  entry is :submitted(next)
     and is_next(next, before, roll_name)
     and identical(next.submission.marks, marks)
 }
@@ -269,8 +268,8 @@ pub spec fn is_entered(entry: Entry, before: Device, after: Device) -> Bool {
 
 pub spec fn queue_after(queue: [Submission], entry: Entry, name: Str) -> [Submission] {
   match entry {
-    :made(entered) | :held(entered, _) | :resolved(_, some(Entered { submission: entered, .. }))
-      if entered.roll_name == name => queue + [entered]
+    :submitted(entered) | :resolved(_, some(entered)) if entered.submission.roll_name == name =>
+      queue + [entered.submission]
     :answered(receipt, _) if receipt.submission.roll_name == name and queue.size > 0 => queue[1..]
     else => queue
   }

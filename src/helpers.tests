@@ -1,4 +1,5 @@
 // Short ways for tests to write the protocol's values.
+import ./device { Entered, Entry }
 import ./protocol { Mark, Marks, RecordedMark, RequestKey, Roll, Submission }
 
 // Reads marks such as "+ada -ben", where Ada is present and Ben is absent.
@@ -26,4 +27,9 @@ pub fn roll(revision: Int, text: Str) -> Roll {
 pub fn submission(device: Str, number: Int, seen_revision: Int, text: Str) -> Submission {
   key = RequestKey { device, number }
   Submission { key, roll_name: "4B", seen_revision, marks: marks(text) }
+}
+
+// The entry that a `submit` saves, which is held if it's behind another.
+pub fn submitted(made: Submission, behind: RequestKey? = none) -> Entry {
+  :submitted(Entered { submission: made, behind })
 }

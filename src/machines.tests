@@ -1,4 +1,4 @@
-import ./helpers { marks, roll, submission }
+import ./helpers { marks, roll, submission, submitted }
 import ./protocol { Response }
 
 const morning = submission("room", 1, 0, "-ada +ben")
@@ -34,7 +34,8 @@ test "a restart keeps the rolls, and the receipts for conflicts too" {
 
 test "a device that crashes after saving a submission sends it when it resumes" {
   var machine = DeviceMachine("room")
-  expect machine.receive(:submit("4B", morning.marks), :after_save).done == [:save(:made(morning))]
+  expect machine.receive(:submit("4B", morning.marks), :after_save).done
+    == [:save(submitted(morning))]
   expect machine.receive(:resume, none).done[0] == :send(:submit(morning))
 }
 

@@ -1,6 +1,6 @@
 // Puts a run into words.
 import ./audit { Violation }
-import ./device { Entry }
+import ./device { Entered, Entry }
 import ./faults { Crash, Node, latency }
 import ./history { Event, History, Message, TimedEvent }
 import ./protocol { Mark, Marks, Receipt, RequestKey, Response, Roll, Submission }
@@ -14,7 +14,7 @@ pub fn trace_lines(timed: TimedEvent) -> Text {
   (node, deed) = describe_event(timed.event) else return ""
   var lines = trace_line(timed.at, node, deed)
   if timed.event is :device_saved(_, :resolved(_, some(remainder))) {
-    lines.add(trace_line(timed.at, node, describe_entered(remainder.submission, remainder.behind)))
+    lines.add(trace_line(timed.at, node, describe_entered(remainder)))
   }
 
   lines
@@ -105,8 +105,7 @@ fn describe_fate(travel_times: [Duration]) -> Text {
 
 fn describe_entry(entry: Entry) -> Text {
   match entry {
-    :made(submission) => describe_entered(submission, none)
-    :held(held, ahead) => describe_entered(held, ahead)
+    :submitted(entered) => describe_entered(entered)
     :answered(receipt, _) => "learns {describe_receipt(receipt)}"
     :saw(name, roll) => "learns {name} {describe_roll(roll)}"
     :resolved(resolution, _) => {
@@ -116,8 +115,9 @@ fn describe_entry(entry: Entry) -> Text {
   }
 }
 
-fn describe_entered(submission: Submission, behind: RequestKey?) -> Text {
-  ahead = behind else return "saves {describe_submission(submission)}"
+fn describe_entered(entered: Entered) -> Text {
+  submission = entered.submission
+  ahead = entered.behind else return "saves {describe_submission(submission)}"
   contents = "{submission.roll_name}: {describe_marks(submission.marks)}"
   "holds {describe_key(submission.key)} ({contents}) behind {describe_key(ahead)}"
 }

@@ -1,4 +1,5 @@
 import ./audit
+import ./device { Entered }
 import ./helpers { marks, roll, submission }
 import ./machines { CrashPoint }
 import ./protocol { RequestKey, Response, Roll }
@@ -309,7 +310,7 @@ test "left alone, a device has all that it saves accepted, in order" (
   history = run(moves.map(step_of).filter_map(kept_apart), seed, rates else Rates {})
   var latest = Map<Text, Roll>()
   for timed in history.events {
-    if timed.event is :device_saved(name, :made(entered) | :held(entered, _)) {
+    if timed.event is :device_saved(name, :submitted(Entered { submission: entered, .. })) {
       edit expected = latest.get_or_insert(name, Roll {})
       expected = roll(expected.revision + 1, mark_ada(entered.marks["ada"] == :present))
       expect response(history, name, entered.key.number) == :accepted(expected)

@@ -156,7 +156,7 @@ proof fn restart_keeps_order(before: Device, after: Device) {
 
 // The entry comes from a submit or a resolve.
 pub spec fn is_users_entry(entry: Entry, before: Device) -> Bool {
-  entry is :made(_) | :held(_, _) | :resolved(_, _)
+  entry is :submitted(_) | :resolved(_, _)
     and if entry.entered() is some(next) { device.is_next(next, before, next.submission.roll_name) }
 }
 
