@@ -1,10 +1,13 @@
 // Checks a finished run against the rules, by following what was saved and sent with a plain model
 // of its own. Keep it apart from the nodes' code, or one slip could change both.
+part audit/record_model, audit/screens
+
 import ./device { Device, Entered, Repeat, Resolution }
 import ./history { Event, History }
 import ./protocol {
   Mark, Marks, Receipt, RecordedMark, RecordedMarks, Reply, RequestKey, Response, Roll, Submission,
 }
+import ./record { Record }
 import ./resolving { ListedMarks }
 
 pub table Violation | message: Str {
@@ -52,7 +55,7 @@ pub fn violations(history: History) -> List<Violation> {
   }
 
   model.check_ending(history)
-  model.found
+  model.found.violations
 }
 
 // A reply doesn't count as having reached a device that crashes before it can save it.
@@ -61,6 +64,12 @@ fn is_cut_short(history: History, position: Int) -> Bool {
     and history.events.get(position + 1)?.event is some(:crashed(:device(victim), crash))
     and victim == name
     and crash.point == :before_save
+}
+
+type Findings { violations: List<Violation> = [] }
+
+fn Findings.demand(edit self, holds: Bool, violation: Violation) {
+  if not holds { @violations.push_unique(violation) }
 }
 
 // A submission, and the position among the events at which it was entered or accepted.
@@ -72,9 +81,6 @@ data View { device: Text, roll_name: Text }
 // When a mark was first entered: the number of its key then, and the revision on the screen.
 data Origin { number: Int, shown: Int }
 
-// The last accepted submission to name a pupil, and the revision that it made.
-data Naming { key: RequestKey, revision: Int }
-
 // The last mark that a device saved for a pupil, and the number of its key.
 data Saved { mark: Mark, number: Int }
 
@@ -82,10 +88,8 @@ data Saved { mark: Mark, number: Int }
 data Repeated { mark: Mark, shown: Int }
 
 type Model {
-  versions: Map<Text, List<Roll>> = Map(),  // Each roll at revision 1, 2 and so on.
-  receipts: Map<RequestKey, Receipt> = Map(),
-  last_accepted: Map<Text, Placed> = Map(),          // For each roll.
-  last_named: Map<Text, Map<Text, Naming>> = Map(),  // By roll and pupil.
+  record: RecordModel = RecordModel {},
+  screens: Screens = Screens {},
 
   origins: Map<RequestKey, Origin> = Map(),  // For all that the devices have saved.
   resolved_origins: Map<RequestKey, Map<Text, Origin>> = Map(),  // For marks that are older.
@@ -97,13 +101,11 @@ type Model {
   last_alike: Map<(View, Text), RequestKey> = Map(),  // By the spelling of its marks.
   repeated: Map<View, Map<Text, Repeated>> = Map(),   // Until the user enters the pupil anew.
 
-  shown: Map<View, Int> = Map(),         // The highest revision that has been on the screen.
-  reached: Map<View, Int> = Map(),       // The highest that has come in a reply.
   own_accepted: Map<View, Int> = Map(),  // The latest as which the device's own work was accepted.
 
   due: Deque<Submission> = Deque(),  // What has to be sent next, before anything else happens.
   is_injecting: Bool = false,  // The next submission that's sent is the script's, not a device's.
-  found: List<Violation> = [],
+  found: Findings = Findings {},
 }
 
 fn Model.follow(edit self, position: Int, event: Event) {
@@ -118,7 +120,7 @@ fn Model.follow(edit self, position: Int, event: Event) {
       @check_resolved(position, name, resolution, remainder)
     }
     :had_nothing_open(name, roll_name) => {
-      @demand(not @open.has(View { device: name, roll_name }), :wrongly_closed)
+      @found.demand(not @open.has(View { device: name, roll_name }), :wrongly_closed)
     }
     :had_already_saved(name, repeat) => @check_repeat(name, repeat)
     :restarted(:device(name)) => @due = Deque.of(@being_sent_by(name))
@@ -127,11 +129,12 @@ fn Model.follow(edit self, position: Int, event: Event) {
       is_injected = replace(edit @is_injecting, false)
       if not is_injected { @check_sent(name, submission) }
     }
-    :received(:to_device(name, reply)) => @note_arrival(name, reply)
-    :showed(name, roll_name, revision) => @check_shown(View { device: name, roll_name }, revision)
+    :received(:to_device(name, reply)) => @check_arrival(name, reply)
+    :showed(name, roll_name, revision) => {
+      @screens.check_shown(View { device: name, roll_name }, revision, edit @found)
+    }
     :record_saved(receipt) => @check_save(position, receipt)
-    :sent(:to_device(_, :receipt(receipt)), _) => @check_reply(receipt)
-    :sent(:to_device(_, :roll(name, roll)), _) => @demand(roll == @current(name), :wrong_roll_sent)
+    :sent(:to_device(_, reply), _) => @record.check_reply(reply, edit @found)
     else => {}
   }
 }
@@ -143,20 +146,19 @@ fn Model.check_due(edit self, event: Event) {
     and name == next.key.device
     and crash.point == :after_save
   is_sent = event is :sent(:from_device(_, :submit(sent)), _) and sent == next
-  @demand(is_sent or is_excused, :not_sent_at_once)
+  @found.demand(is_sent or is_excused, :not_sent_at_once)
 }
 
 fn Model.check_entered(edit self, position: Int, name: Str, entered: Entered) {
   submission = entered.submission
   view = View { device: name, roll_name: submission.roll_name }
   ahead = @queue(name, submission.roll_name).last()?.submission.key
-  @demand(entered.behind == ahead, :wrongly_held)
-  @demand(not @origins.has(submission.key), :key_made_twice)
-  @demand(submission.seen_revision == (@shown.get(view) else 0), :wrong_basis)
-  @check_taken_in(view)
+  @found.demand(entered.behind == ahead, :wrongly_held)
+  @found.demand(not @origins.has(submission.key), :key_made_twice)
+  @screens.check_basis(view, submission, edit @found)
   @origins[submission.key] = Origin {
     number: submission.key.number,
-    shown: @shown.get(view) else 0,
+    shown: @screens.revision(view),
   }
 
   @queue(name, submission.roll_name).push_back(Placed { submission, position })
@@ -170,7 +172,7 @@ fn Model.check_entered(edit self, position: Int, name: Str, entered: Entered) {
 
 fn Model.check_is_new(edit self, name: Str, submission: Submission) {
   view = View { device: name, roll_name: submission.roll_name }
-  @demand(@repeated_key(view, submission.marks) is none, :entered_twice)
+  @found.demand(@repeated_key(view, submission.marks) is none, :entered_twice)
   if edit @repeated.get(view) is some(repeated) {
     for pupil, _ in submission.marks { repeated.swap_remove(pupil) }
   }
@@ -178,8 +180,8 @@ fn Model.check_is_new(edit self, name: Str, submission: Submission) {
 
 fn Model.check_repeat(edit self, name: Str, repeat: Repeat) {
   view = View { device: name, roll_name: repeat.roll_name }
-  @demand(@repeated_key(view, repeat.marks) == repeat.key, :wrong_repeat)
-  shown = @shown.get(view) else 0
+  @found.demand(@repeated_key(view, repeat.marks) == repeat.key, :wrong_repeat)
+  shown = @screens.revision(view)
   edit repeated = @repeated.get_or_insert(view, Map())
   for pupil, mark in repeat.marks { repeated[pupil] = Repeated { mark, shown } }
 }
@@ -195,7 +197,7 @@ fn Model.is_contradicted(self, view: View, pupil: Str, mark: Mark) -> Bool {
   last = @last_saved[view][pupil]
   origin = @origins.get(RequestKey { device: view.device, number: last.number })
   basis = max(origin?.shown else 0, @own_accepted.get(view) else 0)
-  shown = @versions.get(view.roll_name)?.get((@shown.get(view) else 0) - 1)?.marks.get(pupil)
+  shown = @record.version(view.roll_name, @screens.revision(view))?.marks.get(pupil)
   last.mark != mark or (shown is some(other) and other.mark != mark and other.named_at > basis)
 }
 
@@ -212,18 +214,18 @@ fn Model.check_resolved(
   remainder: Entered?,
 ) {
   view = View { device: name, roll_name: resolution.roll_name }
-  (standing, left_out) = @sift(view, @shown.get(view) else 0)
+  (standing, left_out) = @sift(view, @screens.revision(view))
   closed = @open.swap_remove(view)
-  @demand(closed?.map(open => open.key) == resolution.closed, :wrongly_closed)
-  @demand(resolution.left_out == left_out, :wrongly_resolved)
+  @found.demand(closed?.map(open => open.key) == resolution.closed, :wrongly_closed)
+  @found.demand(resolution.left_out == left_out, :wrongly_resolved)
   entered = remainder else {
-    @demand(standing.is_empty(), :wrongly_resolved)
+    @found.demand(standing.is_empty(), :wrongly_resolved)
     return
   }
 
   submission = entered.submission
   is_right = submission.roll_name == view.roll_name and submission.marks == standing
-  @demand(is_right and not standing.is_empty(), :wrongly_resolved)
+  @found.demand(is_right and not standing.is_empty(), :wrongly_resolved)
   @check_entered(position, name, entered)
   if closed is some(sources) { @inherit_origins(submission.key, sources) }
 }
@@ -247,7 +249,7 @@ fn Model.origin_of(self, key: RequestKey, pupil: Str) -> Origin? {
 fn Model.sift(self, view: View, revision: Int) -> (Marks, Marks) {
   var standing: Marks = Map(), left_out: Marks = Map()
   submissions = @open.get(view) else return (standing, left_out)
-  roll = @versions.get(view.roll_name)?.get(revision - 1) else Roll {}
+  roll = @record.version(view.roll_name, revision) else Roll {}
   for open in submissions.reversed() {
     for pupil, mark in open.marks {
       if standing.has(pupil) or left_out.has(pupil) { continue }
@@ -261,16 +263,16 @@ fn Model.sift(self, view: View, revision: Int) -> (Marks, Marks) {
 }
 
 fn Model.check_sent(edit self, name: Str, submission: Submission) {
-  @demand(@has_made(name, submission), :sent_unsaved)
+  @found.demand(@has_made(name, submission), :sent_unsaved)
   if @queue(name, submission.roll_name).first() is some(first) {
-    @demand(submission.key.number <= first.submission.key.number, :out_of_turn)
+    @found.demand(submission.key.number <= first.submission.key.number, :out_of_turn)
   }
 }
 
 fn Model.check_answer(edit self, name: Str, receipt: Receipt, released: Submission?) {
-  @demand(@has_made(name, receipt.submission), :answered_early)
-  @demand(not @answered.has(receipt.submission.key), :answered_twice)
-  @demand(@true_answer(receipt.submission) == receipt.response, :wrong_answer)
+  @found.demand(@has_made(name, receipt.submission), :answered_early)
+  @found.demand(not @answered.has(receipt.submission.key), :answered_twice)
+  @found.demand(@record.true_answer(receipt.submission) == receipt.response, :wrong_answer)
   @answered.add(receipt.submission.key)
   view = View { device: name, roll_name: receipt.submission.roll_name }
   match receipt.response {
@@ -279,7 +281,7 @@ fn Model.check_answer(edit self, name: Str, receipt: Receipt, released: Submissi
   }
 
   next = @release_next(view)
-  @demand(released == next, :wrongly_released)
+  @found.demand(released == next, :wrongly_released)
   if next is some(submission) { @due.push_back(submission) }
 }
 
@@ -293,7 +295,7 @@ fn Model.release_next(edit self, view: View) -> Submission? {
   submission
 }
 
-fn Model.note_arrival(edit self, name: Str, reply: Reply) {
+fn Model.check_arrival(edit self, name: Str, reply: Reply) {
   (roll_name, revision) = match reply {
     :roll(roll_name, roll) => (roll_name, roll.revision)
     :receipt(Receipt { submission, response: :accepted(roll) | :conflict(roll) })
@@ -301,53 +303,32 @@ fn Model.note_arrival(edit self, name: Str, reply: Reply) {
     :receipt(_) => return
   }
 
-  view = View { device: name, roll_name }
-  @check_taken_in(view)
-  @reached[view] = max(@reached.get(view) else 0, revision)
-}
-
-fn Model.check_taken_in(edit self, view: View) {
-  @demand((@shown.get(view) else 0) >= (@reached.get(view) else 0), :missed_roll)
-}
-
-fn Model.check_shown(edit self, view: View, revision: Int) {
-  highest = @shown.get(view) else 0
-  @demand(revision >= highest, :went_back)
-  @shown[view] = max(highest, revision)
+  @screens.check_arrival(View { device: name, roll_name }, revision, edit @found)
 }
 
 fn Model.check_save(edit self, position: Int, receipt: Receipt) {
   submission = receipt.submission
-  name = submission.roll_name
-  @demand(not @receipts.has(submission.key), :saved_twice)
-  @demand(receipt.response == fair_response(@current(name), submission), :misjudged)
-  @receipts[submission.key] = receipt
+  @record.check_save(receipt, edit @found)
   if @made.get(submission.key) is some(made) and made.submission == submission {
     @check_harm(made, receipt.response)
     if receipt.response is :accepted(_) and @resolved_origins.has(submission.key) {
       is_harmless = submission.marks.all((pupil, _) => @may_overwrite(submission, pupil))
-      @demand(is_harmless, :undid_newer_mark)
+      @found.demand(is_harmless, :undid_newer_mark)
     }
   }
 
-  :accepted(roll) = receipt.response else return
-  @last_accepted[name] = Placed { submission, position }
-  @versions.get_or_insert(name, []).push(roll)
-  edit last_named = @last_named.get_or_insert(name, Map())
-  for pupil, _ in submission.marks {
-    last_named[pupil] = Naming { key: submission.key, revision: roll.revision }
-  }
+  if receipt.response is :accepted(roll) { @record.note_acceptance(position, submission, roll) }
 }
 
 // This goes by who did what, and in what order, so it would catch a flaw in the revisions
 // themselves. A submission may follow its device's own, since that one was entered before it, and
 // was checked in the same way.
 fn Model.check_harm(edit self, made: Placed, response: Response) {
-  last = @last_accepted.get(made.submission.roll_name) else return
+  last = @record.last_accepted.get(made.submission.roll_name) else return
   is_own = @has_made(made.submission.key.device, last.submission)
   match response {
-    :accepted(_) => @demand(is_own or last.position < made.position, :undid_later_work)
-    :conflict(_) => @demand(not is_own, :lost_to_itself)
+    :accepted(_) => @found.demand(is_own or last.position < made.position, :undid_later_work)
+    :conflict(_) => @found.demand(not is_own, :lost_to_itself)
     :key_reused => {}
   }
 }
@@ -355,7 +336,7 @@ fn Model.check_harm(edit self, made: Placed, response: Response) {
 // However often a mark has been resolved, this goes by when it was first entered. The pupil's last
 // mark has to have been on the screen then, or else be an earlier one of the device's own.
 fn Model.may_overwrite(self, resolved: Submission, pupil: Str) -> Bool {
-  last = @last_named.get(resolved.roll_name)?.get(pupil) else return true
+  last = @record.last_named.get(resolved.roll_name)?.get(pupil) else return true
   origin = @origin_of(resolved.key, pupil) else return false
   last.revision <= origin.shown
     or (@is_own(resolved.key.device, last.key)
@@ -363,49 +344,25 @@ fn Model.may_overwrite(self, resolved: Submission, pupil: Str) -> Bool {
       and other.number < origin.number)
 }
 
-fn fair_response(current: Roll, submission: Submission) -> Response {
-  if submission.seen_revision != current.revision { return :conflict(current) }
-  revision = current.revision + 1
-  var marks: RecordedMarks = Map()
-  for pupil, mark in submission.marks { marks[pupil] = RecordedMark { mark, named_at: revision } }
-  for pupil, recorded in current.marks {
-    if not submission.marks.has(pupil) { marks[pupil] = recorded }
-  }
-
-  :accepted(Roll { revision, marks })
-}
-
-fn Model.check_reply(edit self, sent: Receipt) {
-  match @receipts.get(sent.submission.key) {
-    none => @demand(false, :replied_unsaved)
-    some(first) if first.submission == sent.submission => @demand(sent == first, :retry_differed)
-    some(_) => @demand(sent.response == :key_reused, :reuse_allowed)
-  }
-}
-
 fn Model.check_ending(edit self, history: History) {
-  @demand(history.has_settled, :never_settled)
-  @demand(@due.is_empty(), :not_sent_at_once)
-
-  rolls = Map.of(@versions.keys(), name => (name, @current(name)))
-  @demand(history.record.rolls == rolls, :wrong_final_rolls)
-  @demand(history.record.receipts == @receipts, :wrong_final_keys)
+  @found.demand(history.has_settled, :never_settled)
+  @found.demand(@due.is_empty(), :not_sent_at_once)
+  @record.check_final(history.record, edit @found)
 
   devices = Map.of(history.devices, device => (device.name, device))
   for made in @made.values() {
     key = made.submission.key
     match devices.get(key.device)?.responses.get(key) {
-      some(shown) => @demand(@true_answer(made.submission) == shown, :wrong_answer)
-      none => @demand(false, :unanswered)
+      some(shown) => @found.demand(@record.true_answer(made.submission) == shown, :wrong_answer)
+      none => @found.demand(false, :unanswered)
     }
   }
 
-  for view in @shown.keys() {
-    @check_shown(view, devices.get(view.device)?.rolls.get(view.roll_name)?.revision else 0)
+  @screens.check_final(devices, edit @found)
+  for device in history.devices {
+    @found.demand(@record.has_held_all_rolls_of(device), :invented_roll)
   }
 
-  for view in @reached.keys() { @check_taken_in(view) }
-  for device in history.devices { @demand(@has_held_all_rolls_of(device), :invented_roll) }
   @check_unresolved(history.unresolved)
   @check_lost(history)
 }
@@ -418,11 +375,11 @@ fn Model.check_unresolved(edit self, unresolved: [ListedMarks]) {
   listed = by_view(unresolved)
   var expected = Map<View, Marks>()
   for view, _ in @open {
-    (standing, _) = @sift(view, @current(view.roll_name).revision)
+    (standing, _) = @sift(view, @record.current(view.roll_name).revision)
     if not standing.is_empty() { expected[view] = standing }
   }
 
-  @demand(listed == expected and listed.size == unresolved.size, :wrongly_listed)
+  @found.demand(listed == expected and listed.size == unresolved.size, :wrongly_listed)
 
   // This doesn't go by what's open, so it would catch a flaw in the rules for resolving themselves.
   is_all_there = @last_saved.all((view, marks) => {
@@ -434,7 +391,7 @@ fn Model.check_unresolved(edit self, unresolved: [ListedMarks]) {
     marks.all((pupil, last) => @is_repeat_accounted_for(view, pupil, last, listed.get(view)))
   })
 
-  @demand(is_all_there and are_repeats_there, :went_missing)
+  @found.demand(is_all_there and are_repeats_there, :went_missing)
 }
 
 fn Model.check_lost(edit self, history: History) {
@@ -443,7 +400,7 @@ fn Model.check_lost(edit self, history: History) {
   for view, marks in @last_saved {
     for pupil, last in marks {
       if not @was_turned_away(RequestKey { device: view.device, number: last.number }) { continue }
-      official = @versions.get(view.roll_name)?.last()?.marks.get(pupil)?.mark
+      official = @record.official_mark(view.roll_name, pupil)
       is_unresolved = unresolved.get(view)?.get(pupil) == last.mark
       if official is some(other) and other != last.mark and not is_unresolved {
         expected.get_or_insert(view, Map())[pupil] = last.mark
@@ -455,14 +412,14 @@ fn Model.check_lost(edit self, history: History) {
     }
   }
 
-  @demand(lost == expected and lost.size == history.lost.size, :wrongly_lost)
-  @demand(is_all_listed, :lost_silently)
+  @found.demand(lost == expected and lost.size == history.lost.size, :wrongly_lost)
+  @found.demand(is_all_listed, :lost_silently)
 }
 
 fn Model.was_turned_away(self, key: RequestKey) -> Bool {
   @answered.has(key)
     and @made.get(key) is some(made)
-    and @true_answer(made.submission) is some(:conflict(_) | :key_reused)
+    and @record.true_answer(made.submission) is some(:conflict(_) | :key_reused)
 }
 
 // A repeat's mark counts as saved. So it's listed or is the official one, or else somebody else has
@@ -475,8 +432,8 @@ fn Model.is_repeat_accounted_for(
   listed: Marks?,
 ) -> Bool {
   if listed?.get(pupil) is some(mark) { return mark == repeated.mark }
-  last = @last_named.get(view.roll_name)?.get(pupil) else return false
-  @receipts[last.key].submission.marks.get(pupil) == repeated.mark
+  last = @record.last_named.get(view.roll_name)?.get(pupil) else return false
+  @record.receipts[last.key].submission.marks.get(pupil) == repeated.mark
     or (last.revision > repeated.shown and not @is_own(view.device, last.key))
 }
 
@@ -485,14 +442,14 @@ fn Model.is_repeat_accounted_for(
 fn Model.is_accounted_for(self, view: View, pupil: Str, number: Int, listed: Marks?) -> Bool {
   key = RequestKey { device: view.device, number }
   if listed?.get(pupil) is some(mark) { return @made.get(key)?.submission.marks.get(pupil) == mark }
-  last = @last_named.get(view.roll_name)?.get(pupil) else return false
+  last = @record.last_named.get(view.roll_name)?.get(pupil) else return false
   if @is_own(view.device, last.key) { return last.key == key }
   @origin_of(key, pupil) is some(origin) and last.revision > origin.shown
 }
 
 // What the record holds under this key is the device's own submission, and not an injected one.
 fn Model.is_own(self, name: Str, key: RequestKey) -> Bool {
-  @receipts.get(key) is some(receipt) and @has_made(name, receipt.submission)
+  @record.receipts.get(key) is some(receipt) and @has_made(name, receipt.submission)
 }
 
 fn Model.has_made(self, name: Str, submission: Submission) -> Bool {
@@ -508,19 +465,4 @@ fn Model.being_sent_by(self, name: Str) -> List<Submission> {
   queues = @queues.get(name) else return []
   keys = queues.filter_map((_, queue) => queue.first()?.submission.key)
   keys.sorted_by(key => key.number).filter_map(key => @made.get(key)?.submission)
-}
-
-fn Model.true_answer(self, submission: Submission) -> Response? {
-  first = try @receipts.get(submission.key)
-  if first.submission == submission { first.response } else { Response.key_reused }
-}
-
-fn Model.has_held_all_rolls_of(self, device: Device) -> Bool {
-  device.rolls.all((name, roll) => @versions.get(name)?.get(roll.revision - 1) == roll)
-}
-
-fn Model.current(self, name: Str) -> Roll { @versions.get(name)?.last() else Roll {} }
-
-fn Model.demand(edit self, holds: Bool, violation: Violation) {
-  if not holds { @found.push_unique(violation) }
 }

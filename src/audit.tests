@@ -3,7 +3,6 @@ import ./helpers { marks, roll, submission, submitted }
 import ./faults { Crash, Rates }
 import ./history { TimedEvent }
 import ./machines { CrashPoint }
-import ./record { Record }
 import ./simulation
 
 const morning = submission("room", 1, 0, "-ada +ben")
