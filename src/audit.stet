@@ -1,6 +1,6 @@
 // Checks a finished run against the rules, by following what was saved and sent with a plain model
 // of its own. Keep it apart from the nodes' code, or one slip could change both.
-part audit/record_model, audit/screens
+part audit/record_model, audit/screens, audit/queues
 
 import ./device { Device, Entered, Repeat, Resolution }
 import ./history { Event, History }
@@ -78,6 +78,10 @@ data Placed { submission: Submission, position: Int }
 // One roll on one device.
 data View { device: Text, roll_name: Text }
 
+fn view_of(name: Str, submission: Submission) -> View {
+  View { device: name, roll_name: submission.roll_name }
+}
+
 // When a mark was first entered: the number of its key then, and the revision on the screen.
 data Origin { number: Int, shown: Int }
 
@@ -90,26 +94,20 @@ data Repeated { mark: Mark, shown: Int }
 type Model {
   record: RecordModel = RecordModel {},
   screens: Screens = Screens {},
+  queues: Queues = Queues {},
 
   origins: Map<RequestKey, Origin> = Map(),  // For all that the devices have saved.
   resolved_origins: Map<RequestKey, Map<Text, Origin>> = Map(),  // For marks that are older.
-  made: Map<RequestKey, Placed> = Map(),  // Those that aren't held, as they have to be sent.
-  answered: Set<RequestKey> = Set(),
-  queues: Map<Text, Map<Text, Deque<Placed>>> = Map(),  // What's unanswered, by device and roll.
   open: Map<View, List<Submission>> = Map(),
   last_saved: Map<View, Map<Text, Saved>> = Map(),
   last_alike: Map<(View, Text), RequestKey> = Map(),  // By the spelling of its marks.
   repeated: Map<View, Map<Text, Repeated>> = Map(),   // Until the user enters the pupil anew.
 
-  own_accepted: Map<View, Int> = Map(),  // The latest as which the device's own work was accepted.
-
-  due: Deque<Submission> = Deque(),  // What has to be sent next, before anything else happens.
-  is_injecting: Bool = false,  // The next submission that's sent is the script's, not a device's.
   found: Findings = Findings {},
 }
 
 fn Model.follow(edit self, position: Int, event: Event) {
-  @check_due(event)
+  @queues.check_due(event, edit @found)
   match event {
     :device_saved(name, :submitted(entered)) => {
       @check_is_new(name, entered.submission)
@@ -123,12 +121,9 @@ fn Model.follow(edit self, position: Int, event: Event) {
       @found.demand(not @open.has(View { device: name, roll_name }), :wrongly_closed)
     }
     :had_already_saved(name, repeat) => @check_repeat(name, repeat)
-    :restarted(:device(name)) => @due = Deque.of(@being_sent_by(name))
-    :misbehaved(_) => @is_injecting = true
-    :sent(:from_device(name, :submit(submission)), _) => {
-      is_injected = replace(edit @is_injecting, false)
-      if not is_injected { @check_sent(name, submission) }
-    }
+    :restarted(:device(name)) => @queues.note_restart(name)
+    :misbehaved(_) => @queues.note_injection()
+    :sent(:from_device(name, :submit(sent)), _) => @queues.check_sent(name, sent, edit @found)
     :received(:to_device(name, reply)) => @check_arrival(name, reply)
     :showed(name, roll_name, revision) => {
       @screens.check_shown(View { device: name, roll_name }, revision, edit @found)
@@ -139,21 +134,10 @@ fn Model.follow(edit self, position: Int, event: Event) {
   }
 }
 
-// Only its own crash, just after the save that released it, excuses a device from sending one.
-fn Model.check_due(edit self, event: Event) {
-  next = @due.pop_front() else return
-  is_excused = event is :crashed(:device(name), crash)
-    and name == next.key.device
-    and crash.point == :after_save
-  is_sent = event is :sent(:from_device(_, :submit(sent)), _) and sent == next
-  @found.demand(is_sent or is_excused, :not_sent_at_once)
-}
-
 fn Model.check_entered(edit self, position: Int, name: Str, entered: Entered) {
   submission = entered.submission
-  view = View { device: name, roll_name: submission.roll_name }
-  ahead = @queue(name, submission.roll_name).last()?.submission.key
-  @found.demand(entered.behind == ahead, :wrongly_held)
+  view = view_of(name, submission)
+  @queues.check_entered(position, view, entered, edit @found)
   @found.demand(not @origins.has(submission.key), :key_made_twice)
   @screens.check_basis(view, submission, edit @found)
   @origins[submission.key] = Origin {
@@ -161,8 +145,6 @@ fn Model.check_entered(edit self, position: Int, name: Str, entered: Entered) {
     shown: @screens.revision(view),
   }
 
-  @queue(name, submission.roll_name).push_back(Placed { submission, position })
-  if entered.behind is none { @made[submission.key] = Placed { submission, position } }
   @last_alike[(view, spelling(submission.marks))] = submission.key
   edit last_saved = @last_saved.get_or_insert(view, Map())
   for pupil, mark in submission.marks {
@@ -171,7 +153,7 @@ fn Model.check_entered(edit self, position: Int, name: Str, entered: Entered) {
 }
 
 fn Model.check_is_new(edit self, name: Str, submission: Submission) {
-  view = View { device: name, roll_name: submission.roll_name }
+  view = view_of(name, submission)
   @found.demand(@repeated_key(view, submission.marks) is none, :entered_twice)
   if edit @repeated.get(view) is some(repeated) {
     for pupil, _ in submission.marks { repeated.swap_remove(pupil) }
@@ -189,14 +171,15 @@ fn Model.check_repeat(edit self, name: Str, repeat: Repeat) {
 // Returns none unless submitting these marks now would be a repeat.
 fn Model.repeated_key(self, view: View, marks: Marks) -> RequestKey? {
   key = try @last_alike.get((view, spelling(marks)))
-  is_new = @answered.has(key) or marks.any((pupil, mark) => @is_contradicted(view, pupil, mark))
+  is_new =
+    @queues.answered.has(key) or marks.any((pupil, mark) => @is_contradicted(view, pupil, mark))
   if is_new { none } else { key }
 }
 
 fn Model.is_contradicted(self, view: View, pupil: Str, mark: Mark) -> Bool {
   last = @last_saved[view][pupil]
   origin = @origins.get(RequestKey { device: view.device, number: last.number })
-  basis = max(origin?.shown else 0, @own_accepted.get(view) else 0)
+  basis = max(origin?.shown else 0, @queues.own_accepted.get(view) else 0)
   shown = @record.version(view.roll_name, @screens.revision(view))?.marks.get(pupil)
   last.mark != mark or (shown is some(other) and other.mark != mark and other.named_at > basis)
 }
@@ -262,44 +245,20 @@ fn Model.sift(self, view: View, revision: Int) -> (Marks, Marks) {
   (standing, left_out)
 }
 
-fn Model.check_sent(edit self, name: Str, submission: Submission) {
-  @found.demand(@has_made(name, submission), :sent_unsaved)
-  if @queue(name, submission.roll_name).first() is some(first) {
-    @found.demand(submission.key.number <= first.submission.key.number, :out_of_turn)
-  }
-}
-
 fn Model.check_answer(edit self, name: Str, receipt: Receipt, released: Submission?) {
-  @found.demand(@has_made(name, receipt.submission), :answered_early)
-  @found.demand(not @answered.has(receipt.submission.key), :answered_twice)
-  @found.demand(@record.true_answer(receipt.submission) == receipt.response, :wrong_answer)
-  @answered.add(receipt.submission.key)
-  view = View { device: name, roll_name: receipt.submission.roll_name }
-  match receipt.response {
-    :accepted(roll) => @own_accepted[view] = roll.revision
-    :conflict(_) | :key_reused => @open.get_or_insert(view, []).push(receipt.submission)
+  view = view_of(name, receipt.submission)
+  @queues.check_answer(view, receipt, @record, edit @found)
+  @queues.check_release(view, released, edit @found)
+  if receipt.response is :conflict(_) | :key_reused {
+    @open.get_or_insert(view, []).push(receipt.submission)
   }
-
-  next = @release_next(view)
-  @found.demand(released == next, :wrongly_released)
-  if next is some(submission) { @due.push_back(submission) }
-}
-
-fn Model.release_next(edit self, view: View) -> Submission? {
-  edit queue = @queue(view.device, view.roll_name)
-  queue.pop_front()
-  Placed { submission: held, position } = try queue.first()
-  seen_revision = max(held.seen_revision, @own_accepted.get(view) else 0)
-  submission = Submission { ..held, seen_revision }
-  @made[held.key] = Placed { submission, position }
-  submission
 }
 
 fn Model.check_arrival(edit self, name: Str, reply: Reply) {
   (roll_name, revision) = match reply {
     :roll(roll_name, roll) => (roll_name, roll.revision)
     :receipt(Receipt { submission, response: :accepted(roll) | :conflict(roll) })
-      if @has_made(name, submission) => (submission.roll_name, roll.revision)
+      if @queues.has_made(name, submission) => (submission.roll_name, roll.revision)
     :receipt(_) => return
   }
 
@@ -309,7 +268,7 @@ fn Model.check_arrival(edit self, name: Str, reply: Reply) {
 fn Model.check_save(edit self, position: Int, receipt: Receipt) {
   submission = receipt.submission
   @record.check_save(receipt, edit @found)
-  if @made.get(submission.key) is some(made) and made.submission == submission {
+  if @queues.made.get(submission.key) is some(made) and made.submission == submission {
     @check_harm(made, receipt.response)
     if receipt.response is :accepted(_) and @resolved_origins.has(submission.key) {
       is_harmless = submission.marks.all((pupil, _) => @may_overwrite(submission, pupil))
@@ -325,7 +284,7 @@ fn Model.check_save(edit self, position: Int, receipt: Receipt) {
 // was checked in the same way.
 fn Model.check_harm(edit self, made: Placed, response: Response) {
   last = @record.last_accepted.get(made.submission.roll_name) else return
-  is_own = @has_made(made.submission.key.device, last.submission)
+  is_own = @queues.has_made(made.submission.key.device, last.submission)
   match response {
     :accepted(_) => @found.demand(is_own or last.position < made.position, :undid_later_work)
     :conflict(_) => @found.demand(not is_own, :lost_to_itself)
@@ -346,18 +305,11 @@ fn Model.may_overwrite(self, resolved: Submission, pupil: Str) -> Bool {
 
 fn Model.check_ending(edit self, history: History) {
   @found.demand(history.has_settled, :never_settled)
-  @found.demand(@due.is_empty(), :not_sent_at_once)
+  @queues.check_nothing_is_due(edit @found)
   @record.check_final(history.record, edit @found)
 
   devices = Map.of(history.devices, device => (device.name, device))
-  for made in @made.values() {
-    key = made.submission.key
-    match devices.get(key.device)?.responses.get(key) {
-      some(shown) => @found.demand(@record.true_answer(made.submission) == shown, :wrong_answer)
-      none => @found.demand(false, :unanswered)
-    }
-  }
-
+  @queues.check_final(devices, @record, edit @found)
   @screens.check_final(devices, edit @found)
   for device in history.devices {
     @found.demand(@record.has_held_all_rolls_of(device), :invented_roll)
@@ -417,8 +369,8 @@ fn Model.check_lost(edit self, history: History) {
 }
 
 fn Model.was_turned_away(self, key: RequestKey) -> Bool {
-  @answered.has(key)
-    and @made.get(key) is some(made)
+  @queues.answered.has(key)
+    and @queues.made.get(key) is some(made)
     and @record.true_answer(made.submission) is some(:conflict(_) | :key_reused)
 }
 
@@ -441,7 +393,10 @@ fn Model.is_repeat_accounted_for(
 // somebody else has marked the pupil in a revision that wasn't shown when it was first entered.
 fn Model.is_accounted_for(self, view: View, pupil: Str, number: Int, listed: Marks?) -> Bool {
   key = RequestKey { device: view.device, number }
-  if listed?.get(pupil) is some(mark) { return @made.get(key)?.submission.marks.get(pupil) == mark }
+  if listed?.get(pupil) is some(mark) {
+    return @queues.made.get(key)?.submission.marks.get(pupil) == mark
+  }
+
   last = @record.last_named.get(view.roll_name)?.get(pupil) else return false
   if @is_own(view.device, last.key) { return last.key == key }
   @origin_of(key, pupil) is some(origin) and last.revision > origin.shown
@@ -449,20 +404,5 @@ fn Model.is_accounted_for(self, view: View, pupil: Str, number: Int, listed: Mar
 
 // What the record holds under this key is the device's own submission, and not an injected one.
 fn Model.is_own(self, name: Str, key: RequestKey) -> Bool {
-  @record.receipts.get(key) is some(receipt) and @has_made(name, receipt.submission)
-}
-
-fn Model.has_made(self, name: Str, submission: Submission) -> Bool {
-  submission.key.device == name and @made.get(submission.key)?.submission == submission
-}
-
-fn Model.queue(edit self, name: Str, roll_name: Str) -> edit Deque<Placed> {
-  @queues.get_or_insert(name, Map()).get_or_insert(roll_name, Deque())
-}
-
-// In the order of their keys.
-fn Model.being_sent_by(self, name: Str) -> List<Submission> {
-  queues = @queues.get(name) else return []
-  keys = queues.filter_map((_, queue) => queue.first()?.submission.key)
-  keys.sorted_by(key => key.number).filter_map(key => @made.get(key)?.submission)
+  @record.receipts.get(key) is some(receipt) and @queues.has_made(name, receipt.submission)
 }
