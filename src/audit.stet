@@ -1,6 +1,7 @@
 // Checks a finished run against the rules, by following what was saved and sent with a plain model
 // of its own. Keep it apart from the nodes' code, or one slip could change both.
 part audit/record_model, audit/screens, audit/queues
+part audit/saved_marks, audit/resolves, audit/repeats
 
 import ./device { Device, Entered, Repeat, Resolution }
 import ./history { Event, History }
@@ -82,27 +83,14 @@ fn view_of(name: Str, submission: Submission) -> View {
   View { device: name, roll_name: submission.roll_name }
 }
 
-// When a mark was first entered: the number of its key then, and the revision on the screen.
-data Origin { number: Int, shown: Int }
-
-// The last mark that a device saved for a pupil, and the number of its key.
-data Saved { mark: Mark, number: Int }
-
-// A mark in a repeat, and the revision that was on the screen.
-data Repeated { mark: Mark, shown: Int }
-
+// Each field follows one group of rules, which the file that declares its type gives.
 type Model {
   record: RecordModel = RecordModel {},
   screens: Screens = Screens {},
   queues: Queues = Queues {},
-
-  origins: Map<RequestKey, Origin> = Map(),  // For all that the devices have saved.
-  resolved_origins: Map<RequestKey, Map<Text, Origin>> = Map(),  // For marks that are older.
-  open: Map<View, List<Submission>> = Map(),
-  last_saved: Map<View, Map<Text, Saved>> = Map(),
-  last_alike: Map<(View, Text), RequestKey> = Map(),  // By the spelling of its marks.
-  repeated: Map<View, Map<Text, Repeated>> = Map(),   // Until the user enters the pupil anew.
-
+  saved: SavedMarks = SavedMarks {},
+  resolves: Resolves = Resolves {},
+  repeats: Repeats = Repeats {},
   found: Findings = Findings {},
 }
 
@@ -118,7 +106,7 @@ fn Model.follow(edit self, position: Int, event: Event) {
       @check_resolved(position, name, resolution, remainder)
     }
     :had_nothing_open(name, roll_name) => {
-      @found.demand(not @open.has(View { device: name, roll_name }), :wrongly_closed)
+      @resolves.check_nothing_is_open(View { device: name, roll_name }, edit @found)
     }
     :had_already_saved(name, repeat) => @check_repeat(name, repeat)
     :restarted(:device(name)) => @queues.note_restart(name)
@@ -134,124 +122,20 @@ fn Model.follow(edit self, position: Int, event: Event) {
   }
 }
 
+// The submission may come from a submit or a resolve.
 fn Model.check_entered(edit self, position: Int, name: Str, entered: Entered) {
-  submission = entered.submission
-  view = view_of(name, submission)
+  view = view_of(name, entered.submission)
   @queues.check_entered(position, view, entered, edit @found)
-  @found.demand(not @origins.has(submission.key), :key_made_twice)
-  @screens.check_basis(view, submission, edit @found)
-  @origins[submission.key] = Origin {
-    number: submission.key.number,
-    shown: @screens.revision(view),
-  }
-
-  @last_alike[(view, spelling(submission.marks))] = submission.key
-  edit last_saved = @last_saved.get_or_insert(view, Map())
-  for pupil, mark in submission.marks {
-    last_saved[pupil] = Saved { mark, number: submission.key.number }
-  }
-}
-
-fn Model.check_is_new(edit self, name: Str, submission: Submission) {
-  view = view_of(name, submission)
-  @found.demand(@repeated_key(view, submission.marks) is none, :entered_twice)
-  if edit @repeated.get(view) is some(repeated) {
-    for pupil, _ in submission.marks { repeated.swap_remove(pupil) }
-  }
-}
-
-fn Model.check_repeat(edit self, name: Str, repeat: Repeat) {
-  view = View { device: name, roll_name: repeat.roll_name }
-  @found.demand(@repeated_key(view, repeat.marks) == repeat.key, :wrong_repeat)
-  shown = @screens.revision(view)
-  edit repeated = @repeated.get_or_insert(view, Map())
-  for pupil, mark in repeat.marks { repeated[pupil] = Repeated { mark, shown } }
-}
-
-// Returns none unless submitting these marks now would be a repeat.
-fn Model.repeated_key(self, view: View, marks: Marks) -> RequestKey? {
-  key = try @last_alike.get((view, spelling(marks)))
-  is_new =
-    @queues.answered.has(key) or marks.any((pupil, mark) => @is_contradicted(view, pupil, mark))
-  if is_new { none } else { key }
-}
-
-fn Model.is_contradicted(self, view: View, pupil: Str, mark: Mark) -> Bool {
-  last = @last_saved[view][pupil]
-  origin = @origins.get(RequestKey { device: view.device, number: last.number })
-  basis = max(origin?.shown else 0, @queues.own_accepted.get(view) else 0)
-  shown = @record.version(view.roll_name, @screens.revision(view))?.marks.get(pupil)
-  last.mark != mark or (shown is some(other) and other.mark != mark and other.named_at > basis)
-}
-
-// A name has no space in it, so only the same marks are spelled alike.
-fn spelling(marks: Marks) -> Text {
-  marks.map((pupil, mark) => "{pupil}={mark.name}").sorted().join(" ")
-}
-
-fn Model.check_resolved(
-  edit self,
-  position: Int,
-  name: Str,
-  resolution: Resolution,
-  remainder: Entered?,
-) {
-  view = View { device: name, roll_name: resolution.roll_name }
-  (standing, left_out) = @sift(view, @screens.revision(view))
-  closed = @open.swap_remove(view)
-  @found.demand(closed?.map(open => open.key) == resolution.closed, :wrongly_closed)
-  @found.demand(resolution.left_out == left_out, :wrongly_resolved)
-  entered = remainder else {
-    @found.demand(standing.is_empty(), :wrongly_resolved)
-    return
-  }
-
-  submission = entered.submission
-  is_right = submission.roll_name == view.roll_name and submission.marks == standing
-  @found.demand(is_right and not standing.is_empty(), :wrongly_resolved)
-  @check_entered(position, name, entered)
-  if closed is some(sources) { @inherit_origins(submission.key, sources) }
-}
-
-fn Model.inherit_origins(edit self, key: RequestKey, closed: [Submission]) {
-  var origins = Map<Text, Origin>()
-  for source in closed {
-    for pupil, _ in source.marks {
-      if @origin_of(source.key, pupil) is some(origin) { origins[pupil] = origin }
-    }
-  }
-
-  @resolved_origins[key] = origins
-}
-
-fn Model.origin_of(self, key: RequestKey, pupil: Str) -> Origin? {
-  @resolved_origins.get(key)?.get(pupil) else @origins.get(key)
-}
-
-// Returns the open marks that stand and those that are left out, going by the roll at `revision`.
-fn Model.sift(self, view: View, revision: Int) -> (Marks, Marks) {
-  var standing: Marks = Map(), left_out: Marks = Map()
-  submissions = @open.get(view) else return (standing, left_out)
-  roll = @record.version(view.roll_name, revision) else Roll {}
-  for open in submissions.reversed() {
-    for pupil, mark in open.marks {
-      if standing.has(pupil) or left_out.has(pupil) { continue }
-      is_named = (roll.marks.get(pupil)?.named_at else 0) > open.seen_revision
-      is_last = @last_saved.get(view)?.get(pupil)?.number == open.key.number
-      if is_last and not is_named { standing[pupil] = mark } else { left_out[pupil] = mark }
-    }
-  }
-
-  (standing, left_out)
+  @saved.check_entered(view, entered.submission, @screens.revision(view), edit @found)
+  @screens.check_basis(view, entered.submission, edit @found)
+  @repeats.note_entered(view, entered.submission)
 }
 
 fn Model.check_answer(edit self, name: Str, receipt: Receipt, released: Submission?) {
   view = view_of(name, receipt.submission)
   @queues.check_answer(view, receipt, @record, edit @found)
   @queues.check_release(view, released, edit @found)
-  if receipt.response is :conflict(_) | :key_reused {
-    @open.get_or_insert(view, []).push(receipt.submission)
-  }
+  @resolves.note_answer(view, receipt)
 }
 
 fn Model.check_arrival(edit self, name: Str, reply: Reply) {
@@ -270,7 +154,7 @@ fn Model.check_save(edit self, position: Int, receipt: Receipt) {
   @record.check_save(receipt, edit @found)
   if @queues.made.get(submission.key) is some(made) and made.submission == submission {
     @check_harm(made, receipt.response)
-    if receipt.response is :accepted(_) and @resolved_origins.has(submission.key) {
+    if receipt.response is :accepted(_) and @saved.resolved_origins.has(submission.key) {
       is_harmless = submission.marks.all((pupil, _) => @may_overwrite(submission, pupil))
       @found.demand(is_harmless, :undid_newer_mark)
     }
@@ -296,10 +180,10 @@ fn Model.check_harm(edit self, made: Placed, response: Response) {
 // mark has to have been on the screen then, or else be an earlier one of the device's own.
 fn Model.may_overwrite(self, resolved: Submission, pupil: Str) -> Bool {
   last = @record.last_named.get(resolved.roll_name)?.get(pupil) else return true
-  origin = @origin_of(resolved.key, pupil) else return false
+  origin = @saved.origin_of(resolved.key, pupil) else return false
   last.revision <= origin.shown
     or (@is_own(resolved.key.device, last.key)
-      and @origin_of(last.key, pupil) is some(other)
+      and @saved.origin_of(last.key, pupil) is some(other)
       and other.number < origin.number)
 }
 
@@ -326,7 +210,7 @@ fn by_view(lines: [ListedMarks]) -> Map<View, Marks> {
 fn Model.check_unresolved(edit self, unresolved: [ListedMarks]) {
   listed = by_view(unresolved)
   var expected = Map<View, Marks>()
-  for view, _ in @open {
+  for view, _ in @resolves.open {
     (standing, _) = @sift(view, @record.current(view.roll_name).revision)
     if not standing.is_empty() { expected[view] = standing }
   }
@@ -334,12 +218,12 @@ fn Model.check_unresolved(edit self, unresolved: [ListedMarks]) {
   @found.demand(listed == expected and listed.size == unresolved.size, :wrongly_listed)
 
   // This doesn't go by what's open, so it would catch a flaw in the rules for resolving themselves.
-  is_all_there = @last_saved.all((view, marks) => {
+  is_all_there = @saved.latest.all((view, marks) => {
     marks.all((pupil, last) => @is_accounted_for(view, pupil, last.number, listed.get(view)))
   })
 
   // Nor does this go by the rules for what's a repeat.
-  are_repeats_there = @repeated.all((view, marks) => {
+  are_repeats_there = @repeats.repeated.all((view, marks) => {
     marks.all((pupil, last) => @is_repeat_accounted_for(view, pupil, last, listed.get(view)))
   })
 
@@ -349,7 +233,7 @@ fn Model.check_unresolved(edit self, unresolved: [ListedMarks]) {
 fn Model.check_lost(edit self, history: History) {
   (unresolved, lost) = (by_view(history.unresolved), by_view(history.lost))
   var expected = Map<View, Marks>(), is_all_listed = true
-  for view, marks in @last_saved {
+  for view, marks in @saved.latest {
     for pupil, last in marks {
       if not @was_turned_away(RequestKey { device: view.device, number: last.number }) { continue }
       official = @record.official_mark(view.roll_name, pupil)
@@ -399,7 +283,7 @@ fn Model.is_accounted_for(self, view: View, pupil: Str, number: Int, listed: Mar
 
   last = @record.last_named.get(view.roll_name)?.get(pupil) else return false
   if @is_own(view.device, last.key) { return last.key == key }
-  @origin_of(key, pupil) is some(origin) and last.revision > origin.shown
+  @saved.origin_of(key, pupil) is some(origin) and last.revision > origin.shown
 }
 
 // What the record holds under this key is the device's own submission, and not an injected one.
