@@ -1,7 +1,7 @@
 // Checks a finished run against the rules, by following what was saved and sent with a plain model
 // of its own. Keep it apart from the nodes' code, or one slip could change both.
 part audit/record_model, audit/screens, audit/queues
-part audit/saved_marks, audit/resolves, audit/repeats
+part audit/saved_marks, audit/resolves, audit/repeats, audit/lists, audit/harms
 
 import ./device { Device, Entered, Repeat, Resolution }
 import ./history { Event, History }
@@ -150,41 +150,11 @@ fn Model.check_arrival(edit self, name: Str, reply: Reply) {
 }
 
 fn Model.check_save(edit self, position: Int, receipt: Receipt) {
-  submission = receipt.submission
   @record.check_save(receipt, edit @found)
-  if @queues.made.get(submission.key) is some(made) and made.submission == submission {
-    @check_harm(made, receipt.response)
-    if receipt.response is :accepted(_) and @saved.resolved_origins.has(submission.key) {
-      is_harmless = submission.marks.all((pupil, _) => @may_overwrite(submission, pupil))
-      @found.demand(is_harmless, :undid_newer_mark)
-    }
+  @check_harms_of_save(receipt)
+  if receipt.response is :accepted(roll) {
+    @record.note_acceptance(position, receipt.submission, roll)
   }
-
-  if receipt.response is :accepted(roll) { @record.note_acceptance(position, submission, roll) }
-}
-
-// This goes by who did what, and in what order, so it would catch a flaw in the revisions
-// themselves. A submission may follow its device's own, since that one was entered before it, and
-// was checked in the same way.
-fn Model.check_harm(edit self, made: Placed, response: Response) {
-  last = @record.last_accepted.get(made.submission.roll_name) else return
-  is_own = @queues.has_made(made.submission.key.device, last.submission)
-  match response {
-    :accepted(_) => @found.demand(is_own or last.position < made.position, :undid_later_work)
-    :conflict(_) => @found.demand(not is_own, :lost_to_itself)
-    :key_reused => {}
-  }
-}
-
-// However often a mark has been resolved, this goes by when it was first entered. The pupil's last
-// mark has to have been on the screen then, or else be an earlier one of the device's own.
-fn Model.may_overwrite(self, resolved: Submission, pupil: Str) -> Bool {
-  last = @record.last_named.get(resolved.roll_name)?.get(pupil) else return true
-  origin = @saved.origin_of(resolved.key, pupil) else return false
-  last.revision <= origin.shown
-    or (@is_own(resolved.key.device, last.key)
-      and @saved.origin_of(last.key, pupil) is some(other)
-      and other.number < origin.number)
 }
 
 fn Model.check_ending(edit self, history: History) {
@@ -199,94 +169,9 @@ fn Model.check_ending(edit self, history: History) {
     @found.demand(@record.has_held_all_rolls_of(device), :invented_roll)
   }
 
-  @check_unresolved(history.unresolved)
-  @check_lost(history)
-}
-
-fn by_view(lines: [ListedMarks]) -> Map<View, Marks> {
-  Map.of(lines, line => (View { device: line.device, roll_name: line.roll_name }, line.marks))
-}
-
-fn Model.check_unresolved(edit self, unresolved: [ListedMarks]) {
-  listed = by_view(unresolved)
-  var expected = Map<View, Marks>()
-  for view, _ in @resolves.open {
-    (standing, _) = @sift(view, @record.current(view.roll_name).revision)
-    if not standing.is_empty() { expected[view] = standing }
-  }
-
-  @found.demand(listed == expected and listed.size == unresolved.size, :wrongly_listed)
-
-  // This doesn't go by what's open, so it would catch a flaw in the rules for resolving themselves.
-  is_all_there = @saved.latest.all((view, marks) => {
-    marks.all((pupil, last) => @is_accounted_for(view, pupil, last.number, listed.get(view)))
-  })
-
-  // Nor does this go by the rules for what's a repeat.
-  are_repeats_there = @repeats.repeated.all((view, marks) => {
-    marks.all((pupil, last) => @is_repeat_accounted_for(view, pupil, last, listed.get(view)))
-  })
-
-  @found.demand(is_all_there and are_repeats_there, :went_missing)
-}
-
-fn Model.check_lost(edit self, history: History) {
-  (unresolved, lost) = (by_view(history.unresolved), by_view(history.lost))
-  var expected = Map<View, Marks>(), is_all_listed = true
-  for view, marks in @saved.latest {
-    for pupil, last in marks {
-      if not @was_turned_away(RequestKey { device: view.device, number: last.number }) { continue }
-      official = @record.official_mark(view.roll_name, pupil)
-      is_unresolved = unresolved.get(view)?.get(pupil) == last.mark
-      if official is some(other) and other != last.mark and not is_unresolved {
-        expected.get_or_insert(view, Map())[pupil] = last.mark
-      }
-
-      // This doesn't go by the rule for either list, so it would catch a gap between the two.
-      is_in_one_list = is_unresolved != (lost.get(view)?.get(pupil) == last.mark)
-      if official != last.mark and not is_in_one_list { is_all_listed = false }
-    }
-  }
-
-  @found.demand(lost == expected and lost.size == history.lost.size, :wrongly_lost)
-  @found.demand(is_all_listed, :lost_silently)
-}
-
-fn Model.was_turned_away(self, key: RequestKey) -> Bool {
-  @queues.answered.has(key)
-    and @queues.made.get(key) is some(made)
-    and @record.true_answer(made.submission) is some(:conflict(_) | :key_reused)
-}
-
-// A repeat's mark counts as saved. So it's listed or is the official one, or else somebody else has
-// marked the pupil in a revision that wasn't shown when it was repeated.
-fn Model.is_repeat_accounted_for(
-  self,
-  view: View,
-  pupil: Str,
-  repeated: Repeated,
-  listed: Marks?,
-) -> Bool {
-  if listed?.get(pupil) is some(mark) { return mark == repeated.mark }
-  last = @record.last_named.get(view.roll_name)?.get(pupil) else return false
-  @record.receipts[last.key].submission.marks.get(pupil) == repeated.mark
-    or (last.revision > repeated.shown and not @is_own(view.device, last.key))
-}
-
-// The pupil's mark under the key with this number is listed or is the official one, or else
-// somebody else has marked the pupil in a revision that wasn't shown when it was first entered.
-fn Model.is_accounted_for(self, view: View, pupil: Str, number: Int, listed: Marks?) -> Bool {
-  key = RequestKey { device: view.device, number }
-  if listed?.get(pupil) is some(mark) {
-    return @queues.made.get(key)?.submission.marks.get(pupil) == mark
-  }
-
-  last = @record.last_named.get(view.roll_name)?.get(pupil) else return false
-  if @is_own(view.device, last.key) { return last.key == key }
-  @saved.origin_of(key, pupil) is some(origin) and last.revision > origin.shown
-}
-
-// What the record holds under this key is the device's own submission, and not an injected one.
-fn Model.is_own(self, name: Str, key: RequestKey) -> Bool {
-  @record.receipts.get(key) is some(receipt) and @queues.has_made(name, receipt.submission)
+  (unresolved, lost) = (Listed(history.unresolved), Listed(history.lost))
+  @check_unresolved(unresolved)
+  @check_none_went_missing(unresolved)
+  @check_lost(unresolved, lost)
+  @check_none_lost_silently(unresolved, lost)
 }

@@ -1,5 +1,4 @@
-// The rules for pressing Submit again: a repeat is never entered, and nothing else is taken for
-// one.
+// The rules for pressing Submit again: no repeat is entered, and nothing else is taken for one.
 part of audit
 
 // A mark in a repeat, and the revision that was on the screen.

@@ -1,5 +1,4 @@
-// The rules for resolving: a resolve closes just what's open, and submits just the marks that
-// stand.
+// The rules for resolving: it closes just what's open, and submits just the marks that stand.
 part of audit
 
 type Resolves {
