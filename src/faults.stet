@@ -28,14 +28,25 @@ pub type Mishap = lose | delay(Duration) | repeat(Duration)
 // With no point, the crash comes between two of the node's inputs.
 pub data Crash { point: CrashPoint?, downtime: Duration }
 
+// The crash, if any, that hangs over a node as it handles one input.
+pub type Threat = planned(Crash) | random(Crash) | safe
+
+pub fn Threat.crash(self) -> Crash? {
+  match self {
+    :planned(crash) | :random(crash) => crash
+    :safe => none
+  }
+}
+
 // A fault that's waiting to strike, and the position of the step that planned it.
-pub data Planned<F> { fault: F, position: Int }
+data Planned<F> { fault: F, position: Int }
 
 pub type Faults {
   rng: random.Rng,
   rates: Rates,
   calm_from: Duration,  // Random faults stop then, so that every run ends, even at 100% loss.
-  planned_mishaps: Map<Node, Deque<Planned<Mishap>>> = Map(),
+  planned_mishaps: Map<Node, Deque<Planned<Mishap>>> = Map(),  // Each waits for a message.
+  planned_crashes: Map<Node, Deque<Planned<Crash>>> = Map(),  // Each waits for a save.
   offline_until: Map<Node, Duration> = Map(),
 }
 
@@ -44,14 +55,21 @@ pub fn Faults.new(seed: Int, rates: Rates, calm_from: Duration) -> Faults {
 }
 
 // The mishap strikes the sender's next message that has none planned yet.
-pub fn Faults.plan(edit self, sender: Node, mishap: Planned<Mishap>) {
-  @planned_mishaps.get_or_insert(sender, Deque()).push_back(mishap)
+pub fn Faults.plan_mishap(edit self, sender: Node, mishap: Mishap, position: Int) {
+  @planned_mishaps.get_or_insert(sender, Deque()).push_back(Planned { fault: mishap, position })
 }
 
-// Returns the positions of the steps whose mishaps haven't struck.
-pub fn Faults.still_waiting(self) -> List<Int> { positions(@planned_mishaps) }
+// The crash strikes the node's next save that has none planned yet.
+pub fn Faults.plan_crash(edit self, node: Node, crash: Crash, position: Int) {
+  @planned_crashes.get_or_insert(node, Deque()).push_back(Planned { fault: crash, position })
+}
 
-pub fn positions<F>(queues: Map<Node, Deque<Planned<F>>>) -> List<Int> {
+// Returns the positions of the steps whose faults haven't struck, in order.
+pub fn Faults.still_waiting(self) -> List<Int> {
+  (positions(@planned_mishaps) + positions(@planned_crashes)).sorted()
+}
+
+fn positions<F>(queues: Map<Node, Deque<Planned<F>>>) -> List<Int> {
   var found = List<Int>()
   for _, queue in queues { found.append(queue.map(planned => planned.position)) }
   found
@@ -81,6 +99,14 @@ pub fn Faults.transmit(edit self, sender: Node, now: Duration) -> List<Duration>
   first = if @strikes(@rates.delay, now) { latency + random_span(edit @rng) } else { latency }
   if @strikes(@rates.repeat, now) { [first, first + random_span(edit @rng)] } else { [first] }
 }
+
+// A planned crash is the threat to each of the node's inputs, until `use_planned_crash` is called.
+pub fn Faults.threat_to(edit self, node: Node, now: Duration) -> Threat {
+  if @planned_crashes.get(node)?.first() is some(next) { return :planned(next.fault) }
+  if @random_crash(now) is some(crash) { :random(crash) } else { :safe }
+}
+
+pub fn Faults.use_planned_crash(edit self, node: Node) { _ = @planned_crashes[node].pop_front() }
 
 pub fn Faults.random_crash(edit self, now: Duration) -> Crash? {
   if not @strikes(@rates.crash, now) { return none }

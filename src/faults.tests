@@ -3,7 +3,7 @@ const room = Node.device("room")
 test "planned mishaps strike their sender's next messages, in order" {
   var faults = Faults(1, Rates {}, 1h)
   for position, fault in [Mishap.lose, :delay(5s), :repeat(1m)] {
-    faults.plan(room, Planned { fault, position })
+    faults.plan_mishap(room, fault, position)
   }
 
   expect faults.transmit(:record, 0s) == [20ms]
@@ -12,6 +12,19 @@ test "planned mishaps strike their sender's next messages, in order" {
   expect faults.transmit(room, 0s) == [5s + 20ms]
   expect faults.transmit(room, 0s) == [20ms, 1m + 20ms]
   expect faults.transmit(room, 0s) == [20ms]
+}
+
+test "a planned crash threatens its node until it's used, and waits in order with the mishaps" {
+  var faults = Faults(1, Rates {}, 1h)
+  crash = Crash { point: :after_save, downtime: 1s }
+  faults.plan_crash(room, crash, 0)
+  faults.plan_mishap(room, :lose, 1)
+  expect faults.threat_to(:record, 0s) == :safe
+  expect faults.threat_to(room, 0s) == :planned(crash)
+  expect faults.still_waiting() == [0, 1]
+  faults.use_planned_crash(room)
+  expect faults.threat_to(room, 0s) == :safe
+  expect faults.still_waiting() == [1]
 }
 
 test "a node is offline until the last of its outages ends" {

@@ -48,6 +48,6 @@ pub data History {
   devices: List<Device>,
   unresolved: List<ListedMarks>,  // What the ending lists as still to resolve.
   lost: List<ListedMarks>,        // What it lists as lost to somebody else's mark.
-  unstruck: List<Int>,            // The positions of the steps whose faults never struck, in order.
+  unstruck_steps: List<Int>,      // The positions of those whose faults never struck, in order.
   has_settled: Bool,              // False if the run had to be stopped.
 }

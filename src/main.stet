@@ -69,10 +69,10 @@ fn run(options: Options) -> Bool {
     :play(file) => {
       parsed = script.parse(io.reader_or_stdin(file.path()).read_all())
       history = Simulator.run(parsed.steps, options.seed, options.rates(Rates {}))
-      print_run(history, history.unstruck.map(position => parsed.lines[position]))
+      print_run(history, parsed.lines)
     }
-    // A made-up day plans no faults.
-    :day => print_run(run_day(options.seed, options.rates(rough_rates)), unstruck: [])
+    // A made-up day plans no faults, so its ending quotes no lines.
+    :day => print_run(run_day(options.seed, options.rates(rough_rates)), script_lines: [])
     :sweep(days) => sweep(options.seed, days, options.rates(rough_rates))
   }
 }
@@ -81,12 +81,11 @@ fn run_day(seed: Int, rates: Rates) -> History {
   Simulator.run(school_day.generate(seed), seed, rates)
 }
 
-fn print_run(history: History, unstruck: [Line]) -> Bool {
+fn print_run(history: History, script_lines: [Line]) -> Bool {
   violations = audit.violations(history)
   io.with_stdout(add => {
     for timed in history.events { add(report.trace_lines(timed)) }
-    add("\n{report.official_rolls(history)}{report.listed_marks(history)}")
-    add(report.unstruck_faults(unstruck))
+    add("\n{report.ending(history, script_lines)}")
     add(report.verdict(violations))
   })
 

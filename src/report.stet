@@ -26,20 +26,21 @@ fn trace_line(at: Duration, node: Node, deed: Str) -> Text {
   "{clock.pad_start(10)}  {node.text().pad_end(6)}  {deed}\n"
 }
 
-pub fn official_rolls(history: History) -> Text {
+// The official record and the three lists. `script_lines` has the line that each step was read
+// from.
+pub fn ending(history: History, script_lines: [Line]) -> Text {
+  unstruck = history.unstruck_steps.map(position => describe_line(script_lines[position]))
+  official_rolls(history)
+    + headed_list("Still to resolve", history.unresolved.map(describe_listed))
+    + headed_list("Lost to somebody else's mark", history.lost.map(describe_listed))
+    + headed_list("Faults that never struck", unstruck)
+}
+
+fn official_rolls(history: History) -> Text {
   rolls = history.record.rolls
   if rolls.is_empty() { return "The official record is empty.\n" }
   lines = rolls.keys().sorted().map(name => "  {name} {describe_roll(rolls[name])}\n")
   "The official record:\n{lines.join("")}"
-}
-
-pub fn listed_marks(history: History) -> Text {
-  headed_list("Still to resolve", history.unresolved.map(describe_listed))
-    + headed_list("Lost to somebody else's mark", history.lost.map(describe_listed))
-}
-
-pub fn unstruck_faults(lines: [Line]) -> Text {
-  headed_list("Faults that never struck", lines.map(line => "line {line.number}: {line.words}"))
 }
 
 // An empty list is left out, heading and all.
@@ -51,6 +52,8 @@ fn headed_list(heading: Str, items: [Text]) -> Text {
 fn describe_listed(listed: ListedMarks) -> Text {
   "{listed.device} {listed.roll_name}: {describe_marks(listed.marks)}"
 }
+
+fn describe_line(line: Line) -> Text { "line {line.number}: {line.words}" }
 
 pub fn totals(tally: Tally) -> Text {
   lines = Incident.all.map(incident => {

@@ -1,7 +1,7 @@
 // Runs the nodes through a script, on a simulated network and clock. The same script, seed and
 // rates always give the same run.
 import ./device { Timer }
-import ./faults { Crash, Faults, Mishap, Node, Planned, Rates }
+import ./faults { Crash, Faults, Mishap, Node, Rates, Threat }
 import ./history { Event, History, Message, TimedEvent }
 import ./losses
 import ./machines { DeviceInput, DeviceMachine, RecordMachine }
@@ -58,7 +58,7 @@ fn run_until(deadline: Duration, steps: [Step], seed: Int, rates: Rates) -> Hist
   History {
     unresolved: resolving.still_to_resolve(devices, world.record.record),
     lost: losses.lost_marks(devices, world.record.record),
-    unstruck: (world.faults.still_waiting() + faults.positions(world.planned_crashes)).sorted(),
+    unstruck_steps: world.faults.still_waiting(),
     record: world.record.record,
     devices,
     has_settled: world.agenda.is_empty(),
@@ -82,7 +82,6 @@ type World {
   devices: Map<Text, DeviceMachine> = Map(),   // Each is added when it's first used.
   screens: Map<Text, Map<Text, Int>> = Map(),  // What each device last showed of each roll.
   down: Set<Node> = Set(),
-  planned_crashes: Map<Node, Deque<Planned<Crash>>> = Map(),  // Each waits for a save.
   events: List<TimedEvent> = [],
 }
 
@@ -101,15 +100,13 @@ fn World.follow(edit self, position: Int, step: Step) {
       @log(:misbehaved(:device(submission.key.device)))
       @send(:from_device(submission.key.device, :submit(submission)))
     }
-    :mishap(sender, mishap) => @faults.plan(sender, Planned { fault: mishap, position })
+    :mishap(sender, mishap) => @faults.plan_mishap(sender, mishap, position)
     :offline(node, span) => {
       @faults.disconnect(node, @now + span)
       @log(:went_offline(node, span))
     }
     :crash(node, crash) if crash.point is none => @crash_now(node, crash.downtime)
-    :crash(node, crash) => {
-      @planned_crashes.get_or_insert(node, Deque()).push_back(Planned { fault: crash, position })
-    }
+    :crash(node, crash) => @faults.plan_crash(node, crash, position)
     :wait(span) => @advance_to(@now + span)
   }
 }
@@ -167,7 +164,7 @@ fn World.deliver(edit self, message: Message) {
 }
 
 fn World.run_record(edit self, asker: Str, request: Request) {
-  threat = @threat_to(:record)
+  threat = @faults.threat_to(:record, @now)
   progress = @record.receive(request, threat.crash()?.point)
   for action in progress.done {
     match action {
@@ -180,7 +177,7 @@ fn World.run_record(edit self, asker: Str, request: Request) {
 }
 
 fn World.run_device(edit self, name: Str, input: DeviceInput) {
-  threat = @threat_to(:device(name))
+  threat = @faults.threat_to(:device(name), @now)
   progress = @machine_of(name).receive(input, threat.crash()?.point)
   for action in progress.done {
     match action {
@@ -195,27 +192,12 @@ fn World.run_device(edit self, name: Str, input: DeviceInput) {
   @settle(:device(name), threat, progress.has_crashed)
 }
 
-// The crash, if any, that hangs over a node as it handles one input.
-type Threat = planned(Crash) | random(Crash) | safe
-
-fn Threat.crash(self) -> Crash? {
-  match self {
-    :planned(crash) | :random(crash) => crash
-    :safe => none
-  }
-}
-
-fn World.threat_to(edit self, node: Node) -> Threat {
-  if @planned_crashes.get(node)?.first() is some(next) { return :planned(next.fault) }
-  if @faults.random_crash(@now) is some(crash) { :random(crash) } else { :safe }
-}
-
 // If the node saved nothing, a planned crash goes on waiting and leaves this input to chance, but a
 // random one strikes now.
 fn World.settle(edit self, node: Node, threat: Threat, was_interrupted: Bool) {
   match threat {
     :planned(crash) if was_interrupted => {
-      _ = @planned_crashes[node].pop_front()
+      @faults.use_planned_crash(node)
       @take_down(node, crash)
     }
     :planned(_) => if @faults.random_crash(@now) is some(crash) { @crash_now(node, crash.downtime) }
