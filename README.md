@@ -142,9 +142,9 @@ For a teacher's latest mark for a pupil, however often it's turned away and reso
 - Her device enters no other mark for that pupil until she does.
 - However late the mark arrives, it can only be accepted if nobody else has marked the pupil since her revision, and her device has sent nothing later for that roll.
 - Once all of her submissions for the roll are answered, the mark has been accepted, or somebody else has marked the pupil since her revision, or it's listed as still to resolve. A repeat's mark may instead have been official at her revision, and still be.
-- That list has just the marks that a resolve would submit if the device were showing the official roll, and no empty line ([src/resolving.stet](src/resolving.stet)).
+- That list has just the marks that a resolve would submit if the device were showing the official roll, and no empty line ([src/ending.stet](src/ending.stet)).
 - Once all of her submissions that name the pupil are answered, the last of them has her mark. It was accepted, or that's the official mark, or it's in just one of the two lists: still to resolve, or lost to somebody else's mark.
-- The list of lost marks has just those that are [described above](#the-ending), and no empty line ([src/losses.stet](src/losses.stet)).
+- The list of lost marks has just those that are [described above](#the-ending), and no empty line ([src/ending.stet](src/ending.stet)).
 
 For the command ([src/main.stet](src/main.stet)): it only exits with 0 if the audit was given every run, and found nothing.
 

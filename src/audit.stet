@@ -4,12 +4,12 @@ part audit/record_model, audit/screens, audit/queues
 part audit/saved_marks, audit/resolves, audit/repeats, audit/lists, audit/harms
 
 import ./device { Device, Entered, Repeat, Resolution }
+import ./ending { ListedMarks }
 import ./history { Event, History }
 import ./protocol {
   Mark, Marks, Receipt, RecordedMark, RecordedMarks, Reply, RequestKey, Response, Roll, Submission,
 }
 import ./record { Record }
-import ./resolving { ListedMarks }
 
 pub table Violation | message: Str {
   saved_twice       | "the record saved two responses for one key"

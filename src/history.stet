@@ -1,9 +1,9 @@
 // All that happened in a simulated run.
 import ./device { Device, Entry, Repeat }
+import ./ending { ListedMarks }
 import ./faults { Crash, Node }
 import ./protocol { Receipt, Reply, Request }
 import ./record { Record }
-import ./resolving { ListedMarks }
 
 pub type Message = from_device(Text, Request) | to_device(Text, Reply)
 

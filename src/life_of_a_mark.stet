@@ -4,13 +4,13 @@ part mark_lemmas
 
 import ./backlog { is_last_naming }
 import ./device { Device, Entry, contradicts, is_repeat, is_uncontradicted }
-import ./losses { is_latest, lost_mark, mark_under }
+import ./ending { ListedMarks, is_latest, lost_mark, mark_under }
 import ./machines { CrashPoint }
 import ./order { is_kept, is_orderly }
 import ./pressing_again
 import ./protocol { Mark, Marks, Reply, RequestKey, Roll, Submission }
 import ./record { Record }
-import ./resolving { ListedMarks, last_to_name, standing_mark }
+import ./resolving { last_to_name, standing_mark }
 import ./school { School, Turn, has_held, is_device_turn, is_own, is_turn_taken }
 import ./tracking { keeps_track, named_by, school_after }
 
@@ -107,7 +107,7 @@ pub fn no_mark_goes_missing(
   (record, device) = (school.record_node.record, school.device_node.device)
   if device.queues.get(roll_name)?.entered.first() is not none { return proof_only(true) }
 
-  listed = resolving.still_to_resolve([device], record)
+  listed = ending.still_to_resolve([device], record)
   spec is_accepted_or_beaten = any key: RequestKey {
     named_by(record, key, roll_name, pupil) is some(revision)
       and revision > shown.revision
@@ -146,8 +146,8 @@ pub fn no_mark_is_lost_silently(
   var school = school_after(device_name, earlier)
   followed = follow(edit school, marking, meanwhile)
   (record, device) = (school.record_node.record, school.device_node.device)
-  unresolved = resolving.still_to_resolve([device], record)
-  lost = losses.lost_marks([device], record)
+  unresolved = ending.still_to_resolve([device], record)
+  lost = ending.lost_marks([device], record)
 
   proof ends_official_or_listed(school, followed, key)
   proof lists_just_what_is_lost(lost, device, record, followed, key)

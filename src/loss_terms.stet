@@ -1,5 +1,5 @@
 // What it means for a mark to be lost, and to be listed. Only claims use this.
-part of losses
+part of ending
 
 // Returns none unless the device has made a submission under this key that names the pupil.
 pub spec fn mark_under(device: Device, key: RequestKey, roll_name: Str, pupil: Str) -> Mark? {

@@ -422,7 +422,7 @@ proof fn ends_official_or_listed(school: School, followed: Followed, key: Reques
 
   require keeps_track(school) and is_followed(school, followed)
 
-  claim losses.has_distinct_numbers(device)
+  claim ending.has_distinct_numbers(device)
   claim if mark_under(device, key, followed.roll_name, followed.pupil) is some(mark)
       and is_latest(device, key, followed.roll_name, followed.pupil) {
     mark == followed.mark
@@ -446,9 +446,9 @@ proof fn lists_just_what_is_lost(
 ) {
   spec official = record.roll(followed.roll_name)
 
-  require losses.has_distinct_numbers(device)
-  require losses.is_covered(lost, device, followed.roll_name, official)
-  require every line in lost { losses.is_true_line(line, [device], record) }
+  require ending.has_distinct_numbers(device)
+  require ending.is_covered(lost, device, followed.roll_name, official)
+  require every line in lost { ending.is_true_line(line, [device], record) }
 
   claim if lost_mark(device, key, followed.roll_name, official, followed.pupil) == followed.mark {
     is_in(lost, device.name, followed)

@@ -1,10 +1,10 @@
 // Puts a run into words.
 import ./audit { Violation }
 import ./device { Entered, Entry }
+import ./ending { ListedMarks }
 import ./faults { Crash, Node, latency }
 import ./history { Event, History, Message, TimedEvent }
 import ./protocol { Mark, Marks, Receipt, RequestKey, Response, Roll, Submission }
-import ./resolving { ListedMarks }
 import ./script { Line }
 import ./tally { Incident, Tally }
 

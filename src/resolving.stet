@@ -1,7 +1,6 @@
 // Decides which marks of a device's turned-away submissions still stand.
 import ./device { Device }
 import ./protocol { Mark, Marks, RequestKey, Roll, Submission }
-import ./record { Record }
 
 // Each pupil's latest open mark is in just one of these.
 pub data Sifted { standing: Marks = Map(), left_out: Marks = Map() }
@@ -61,48 +60,6 @@ pub spec fn last_to_name(device: Device, keys: [RequestKey], pupil: Str) -> Subm
   last = try keys.last()
   if device.submissions.get(last) is some(made) and made.marks.has(pupil) { return made }
   last_to_name(device, keys[..keys.size - 1], pupil)
-}
-
-// A line in one of the ending's two lists of marks.
-pub data ListedMarks { device: Text, roll_name: Text, marks: Marks }
-
-// The marks that each device would submit by resolving a roll, if it were showing the official one.
-// They're sorted by device and then roll, and each line has at least one.
-pub fn still_to_resolve(devices: [Device], record: Record) -> List<ListedMarks> {
-  // Every mark that stands is listed.
-  claim every device in devices {
-    every name: Text {
-      every pupil: Text {
-        if standing_mark(device, name, record.roll(name), pupil) is some(mark) {
-          any line in result {
-            line.device == device.name and line.roll_name == name and line.marks.get(pupil) == mark
-          }
-        }
-      }
-    }
-  }
-
-  // Nothing else is.
-  claim every line in result {
-    not line.marks.is_empty() and any device in devices {
-      device.name == line.device and every pupil: Text {
-        line.marks.get(pupil)
-          == standing_mark(device, line.roll_name, record.roll(line.roll_name), pupil)
-      }
-    }
-  }
-
-  var found = List<ListedMarks>()
-  for device in devices {
-    for roll_name, _ in device.open {
-      marks = sift(device, roll_name, record.roll(roll_name)).standing
-      if not marks.is_empty() {
-        found.push(ListedMarks { device: device.name, roll_name, marks })
-      }
-    }
-  }
-
-  found.sorted_by(each => (each.device[..], each.roll_name[..]))
 }
 
 fn latest_marks(device: Device, keys: [RequestKey]) -> Map<Text, OpenMark> {

@@ -1,12 +1,11 @@
 // Runs the nodes through a script, on a simulated network and clock. The same script, seed and
 // rates always give the same run.
 import ./device { Timer }
+import ./ending
 import ./faults { Crash, Faults, Mishap, Node, Rates, Threat }
 import ./history { Event, History, Message, TimedEvent }
-import ./losses
 import ./machines { DeviceInput, DeviceMachine, RecordMachine }
 import ./protocol { Marks, Request, Submission }
-import ./resolving
 
 // Random faults go on for this long after the script's end.
 const rough_tail = 10m
@@ -56,8 +55,8 @@ fn run_until(deadline: Duration, steps: [Step], seed: Int, rates: Rates) -> Hist
   world.advance_to(deadline)
   devices = world.devices.map((_, machine) => machine.device)
   History {
-    unresolved: resolving.still_to_resolve(devices, world.record.record),
-    lost: losses.lost_marks(devices, world.record.record),
+    unresolved: ending.still_to_resolve(devices, world.record.record),
+    lost: ending.lost_marks(devices, world.record.record),
     unstruck_steps: world.faults.still_waiting(),
     record: world.record.record,
     devices,

@@ -1,15 +1,58 @@
-// Finds the marks that lost to somebody else's, and that no resolve would bring back.
+// Makes the ending's two lists of marks: those that are still to resolve, and those that are lost.
 part loss_terms
 
 import ./device { Device }
 import ./protocol { Mark, Marks, RequestKey, Roll, Submission }
 import ./record { Record }
-import ./resolving { ListedMarks, standing_mark }
+import ./resolving { standing_mark }
+
+// A line in either list.
+pub data ListedMarks { device: Text, roll_name: Text, marks: Marks }
+
+// The marks that each device would submit by resolving a roll, if it were showing the official one.
+// They're sorted by device and then roll, and each line has at least one.
+pub fn still_to_resolve(devices: [Device], record: Record) -> List<ListedMarks> {
+  // Every mark that stands is listed.
+  claim every device in devices {
+    every name: Text {
+      every pupil: Text {
+        if resolving.standing_mark(device, name, record.roll(name), pupil) is some(mark) {
+          any line in result {
+            line.device == device.name and line.roll_name == name and line.marks.get(pupil) == mark
+          }
+        }
+      }
+    }
+  }
+
+  // Nothing else is.
+  claim every line in result {
+    not line.marks.is_empty() and any device in devices {
+      device.name == line.device and every pupil: Text {
+        line.marks.get(pupil)
+          == resolving.standing_mark(device, line.roll_name, record.roll(line.roll_name), pupil)
+      }
+    }
+  }
+
+  var found = List<ListedMarks>()
+  for device in devices {
+    for roll_name, _ in device.open {
+      marks = resolving.sift(device, roll_name, record.roll(roll_name)).standing
+      if not marks.is_empty() {
+        found.push(ListedMarks { device: device.name, roll_name, marks })
+      }
+    }
+  }
+
+  found.sorted_by(each => (each.device[..], each.roll_name[..]))
+}
 
 // A pupil's mark in one of a device's submissions, and the number of that one's key.
 data SavedMark { mark: Mark, number: Int, is_turned_away: Bool }
 
-// Sorted by device and then roll. Each line has at least one mark.
+// The marks that lost to somebody else's, and that no resolve would bring back. They're sorted by
+// device and then roll, and each line has at least one.
 pub fn lost_marks(devices: [Device], record: Record) -> List<ListedMarks> {
   // Every mark that's lost is listed, if its device's keys have distinct numbers.
   claim every device in devices {
