@@ -211,6 +211,12 @@ pub fn Device.roll(self, name: Str) -> Roll {
   @rolls.get(name) else Roll {}
 }
 
+pub fn Device.has_unanswered_mark(self, roll_name: Str, pupil: Str) -> Bool {
+  claim result == any queued in @queue(roll_name) { queued.marks.has(pupil) }
+
+  @queues.get(roll_name)?.last_naming(pupil) is not none
+}
+
 // Returns the key of the last unanswered submission with just these marks, unless one of them has
 // been contradicted since. That one would be lost if they weren't entered again.
 fn Device.repeated_key(self, roll_name: Str, marks: Marks) -> RequestKey? {

@@ -118,7 +118,7 @@ fn lost_on_roll(
     is_beaten = saved.is_turned_away
       and official.marks.get(pupil) is some(recorded)
       and recorded.mark != saved.mark
-    if is_beaten and not standing.has(pupil) and not resolving.is_queued(device, roll_name, pupil) {
+    if is_beaten and not standing.has(pupil) and not device.has_unanswered_mark(roll_name, pupil) {
       lost[pupil] = saved.mark
     }
   }

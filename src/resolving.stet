@@ -30,7 +30,8 @@ pub fn sift(device: Device, roll_name: Str, roll: Roll) -> Sifted {
 
     // A later submission of the device's own needs no other test. If it was turned away, its mark
     // is the latest, and if it was accepted, it has named the pupil on the roll.
-    if is_named_since(roll, pupil, open.seen_revision) or is_queued(device, roll_name, pupil) {
+    if is_named_since(roll, pupil, open.seen_revision)
+        or device.has_unanswered_mark(roll_name, pupil) {
       sifted.left_out[pupil] = open.mark
     } else {
       sifted.standing[pupil] = open.mark
@@ -93,9 +94,4 @@ spec fn open_mark(device: Device, keys: [RequestKey], pupil: Str) -> OpenMark? {
 
 fn is_named_since(roll: Roll, pupil: Str, revision: Int) -> Bool {
   roll.marks.get(pupil) is some(recorded) and recorded.named_at > revision
-}
-
-pub fn is_queued(device: Device, roll_name: Str, pupil: Str) -> Bool {
-  device.queues.get(roll_name) is some(queue)
-    and queue.entered.any(entered => entered.marks.has(pupil))
 }
