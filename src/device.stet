@@ -256,7 +256,7 @@ fn Device.next_submission(self, roll_name: Str, marks: Marks) -> Entered {
   Entered { submission, behind: @queues.get(roll_name)?.entered.last()?.key }
 }
 
-// Returns none for a reply that's repeated or outdated, or is about some other use of a key.
+// Returns none for a reply that's a duplicate or outdated, or is about some other use of a key.
 fn Device.news_in(self, reply: Reply) -> Entry? {
   match reply {
     :receipt(receipt) if @is_waiting_for(receipt.submission) =>

@@ -35,7 +35,7 @@ test "a retry keeps its revision, even if the device has since seen a newer one"
   expect device.retry(first_timer)[0] == :send(:submit(morning))
 }
 
-test "any response ends the retries, and a repeat of it is ignored" {
+test "any response ends the retries, and a duplicate of it is ignored" {
   var device = after_morning_roll()
   response = each(Response.accepted(roll(1, "-ada +ben")), :conflict(roll(1, "+ada")), :key_reused)
   expect device.receive(receipt(morning, response))

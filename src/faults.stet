@@ -20,10 +20,12 @@ pub Node is Shown {
 pub type Percent = Int where 0 <= it <= 100
 
 // The chances of each fault: for each message, and for a crash, for each input that a node handles.
-pub data Rates { loss: Percent = 0, delay: Percent = 0, repeat: Percent = 0, crash: Percent = 0 }
+pub data Rates { loss: Percent = 0, delay: Percent = 0, duplicate: Percent = 0, crash: Percent = 0 }
 
-// What happens to one message. With `repeat`, it arrives on time, and then again this much later.
-pub type Mishap = lose | delay(Duration) | repeat(Duration)
+// What happens to one message. With `duplicate`, it arrives on time, and then again this much
+// later. Scripts and options call that `repeat`, but in the code a repeat is a second press of
+// Submit.
+pub type Mishap = lose | delay(Duration) | duplicate(Duration)
 
 // With no point, the crash comes between two of the node's inputs.
 pub data Crash { point: CrashPoint?, downtime: Duration }
@@ -91,13 +93,13 @@ pub fn Faults.transmit(edit self, sender: Node, now: Duration) -> List<Duration>
     return match mishap.fault {
       :lose => []
       :delay(extra) => [latency + extra]
-      :repeat(gap) => [latency, latency + gap]
+      :duplicate(gap) => [latency, latency + gap]
     }
   }
 
   if @strikes(@rates.loss, now) { return [] }
   first = if @strikes(@rates.delay, now) { latency + random_span(edit @rng) } else { latency }
-  if @strikes(@rates.repeat, now) { [first, first + random_span(edit @rng)] } else { [first] }
+  if @strikes(@rates.duplicate, now) { [first, first + random_span(edit @rng)] } else { [first] }
 }
 
 // A planned crash is the threat to each of the node's inputs, until `use_planned_crash` is called.

@@ -2,7 +2,7 @@ const room = Node.device("room")
 
 test "planned mishaps strike their sender's next messages, in order" {
   var faults = Faults(1, Rates {}, 1h)
-  for position, fault in [Mishap.lose, :delay(5s), :repeat(1m)] {
+  for position, fault in [Mishap.lose, :delay(5s), :duplicate(1m)] {
     faults.plan_mishap(room, fault, position)
   }
 
@@ -36,7 +36,7 @@ test "a node is offline until the last of its outages ends" {
 }
 
 test "random faults come at about their rates" {
-  var faults = Faults(1, Rates { loss: 50, delay: 20, repeat: 40, crash: 10 }, 1h)
+  var faults = Faults(1, Rates { loss: 50, delay: 20, duplicate: 40, crash: 10 }, 1h)
   sent = List.filled_by(10_000, _ => faults.transmit(room, 0s))
   crashes = List.filled_by(10_000, _ => faults.random_crash(0s))
   expect 4800 < sent.count(copies => copies.is_empty()) < 5200
@@ -46,7 +46,7 @@ test "random faults come at about their rates" {
 }
 
 test "random faults stop when the calm begins" (seed: Int) {
-  var faults = Faults(seed, Rates { loss: 100, delay: 100, repeat: 100, crash: 100 }, 1h)
+  var faults = Faults(seed, Rates { loss: 100, delay: 100, duplicate: 100, crash: 100 }, 1h)
   expect faults.transmit(room, 59m) == [] and faults.random_crash(59m) is not none
   expect faults.transmit(room, 1h) == [20ms] and faults.random_crash(1h) is none
 }

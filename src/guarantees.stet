@@ -1,6 +1,6 @@
 // The record's promises, as stories that are proved for every starting state and for anything that
-// may happen in the middle. The network needs no model here: whatever it loses, delays or repeats,
-// the record node just sees some list of requests.
+// may happen in the middle. The network needs no model here: whatever it loses, delays or
+// duplicates, the record node just sees some list of requests.
 import ./machines { CrashPoint, Progress, RecordMachine }
 import ./protocol { Receipt, Request, RequestKey, Response, Submission }
 import ./record { Action, Record }

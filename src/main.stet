@@ -12,7 +12,7 @@ import ./simulation { Step }
 import ./tally { Tally }
 
 // The rates for made-up days, unless options say otherwise.
-const rough_rates = Rates { loss: 20, delay: 20, repeat: 20, crash: 5 }
+const rough_rates = Rates { loss: 20, delay: 20, duplicate: 20, crash: 5 }
 
 // Simulates devices that submit attendance to a record node over an unreliable network.
 data Options {
@@ -43,7 +43,7 @@ fn Options.rates(self, usual: Rates) -> Rates {
   Rates {
     loss: @loss else usual.loss,
     delay: @delay else usual.delay,
-    repeat: @repeat else usual.repeat,
+    duplicate: @repeat else usual.duplicate,
     crash: @crash else usual.crash,
   }
 }

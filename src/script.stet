@@ -26,7 +26,7 @@ pub table Problem  | message: Str {
   mark_as_comment  | "a name can't begin with #, and a space after it makes a comment"
   record_as_device | "record is the record node, and not a device"
   bad_mark         | "expected PUPIL=present or PUPIL=absent"
-  repeated_pupil   | "a pupil is marked twice"
+  marked_twice     | "a pupil is marked twice"
   bad_number       | "expected a whole number from 0 to 2^63 - 1"
   bad_span         | "expected a time from 0s to 24h, such as 250ms or 1m30s"
   unknown_node     | "expected record, or the device of a submit, look or inject step"
@@ -147,7 +147,7 @@ fn parse_step(verb: Str, words: [Str]) -> Step {
     }
     "repeat" => {
       (node, span) = parse_node_and_span(words)
-      :mishap(node, :repeat(span))
+      :mishap(node, :duplicate(span))
     }
     "offline" => {
       (node, span) = parse_node_and_span(words)
@@ -202,7 +202,7 @@ fn parse_marks(words: [Str]) -> Marks {
     (name, some(mark_name)) = word.cut('=') else fail Problem.bad_mark
     pupil = parse_name(name)
     mark = Mark.from_name(mark_name) else fail Problem.bad_mark
-    if marks.has(pupil) { fail Problem.repeated_pupil }
+    if marks.has(pupil) { fail Problem.marked_twice }
     marks[pupil] = mark
   }
 

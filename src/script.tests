@@ -26,7 +26,7 @@ test "it reads every kind of step" {
     :inject(submission("room", 2, 7, "+ada")),
     :mishap(:record, :lose),
     :mishap(room, :delay(90s)),
-    :mishap(:record, :repeat(250ms)),
+    :mishap(:record, :duplicate(250ms)),
     :offline(room, 24h),
     :crash(room, Crash { point: none, downtime: 0s }),
     :crash(:record, Crash { point: :before_save, downtime: 5s }),
@@ -57,7 +57,7 @@ test problem_in {
   "submit room 4B ada=late"               => :bad_mark
   "submit room 4B =absent"                => :bad_name
   "submit room 4B #7=absent"              => :mark_as_comment
-  "submit room 4B ada=absent ada=present" => :repeated_pupil
+  "submit room 4B ada=absent ada=present" => :marked_twice
   "resolve room"                          => :resolve_usage
   "resolve room 4B ada=absent"            => :resolve_usage
   "resolve record 4B"                     => :record_as_device

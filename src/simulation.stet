@@ -32,7 +32,7 @@ fn time_to_settle(steps: [Step]) -> Duration {
   for step in steps {
     total += match step {
       :wait(span) => span
-      :mishap(_, :delay(span) | :repeat(span)) | :offline(_, span) => span + device.longest_wait
+      :mishap(_, :delay(span) | :duplicate(span)) | :offline(_, span) => span + device.longest_wait
       :mishap(_, :lose) => device.longest_wait
       :crash(_, crash) => crash.downtime + device.longest_wait
       // Each may hold up the next for a round trip.

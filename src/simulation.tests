@@ -32,7 +32,7 @@ test "whatever single fault strikes, the roll is recorded once and the sender le
   fault = each(
     Step.mishap(node, :lose),
     :mishap(node, :delay(1m)),
-    :mishap(node, :repeat(1m)),
+    :mishap(node, :duplicate(1m)),
     :offline(node, 1m),
     :crash(node, Crash { point: :after_save, downtime: 1m }),
   )
@@ -103,7 +103,7 @@ test "a node that a planned crash is waiting for still crashes at random" {
 test "of devices that submit from one revision at once, just one is accepted" (seed: Int) {
   names = ["room", "desk", "nurse"]
   steps = names.map(name => Step.submit(name, "4B", marks("+{name}")))
-  history = run(steps, seed, Rates { loss: 30, delay: 50, repeat: 30 })
+  history = run(steps, seed, Rates { loss: 30, delay: 50, duplicate: 30 })
   [winner] = names.filter(name => response(history, name, 1) is some(:accepted(_))) else {
     panic("there isn't exactly one winner")
   }
@@ -198,7 +198,7 @@ type Move =
   | inject(Actor, number: Small, revision: Small, is_present: Bool)
   | lose(Actor?)
   | delay(Actor?, Span)
-  | repeat(Actor?, Span)
+  | duplicate(Actor?, Span)
   | offline(Actor?, Span)
   | crash(Actor?, CrashPoint?, Span)
   | wait(Span)
@@ -222,7 +222,7 @@ fn step_of(move: Move) -> Step {
     }
     :lose(actor) => :mishap(node_of(actor), :lose)
     :delay(actor, span) => :mishap(node_of(actor), :delay(span.length))
-    :repeat(actor, span) => :mishap(node_of(actor), :repeat(span.length))
+    :duplicate(actor, span) => :mishap(node_of(actor), :duplicate(span.length))
     :offline(actor, span) => :offline(node_of(actor), span.length)
     :crash(actor, point, span) => :crash(node_of(actor), Crash { point, downtime: span.length })
     :wait(span) => :wait(span.length)
