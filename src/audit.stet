@@ -45,7 +45,7 @@ pub table Violation | message: Str {
   lost_silently     | "a mark that was turned away, and isn't the official one, isn't in just one list"
   entered_twice     | "a device entered a repeat as a new submission"
   wrong_repeat      | "a device took new marks for a repeat, or named the wrong key"
-  never_settled     | "the nodes were still busy long after the last fault"
+  never_went_quiet  | "the nodes were still busy long after the last fault"
 }
 
 // Returns each kind of violation that the run has, in the order they were found.
@@ -158,7 +158,7 @@ fn Model.check_save(edit self, position: Int, receipt: Receipt) {
 }
 
 fn Model.check_ending(edit self, history: History) {
-  @found.demand(history.has_settled, :never_settled)
+  @found.demand(history.has_gone_quiet, :never_went_quiet)
   @queues.check_nothing_is_due(edit @found)
   @record.check_final(history.record, edit @found)
 

@@ -184,7 +184,7 @@ test "it notices a submission that's held wrongly, or isn't held" {
     == [:wrongly_held, :unanswered, :went_missing]
 }
 
-test "it notices a held submission that shares a key, or is sent or settled" {
+test "it notices a held submission that shares a key, or is sent or answered" {
   expect found_after_all(holding + [:device_saved("room", submitted(third, third.key))])
     == [:entered_twice, :key_made_twice, :unanswered, :went_missing]
   expect found_after_all(holding + [sending(third)])
@@ -406,5 +406,5 @@ test "it notices a repeated mark that has lost to its device's own, or to one th
 }
 
 test "it notices a run that had to be stopped" {
-  expect violations(History { ..good_run(), has_settled: false }) == [:never_settled]
+  expect violations(History { ..good_run(), has_gone_quiet: false }) == [:never_went_quiet]
 }

@@ -52,7 +52,7 @@ test "a conflict shows the newer roll, and the user's next submission is based o
   expect device.submit("4B", marks("+ben"))[1] == :send(:submit(submission("room", 2, 1, "+ben")))
 }
 
-test "the answer to other contents under the same key settles nothing" {
+test "the answer to other contents under the same key is ignored" {
   var device = after_morning_roll()
   other = submission("room", 1, 0, "+ada")
   expect device.receive(receipt(other, each(:key_reused, Response.accepted(roll(1, "+ada"))))) == []
@@ -100,7 +100,7 @@ test "any answer releases a held submission, but only an acceptance moves its re
   expect device.retry(timer)[0] == :send(:submit(released))
 }
 
-test "a held submission isn't sent, and no reply settles it" {
+test "a held submission isn't sent, and no reply answers it" {
   var device = holding_correction()
   expect device.resume() == [:send(:submit(morning)), :set_timer(first_timer)]
   expect device.retry(Timer { key: correction.key, wait: 1s }) == []

@@ -69,7 +69,7 @@ pub fn lost_marks(devices: [Device], record: Record) -> List<ListedMarks> {
       every name: Text { is_covered(found, devices[done], name, record.roll(name)) }
     }
 
-    by_roll = latest_marks(device)
+    by_roll = latest_saved_marks(device)
     for roll_name, latest in by_roll {
       invariant every line in found { is_true_line(line, devices, record) }
       invariant every done in 0..at {
@@ -127,7 +127,7 @@ fn lost_on_roll(
 }
 
 // By roll and pupil. This can't go by what's open, since a resolve closes what it leaves out.
-fn latest_marks(device: Device) -> Map<Text, Map<Text, SavedMark>> {
+fn latest_saved_marks(device: Device) -> Map<Text, Map<Text, SavedMark>> {
   claim every name, marks in result { are_latest(device, name, marks) }
   claim every name: Text {
     every roll: Roll { result.has(name) or has_lost_nothing(device, name, roll) }

@@ -49,5 +49,5 @@ pub data History {
   unresolved: List<ListedMarks>,  // What the ending lists as still to resolve.
   lost: List<ListedMarks>,        // What it lists as lost to somebody else's mark.
   unstruck_steps: List<Int>,      // The positions of those whose faults never struck, in order.
-  has_settled: Bool,              // False if the run had to be stopped.
+  has_gone_quiet: Bool,           // False if the run had to be stopped.
 }

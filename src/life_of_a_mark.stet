@@ -287,7 +287,7 @@ spec fn are_all_faithful(school: School, followed: Followed) -> Bool {
 }
 
 // A submission that carried the mark was accepted, or the pupil was named after its revision.
-spec fn is_settled(school: School, followed: Followed) -> Bool {
+spec fn is_overtaken(school: School, followed: Followed) -> Bool {
   any key: RequestKey {
     school.device_node.device.submissions.get(key) is some(made)
       and carries(made, followed)
@@ -312,7 +312,7 @@ spec fn is_open(device: Device, followed: Followed) -> Bool {
 spec fn is_somewhere(school: School, followed: Followed) -> Bool {
   opaque
   device = school.device_node.device
-  is_queued(device, followed) or is_open(device, followed) or is_settled(school, followed)
+  is_queued(device, followed) or is_open(device, followed) or is_overtaken(school, followed)
 }
 
 spec fn is_followed(school: School, followed: Followed) -> Bool {

@@ -136,7 +136,7 @@ test "a sweep runs the very days that day prints" with scenarios {
 fn forged_run(is_sound: Bool) -> History {
   var history = simulation.run([], 0, Rates {})
   if is_sound { return history }
-  history.has_settled = false
+  history.has_gone_quiet = false
   history.devices.push(Device.recover("lab", [:saw("4B", roll(1, "+ada"))]))
   history
 }

@@ -163,7 +163,7 @@ proof fn open_mark_stands(school: School, followed: Followed, roll: Roll) {
 
   claim stands(device, followed, roll) == followed.mark
     or is_queued(device, followed)
-    or is_settled(school, followed)
+    or is_overtaken(school, followed)
 
   source_is_latest(device, followed)
   tracking.held_roll_dates_marks(school.record_node.record, followed.roll_name, roll)
@@ -243,7 +243,7 @@ proof fn reply_follows(reply: Reply, before: School, after: School, followed: Fo
   release_is_faithful(after, followed)
 
   acceptance_names_pupil(after, followed)
-  prove if is_settled(before, followed) { is_settled(after, followed) }
+  prove if is_overtaken(before, followed) { is_overtaken(after, followed) }
   prove if is_open(old_device, followed) { is_open(new_device, followed) }
   if is_queued(old_device, followed) and not is_queued(new_device, followed) {
     first = old_device.queue(followed.roll_name)[0]
@@ -253,7 +253,7 @@ proof fn reply_follows(reply: Reply, before: School, after: School, followed: Fo
       and receipt.submission.roll_name == followed.roll_name
     prove new_device.submissions.get(first.key) is some(made) and carries(made, followed)
     if new_device.responses.get(first.key) is some(:accepted(_)) {
-      prove is_settled(after, followed)
+      prove is_overtaken(after, followed)
     } else {
       prove new_device.open_keys(followed.roll_name).last() == first.key
       prove is_open(new_device, followed)
@@ -275,7 +275,7 @@ proof fn waiting_follows(turn: Turn, before: School, after: School, followed: Fo
     stays_clear(turn, before, after, followed, up_to)
   }
 
-  prove if is_settled(before, followed) { is_settled(after, followed) }
+  prove if is_overtaken(before, followed) { is_overtaken(after, followed) }
 }
 
 proof fn stays_followed(turn: Turn, before: School, after: School, followed: Followed) {
@@ -371,7 +371,7 @@ proof fn later_own_work_is_faithful(school: School, followed: Followed, made: Su
   }
 }
 
-proof fn settled_is_decided(school: School, followed: Followed, shown: Roll, made: Submission) {
+proof fn overtaken_is_decided(school: School, followed: Followed, shown: Roll, made: Submission) {
   spec record = school.record_node.record
 
   require keeps_track(school) and are_all_faithful(school, followed)
@@ -410,7 +410,7 @@ proof fn ends_accounted_for(school: School, followed: Followed, shown: Roll) {
       is_decided(school, followed, shown)
     }
   } by {
-    settled_is_decided(school, followed, shown, device.submissions[key])
+    overtaken_is_decided(school, followed, shown, device.submissions[key])
   }
 }
 
@@ -434,7 +434,7 @@ proof fn ends_official_or_listed(school: School, followed: Followed, key: Reques
 
   if is_open(device, followed) { open_mark_stands(school, followed, official) }
   tracking.held_roll_dates_marks(school.record_node.record, followed.roll_name, official)
-  prove if is_settled(school, followed) { official.marks.has(followed.pupil) }
+  prove if is_overtaken(school, followed) { official.marks.has(followed.pupil) }
 }
 
 proof fn lists_just_what_is_lost(

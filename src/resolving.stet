@@ -17,7 +17,7 @@ pub fn sift(device: Device, roll_name: Str, roll: Roll) -> Sifted {
 
   var sifted = Sifted {}
   keys = device.open.get(roll_name) else return sifted
-  latest = latest_marks(device, keys)
+  latest = latest_open_marks(device, keys)
   for pupil, open in latest {
     invariant every name: Text {
       if _rest.has(name) {
@@ -30,7 +30,7 @@ pub fn sift(device: Device, roll_name: Str, roll: Roll) -> Sifted {
 
     // A later submission of the device's own needs no other test. If it was turned away, its mark
     // is the latest, and if it was accepted, it has named the pupil on the roll.
-    if is_named_since(roll, pupil, open.seen_revision)
+    if has_later_mark(roll, pupil, open.seen_revision)
         or device.has_unanswered_mark(roll_name, pupil) {
       sifted.left_out[pupil] = open.mark
     } else {
@@ -63,7 +63,7 @@ pub spec fn last_to_name(device: Device, keys: [RequestKey], pupil: Str) -> Subm
   last_to_name(device, keys[..keys.size - 1], pupil)
 }
 
-fn latest_marks(device: Device, keys: [RequestKey]) -> Map<Text, OpenMark> {
+fn latest_open_marks(device: Device, keys: [RequestKey]) -> Map<Text, OpenMark> {
   claim every pupil: Text { result.get(pupil) == open_mark(device, keys, pupil) }
 
   var latest = Map<Text, OpenMark>()
@@ -92,6 +92,6 @@ spec fn open_mark(device: Device, keys: [RequestKey], pupil: Str) -> OpenMark? {
   OpenMark { mark: try source.marks.get(pupil), seen_revision: source.seen_revision }
 }
 
-fn is_named_since(roll: Roll, pupil: Str, revision: Int) -> Bool {
+fn has_later_mark(roll: Roll, pupil: Str, revision: Int) -> Bool {
   roll.marks.get(pupil) is some(recorded) and recorded.named_at > revision
 }

@@ -452,9 +452,9 @@ pub fn one_round_trip_answers(
     school.device_node.device.queues.get(roll_name)?.entered.first() else return proof_only(false)
   key = copy first.key
   made = school.device_node.device.submissions.get(key) else return proof_only(false)
-  spec is_queued =
+  spec is_waiting =
     key == entered.key or (is_held and any held in queue { identical(held, entered) })
-  prove is_queued
+  prove is_waiting
   prove made.roll_name == roll_name and not school.device_node.device.responses.has(key)
   prompt: DeviceInput = if wait is some(over) {
     :timer(Timer { key: made.key, wait: over })
@@ -469,6 +469,6 @@ pub fn one_round_trip_answers(
   school.deliver(reply, none)
   spec has_moved_up = identical(school.device_node.device.queue(roll_name), queue[1..])
   proof_only(
-    is_queued and is_sent_again and school.device_node.device.responses.has(key) and has_moved_up
+    is_waiting and is_sent_again and school.device_node.device.responses.has(key) and has_moved_up
   )
 }

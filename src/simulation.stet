@@ -22,12 +22,12 @@ pub type Step =
 
 // Goes on after the last step, until no message is on its way and no device has anything to retry.
 pub fn run(steps: [Step], seed: Int, rates: Rates) -> History {
-  run_until(time_to_settle(steps), steps, seed, rates)
+  run_until(time_to_go_quiet(steps), steps, seed, rates)
 }
 
-// Nodes that are still busy by then never will settle, and the run has to stop for the audit to say
-// so. At worst, each planned fault strikes after the last has ended, and costs a retry as well.
-fn time_to_settle(steps: [Step]) -> Duration {
+// Nodes that are still busy by then never will go quiet, and the run has to stop for the audit to
+// say so. At worst, each planned fault strikes after the last has ended, and costs a retry as well.
+fn time_to_go_quiet(steps: [Step]) -> Duration {
   var total = rough_tail + 1h
   for step in steps {
     total += match step {
@@ -60,7 +60,7 @@ fn run_until(deadline: Duration, steps: [Step], seed: Int, rates: Rates) -> Hist
     unstruck_steps: world.faults.still_waiting(),
     record: world.record.record,
     devices,
-    has_settled: world.agenda.is_empty(),
+    has_gone_quiet: world.agenda.is_empty(),
     events: take world.events,
   }
 }
@@ -172,7 +172,7 @@ fn World.run_record(edit self, asker: Str, request: Request) {
     }
   }
 
-  @settle(:record, threat, progress.has_crashed)
+  @carry_out_threat(:record, threat, progress.has_crashed)
 }
 
 fn World.run_device(edit self, name: Str, input: DeviceInput) {
@@ -188,12 +188,12 @@ fn World.run_device(edit self, name: Str, input: DeviceInput) {
     }
   }
 
-  @settle(:device(name), threat, progress.has_crashed)
+  @carry_out_threat(:device(name), threat, progress.has_crashed)
 }
 
 // If the node saved nothing, a planned crash goes on waiting and leaves this input to chance, but a
 // random one strikes now.
-fn World.settle(edit self, node: Node, threat: Threat, was_interrupted: Bool) {
+fn World.carry_out_threat(edit self, node: Node, threat: Threat, was_interrupted: Bool) {
   match threat {
     :planned(crash) if was_interrupted => {
       @faults.use_planned_crash(node)

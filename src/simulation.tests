@@ -21,7 +21,7 @@ fn times_sent(history: History, sender: Node) -> List<Duration> {
   })
 }
 
-test "with no faults, one round trip settles a submission" {
+test "with no faults, one round trip answers a submission" {
   history = calm_run([take_roll])
   expect response(history, "room", 1) == accepted
   expect times_sent(history, room) == [0s] and times_sent(history, :record) == [20ms]
@@ -153,7 +153,7 @@ test "a run ends even if every message is lost at first" {
 
 test "a run that's still busy at its deadline is stopped" {
   history = run_until(5s, [:offline(:record, 1m), take_roll], 0, Rates {})
-  expect not history.has_settled and times_sent(history, room) == [0s, 1s, 3s]
+  expect not history.has_gone_quiet and times_sent(history, room) == [0s, 1s, 3s]
 }
 
 test "a mark isn't lost while a later one for the pupil is unanswered" {
@@ -169,14 +169,14 @@ test "a mark isn't lost while a later one for the pupil is unanswered" {
   expect lost == if first == "+cy" and held == "-cy" { [marks("-ada")] } else { [] }
 }
 
-test "a long chain of planned faults is given time to settle" {
+test "a long chain of planned faults is given time to go quiet" {
   fault = each(
     Step.mishap(room, :lose),
     :mishap(:record, :lose),
     :crash(:record, Crash { point: :before_save, downtime: 61s }),
   )
   history = calm_run(List.filled(500, fault) + [take_roll])
-  expect history.has_settled and response(history, "room", 1) == accepted
+  expect history.has_gone_quiet and response(history, "room", 1) == accepted
 }
 
 // Generated scripts have few names and short times, so that their steps run into each other.
