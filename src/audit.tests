@@ -98,7 +98,7 @@ test "it notices a device that goes back to an older roll, even if it catches up
 test "it notices a device that ends on an older roll than it had shown" {
   var history = good_run()
   edit desk = history.devices[1]
-  own = desk.submissions.values()[0]
+  own = desk.unheld.values()[0]
   desk = Device.recover("desk", [submitted(own), :saw("4B", roll(1, "-ada +ben"))])
   expect violations(history) == [:unanswered, :went_back]
 }

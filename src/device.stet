@@ -57,7 +57,8 @@ pub fn Action.saved(self) -> Entry? {
 // The device's user can see all of this.
 pub type Device {
   pub readonly name: Text,
-  pub readonly submissions: Map<RequestKey, Submission> = Map(),  // All but those that are held.
+  // The submissions that are being sent or have been answered. A held one is only in its queue.
+  pub readonly unheld: Map<RequestKey, Submission> = Map(),
   pub readonly responses: Map<RequestKey, Response> = Map(),
   pub readonly rolls: Map<Text, Roll> = Map(),  // The newest revision that it has seen of each.
   // Each roll's unanswered submissions, as they were entered. All but the first are held.
@@ -66,8 +67,8 @@ pub type Device {
   pub readonly open: Map<Text, List<RequestKey>> = Map(),
   last_number: Int = 0,
 }
-  claim every key, _ in @submissions { key.number <= @last_number }
-  claim every key, made in @submissions { made.key == key }
+  claim every key, _ in @unheld { key.number <= @last_number }
+  claim every key, made in @unheld { made.key == key }
   claim every name: Text {
     every entered in @queue(name) { entered.key.number <= @last_number }
   }
@@ -155,7 +156,7 @@ pub fn Device.look(self, roll_name: Str) -> List<Action> { [:send(:look(roll_nam
 
 pub fn Device.retry(self, timer: Timer) -> List<Action> {
   // An unanswered submission is sent just as it was made, and will be tried again.
-  claim if @submissions.get(timer.key) is some(made) and not @responses.has(timer.key) {
+  claim if @unheld.get(timer.key) is some(made) and not @responses.has(timer.key) {
     result is [:send(:submit(sent)), :set_timer(next)]
       and identical(sent, made)
       and next.key == timer.key
@@ -169,20 +170,20 @@ pub fn Device.retry(self, timer: Timer) -> List<Action> {
 
 // Starts again on every unanswered submission that isn't held, since a crash has lost their timers.
 pub fn Device.resume(self) -> List<Action> {
-  claim every key, made in @submissions { @responses.has(key) or keeps_trying(result, made) }
+  claim every key, made in @unheld { @responses.has(key) or keeps_trying(result, made) }
 
   // It sends nothing else, and saves nothing.
   claim every action in result {
     match action {
       :send(:submit(sent)) => {
-        identical(@submissions.get(sent.key), some(sent)) and not @responses.has(sent.key)
+        identical(@unheld.get(sent.key), some(sent)) and not @responses.has(sent.key)
       }
       :set_timer(_) => true
       :send(:look(_)) | :save(_) | :say_nothing_is_open(_) | :say_already_saved(_) => false
     }
   }
 
-  keys = @submissions.keys().sorted_by(key => key.number)
+  keys = @unheld.keys().sorted_by(key => key.number)
   keys.flat_map(key => @send_if_unanswered(Timer { key, wait: first_wait }))
 }
 
@@ -232,7 +233,7 @@ fn Device.repeated_key(self, roll_name: Str, marks: Marks) -> RequestKey? {
   same = try backlog.last_with(marks)
 
   // Whatever is held will carry at least the revision of the one that's being sent.
-  sent_revision = @submissions[backlog.entered[0].key].seen_revision
+  sent_revision = @unheld[backlog.entered[0].key].seen_revision
   are_standing = marks.all((pupil, mark) => {
     backlog.last_naming(pupil) is some(latest)
       and latest.marks.get(pupil) == mark
@@ -281,7 +282,7 @@ fn Device.released_by(self, receipt: Receipt) -> Submission? {
 }
 
 fn Device.is_waiting_for(self, submission: Submission) -> Bool {
-  @submissions.get(submission.key) == submission and not @responses.has(submission.key)
+  @unheld.get(submission.key) == submission and not @responses.has(submission.key)
 }
 
 fn Device.is_newer(self, name: Str, roll: Roll) -> Bool { roll.revision > @roll(name).revision }
@@ -289,7 +290,7 @@ fn Device.is_newer(self, name: Str, roll: Roll) -> Bool { roll.revision > @roll(
 // Never bring the submission's revision up to date here. Its marks would then overwrite a
 // correction that the person who made them hadn't seen.
 fn Device.send_if_unanswered(self, timer: Timer) -> List<Action> {
-  if @submissions.get(timer.key) is some(submission) and not @responses.has(timer.key) {
+  if @unheld.get(timer.key) is some(submission) and not @responses.has(timer.key) {
     [:send(:submit(submission)), :set_timer(timer)]
   } else {
     []
@@ -308,7 +309,7 @@ fn Device.enter(edit self, entry: Entry) {
 
   if entry.ready() is some(ready) {
     @last_number = max(@last_number, ready.key.number)
-    @submissions[ready.key] = ready
+    @unheld[ready.key] = ready
   }
 
   if entry.entered() is some(entered) { @enqueue(entered.submission) }

@@ -12,9 +12,7 @@ pub spec fn Device.open_keys(self, name: Str) -> [RequestKey] {
 
 // No submission or response is lost or altered, and a roll is only replaced by a newer one.
 pub spec fn only_learns(before: Device, after: Device) -> Bool {
-  keeps_submissions = every key, made in before.submissions {
-    identical(after.submissions.get(key), some(made))
-  }
+  keeps_unheld = every key, made in before.unheld { identical(after.unheld.get(key), some(made)) }
 
   keeps_responses = every key, response in before.responses {
     identical(after.responses.get(key), some(response))
@@ -29,12 +27,12 @@ pub spec fn only_learns(before: Device, after: Device) -> Bool {
     every entered in before.queue(name) { is_kept(after, entered) }
   }
 
-  keeps_submissions and keeps_responses and keeps_rolls and keeps_queued
+  keeps_unheld and keeps_responses and keeps_rolls and keeps_queued
 }
 
 pub spec fn knows_the_same(before: Device, after: Device) -> Bool {
   has_keys = every key: RequestKey {
-    identical(after.submissions.get(key), before.submissions.get(key))
+    identical(after.unheld.get(key), before.unheld.get(key))
       and identical(after.responses.get(key), before.responses.get(key))
   }
 
@@ -81,7 +79,7 @@ pub spec fn is_uncontradicted(device: Device, roll_name: Str, pupil: Str, mark: 
   any at in 0..queue.size {
     is_last_naming(queue, at, pupil)
       and queue[at].marks.get(pupil) == mark
-      and device.submissions.get(queue[0].key) is some(sent)
+      and device.unheld.get(queue[0].key) is some(sent)
       and not contradicts(
         device.roll(roll_name),
         pupil,
@@ -142,7 +140,7 @@ pub spec fn is_next(next: Entered, before: Device, roll_name: Str) -> Bool {
   entered = next.submission
   is_in_turn = next.behind == before.queue(roll_name).last()?.key
   is_after_ready = every key: RequestKey {
-    if before.submissions.has(key) { key.number < entered.key.number }
+    if before.unheld.has(key) { key.number < entered.key.number }
   }
 
   is_after_queued = every name: Text {
@@ -185,13 +183,13 @@ pub spec fn takes_in(reply: Reply, before: Device, after: Device) -> Bool {
     }
   }
 
-  has_submissions = every key: RequestKey {
+  has_unheld = every key: RequestKey {
     if awaited is some(receipt)
         and before.released_by(receipt) is some(released)
         and released.key == key {
-      identical(after.submissions.get(key), some(released))
+      identical(after.unheld.get(key), some(released))
     } else {
-      identical(after.submissions.get(key), before.submissions.get(key))
+      identical(after.unheld.get(key), before.unheld.get(key))
     }
   }
 
@@ -207,14 +205,14 @@ pub spec fn takes_in(reply: Reply, before: Device, after: Device) -> Bool {
     }
   }
 
-  has_responses and has_rolls and has_queues and has_submissions and has_open
+  has_responses and has_rolls and has_queues and has_unheld and has_open
 }
 
 // Returns the reply's receipt, if it's the first for the very contents that the device is sending.
 pub spec fn awaited_receipt(reply: Reply, device: Device) -> Receipt? {
   :receipt(receipt) = reply else return none
   key = receipt.submission.key
-  is_awaited = device.submissions.get(key) == receipt.submission and not device.responses.has(key)
+  is_awaited = device.unheld.get(key) == receipt.submission and not device.responses.has(key)
   if is_awaited { receipt } else { none }
 }
 
@@ -230,11 +228,11 @@ pub spec fn roll_offered(reply: Reply, device: Device, name: Str) -> Roll? {
 
 // The device has gained what's in the entry, and all else is as it was.
 pub spec fn is_entered(entry: Entry, before: Device, after: Device) -> Bool {
-  has_submissions = every key: RequestKey {
+  has_unheld = every key: RequestKey {
     if entry.ready() is some(made) and made.key == key {
-      identical(after.submissions.get(key), some(made))
+      identical(after.unheld.get(key), some(made))
     } else {
-      identical(after.submissions.get(key), before.submissions.get(key))
+      identical(after.unheld.get(key), before.unheld.get(key))
     }
   }
 
@@ -259,7 +257,7 @@ pub spec fn is_entered(entry: Entry, before: Device, after: Device) -> Bool {
   }
 
   after.name == before.name
-    and has_submissions
+    and has_unheld
     and has_responses
     and has_rolls
     and has_queues
@@ -301,9 +299,7 @@ pub spec fn newer(shown: Roll, offered: Roll?) -> Roll {
 
 // The device knows all that the journal holds, and nothing else.
 pub spec fn Device.agrees_with(self, journal: [Entry]) -> Bool {
-  has_submissions = every key: RequestKey {
-    identical(@submissions.get(key), submission_in(journal, key))
-  }
+  has_unheld = every key: RequestKey { identical(@unheld.get(key), unheld_in(journal, key)) }
 
   has_responses = every key: RequestKey {
     identical(@responses.get(key), response_in(journal, key))
@@ -312,13 +308,13 @@ pub spec fn Device.agrees_with(self, journal: [Entry]) -> Bool {
   has_rolls = every name: Text { identical(@roll(name), newest_roll_in(journal, name)) }
   has_queues = every name: Text { identical(@queue(name), queue_in(journal, name)) }
   has_open = every name: Text { identical(@open_keys(name), open_in(journal, name)) }
-  has_submissions and has_responses and has_rolls and has_queues and has_open
+  has_unheld and has_responses and has_rolls and has_queues and has_open
 }
 
-pub spec fn submission_in(journal: [Entry], key: RequestKey) -> Submission? {
+pub spec fn unheld_in(journal: [Entry], key: RequestKey) -> Submission? {
   last = try journal.last()
   if last.ready() is some(made) and made.key == key { return made }
-  submission_in(journal[..journal.size - 1], key)
+  unheld_in(journal[..journal.size - 1], key)
 }
 
 pub spec fn response_in(journal: [Entry], key: RequestKey) -> Response? {

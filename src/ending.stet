@@ -134,7 +134,7 @@ fn latest_saved_marks(device: Device) -> Map<Text, Map<Text, SavedMark>> {
   }
 
   var latest = Map<Text, Map<Text, SavedMark>>()
-  for key, made in device.submissions {
+  for key, made in device.unheld {
     invariant every name: Text {
       every pupil: Text {
         if latest.get(name)?.get(pupil) is some(saved) {
@@ -144,7 +144,7 @@ fn latest_saved_marks(device: Device) -> Map<Text, Map<Text, SavedMark>> {
     }
 
     invariant every done: RequestKey {
-      if device.submissions.get(done) is some(earlier) and not _rest.has(done) {
+      if device.unheld.get(done) is some(earlier) and not _rest.has(done) {
         latest.get(earlier.roll_name) is some(marks) and every pupil: Text {
           if earlier.marks.has(pupil) {
             marks.get(pupil) is some(saved) and saved.number >= done.number

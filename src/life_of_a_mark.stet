@@ -66,7 +66,7 @@ pub fn resolved_mark_overwrites_nothing_newer(
 
   spec record = school.record_node.record
   spec device = school.device_node.device
-  made = school.device_node.device.submissions.get(entered.key) else return proof_only(true)
+  made = school.device_node.device.unheld.get(entered.key) else return proof_only(true)
   spec can_be_accepted =
     made.seen_revision == record.roll(roll_name).revision and not record.receipts.has(made.key)
   prove if can_be_accepted { identical(device.queue(roll_name).first(), some(entered)) }
@@ -77,7 +77,7 @@ pub fn resolved_mark_overwrites_nothing_newer(
   }
 
   spec is_last_sent = every key: RequestKey {
-    if device.submissions.get(key)?.roll_name == roll_name { key.number <= made.key.number }
+    if device.unheld.get(key)?.roll_name == roll_name { key.number <= made.key.number }
   }
 
   proof_only(
@@ -212,14 +212,14 @@ fn follow(edit school: School, marking: Marking, turns: [Turn]) -> Followed {
   spec start = school.device_node.device
   proof submit_queues_marks(marking, (old school).device_node.device, start, entered)
   proof starts_followed(school, followed, entered)
-  spec sent = start.submissions[start.queue(roll_name)[0].key]
+  spec sent = start.unheld[start.queue(roll_name)[0].key]
   for turn in turns {
     // No turn loses track of the mark.
     invariant keeps_track(school) and is_followed(school, followed)
 
     // Nor does any take back what the device was showing or sending when it was entered.
     invariant has_held(school.record_node.record, roll_name, shown)
-    invariant identical(school.device_node.device.submissions.get(sent.key), some(sent))
+    invariant identical(school.device_node.device.unheld.get(sent.key), some(sent))
 
     spec before = school
     school.take_turn(turn)
@@ -236,7 +236,7 @@ fn follow(edit school: School, marking: Marking, turns: [Turn]) -> Followed {
 // No submission that carries the mark is from before a different one that this roll has.
 spec fn is_never_behind(device: Device, followed: Followed, shown: Roll) -> Bool {
   every key: RequestKey {
-    if device.submissions.get(key) is some(made) and carries(made, followed) {
+    if device.unheld.get(key) is some(made) and carries(made, followed) {
       not contradicts(shown, followed.pupil, followed.mark, made.seen_revision)
     }
   }
@@ -279,7 +279,7 @@ spec fn are_all_faithful(school: School, followed: Followed) -> Bool {
   opaque
   device = school.device_node.device
   are_made = every key: RequestKey {
-    if device.submissions.get(key) is some(made) { is_faithful(school, followed, made) }
+    if device.unheld.get(key) is some(made) { is_faithful(school, followed, made) }
   }
 
   are_made
@@ -289,7 +289,7 @@ spec fn are_all_faithful(school: School, followed: Followed) -> Bool {
 // A submission that carried the mark was accepted, or the pupil was named after its revision.
 spec fn is_overtaken(school: School, followed: Followed) -> Bool {
   any key: RequestKey {
-    school.device_node.device.submissions.get(key) is some(made)
+    school.device_node.device.unheld.get(key) is some(made)
       and carries(made, followed)
       and any other: RequestKey {
         named_by(school.record_node.record, other, followed.roll_name, followed.pupil)
@@ -305,7 +305,7 @@ spec fn is_queued(device: Device, followed: Followed) -> Bool {
 
 spec fn is_open(device: Device, followed: Followed) -> Bool {
   any key in device.open_keys(followed.roll_name) {
-    device.submissions.get(key) is some(made) and carries(made, followed)
+    device.unheld.get(key) is some(made) and carries(made, followed)
   }
 }
 

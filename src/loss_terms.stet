@@ -3,7 +3,7 @@ part of ending
 
 // Returns none unless the device has made a submission under this key that names the pupil.
 pub spec fn mark_under(device: Device, key: RequestKey, roll_name: Str, pupil: Str) -> Mark? {
-  made = try device.submissions.get(key)
+  made = try device.unheld.get(key)
   if made.roll_name == roll_name { made.marks.get(pupil) } else { none }
 }
 
@@ -36,8 +36,8 @@ pub spec fn lost_mark(
 
 // Only one submission can then be a pupil's latest. This is proved of any device in a school.
 pub spec fn has_distinct_numbers(device: Device) -> Bool {
-  every key, made in device.submissions {
-    every other_key, other in device.submissions {
+  every key, made in device.unheld {
+    every other_key, other in device.unheld {
       if made.roll_name == other.roll_name and key.number == other_key.number { key == other_key }
     }
   }

@@ -108,7 +108,7 @@ pub fn DeviceMachine.receive(
   // No submission is sent unless that very one is on the disk, and is the first in its queue.
   claim every action in result.done {
     if action is :send(:submit(sent)) {
-      identical(device.submission_in(@journal, sent.key), some(sent))
+      identical(device.unheld_in(@journal, sent.key), some(sent))
         and @device.queue(sent.roll_name).first()?.key == sent.key
     }
   }
@@ -152,13 +152,13 @@ pub fn DeviceMachine.receive(
 
   // Unless the device crashes, a submission is sent as soon as it's made or released.
   claim every key: RequestKey {
-    if @device.submissions.get(key) is some(made) and not (old @device).submissions.has(key) {
+    if @device.unheld.get(key) is some(made) and not (old @device).unheld.has(key) {
       result.has_crashed or device.keeps_trying(result.done, made)
     }
   }
 
   // An unanswered submission is tried again when its timer fires, and after a restart.
-  claim every key, made in @device.submissions {
+  claim every key, made in @device.unheld {
     is_due = input is :resume or (input is :timer(timer) and timer.key == key)
     if is_due and not @device.responses.has(key) { device.keeps_trying(result.done, made) }
   }
@@ -189,8 +189,7 @@ pub fn DeviceMachine.receive(
   prove device.only_learns(old @device, handled)
   prove every action in actions {
     if action is :send(:submit(sent)) {
-      identical(handled.submissions.get(sent.key), some(sent))
-        and not handled.responses.has(sent.key)
+      identical(handled.unheld.get(sent.key), some(sent)) and not handled.responses.has(sent.key)
     }
   }
 

@@ -82,7 +82,7 @@ type Prompt =
 test "a restart never changes what a device knows" (prompts: List<(Prompt, CrashPoint?)>) {
   var machine = DeviceMachine("room")
   for (prompt, crash) in prompts {
-    made = machine.device.submissions.values()
+    made = machine.device.unheld.values()
     input: DeviceInput = match prompt {
       :submit(entered) => :submit("4B", entered)
       :resolve => :resolve("4B")

@@ -44,7 +44,7 @@ proof fn starts_followed(school: School, followed: Followed, entered: Submission
   claim is_somewhere(school, followed)
   claim followed.shown <= shown.revision
   claim device.queue(followed.roll_name).size > 0
-    and device.submissions.get(device.queue(followed.roll_name)[0].key) is some(sent)
+    and device.unheld.get(device.queue(followed.roll_name)[0].key) is some(sent)
     and sent.roll_name == followed.roll_name
     and sent.key.number <= followed.number
     and not contradicts(
@@ -79,7 +79,7 @@ proof fn stays_clear(turn: Turn, before: School, after: School, followed: Follow
 proof fn finds_the_last(device: Device, keys: [RequestKey], pupil: Str) {
   claim match last_to_name(device, keys, pupil) {
     some(source) => any at in 0..keys.size {
-      identical(device.submissions.get(keys[at]), some(source))
+      identical(device.unheld.get(keys[at]), some(source))
         and every later in at + 1..keys.size { not names(device, keys[later], pupil) }
     }
     none => every key in keys { not names(device, key, pupil) }
@@ -89,7 +89,7 @@ proof fn finds_the_last(device: Device, keys: [RequestKey], pupil: Str) {
 }
 
 spec fn names(device: Device, key: RequestKey, pupil: Str) -> Bool {
-  device.submissions.get(key) is some(made) and made.marks.has(pupil)
+  device.unheld.get(key) is some(made) and made.marks.has(pupil)
 }
 
 spec fn source_of(device: Device, followed: Followed) -> Submission? {
@@ -105,7 +105,7 @@ proof fn source_is_latest(device: Device, followed: Followed) {
   }
 
   claim if source_of(device, followed) is some(source) {
-    identical(device.submissions.get(source.key), some(source))
+    identical(device.unheld.get(source.key), some(source))
       and tracking.is_turned_away(device, followed.roll_name, source.key)
       and every key: RequestKey {
         if tracking.is_turned_away(device, followed.roll_name, key)
@@ -122,7 +122,7 @@ proof fn source_is_latest(device: Device, followed: Followed) {
 proof fn acceptance_names_pupil(school: School, followed: Followed) {
   spec device = school.device_node.device
   claim every key: RequestKey {
-    if device.submissions.get(key) is some(made)
+    if device.unheld.get(key) is some(made)
         and carries(made, followed)
         and device.responses.get(key) is some(:accepted(_)) {
       named_by(school.record_node.record, key, followed.roll_name, followed.pupil) is some(revision)
@@ -204,7 +204,7 @@ proof fn release_is_faithful(school: School, followed: Followed) {
   spec device = school.device_node.device
   claim if device.queue(followed.roll_name).first() is some(entered)
       and is_faithful(school, followed, entered) {
-    device.submissions.get(entered.key) is some(made) and is_faithful(school, followed, made)
+    device.unheld.get(entered.key) is some(made) and is_faithful(school, followed, made)
   }
 }
 
@@ -212,8 +212,8 @@ proof fn release_is_faithful(school: School, followed: Followed) {
 proof fn only_releases_the_first(reply: Reply, before: Device, after: Device) {
   require device.takes_in(reply, before, after) and is_orderly(before)
   claim every key: RequestKey {
-    if after.submissions.get(key) is some(made) {
-      identical(before.submissions.get(key), some(made))
+    if after.unheld.get(key) is some(made) {
+      identical(before.unheld.get(key), some(made))
         or after.queue(made.roll_name).first()?.key == key
     }
   }
@@ -251,7 +251,7 @@ proof fn reply_follows(reply: Reply, before: School, after: School, followed: Fo
     prove device.awaited_receipt(reply, old_device) is some(receipt)
       and receipt.submission.key == first.key
       and receipt.submission.roll_name == followed.roll_name
-    prove new_device.submissions.get(first.key) is some(made) and carries(made, followed)
+    prove new_device.unheld.get(first.key) is some(made) and carries(made, followed)
     if new_device.responses.get(first.key) is some(:accepted(_)) {
       prove is_overtaken(after, followed)
     } else {
@@ -325,7 +325,7 @@ proof fn stays_ahead(school: School, followed: Followed, sent: Submission, shown
   spec device = school.device_node.device
 
   require tracking.answers_in_order(device) and are_all_faithful(school, followed)
-  require identical(device.submissions.get(sent.key), some(sent))
+  require identical(device.unheld.get(sent.key), some(sent))
   require sent.roll_name == followed.roll_name and sent.key.number <= followed.number
   require not contradicts(
     shown,
@@ -359,7 +359,7 @@ proof fn later_own_work_is_faithful(school: School, followed: Followed, made: Su
   spec device = school.device_node.device
 
   require tracking.answers_in_order(device) and are_all_faithful(school, followed)
-  require identical(device.submissions.get(made.key), some(made)) and carries(made, followed)
+  require identical(device.unheld.get(made.key), some(made)) and carries(made, followed)
 
   claim made.seen_revision >= followed.shown
   claim every key: RequestKey {
@@ -375,7 +375,7 @@ proof fn overtaken_is_decided(school: School, followed: Followed, shown: Roll, m
   spec record = school.record_node.record
 
   require keeps_track(school) and are_all_faithful(school, followed)
-  require identical(school.device_node.device.submissions.get(made.key), some(made))
+  require identical(school.device_node.device.unheld.get(made.key), some(made))
   require carries(made, followed) and is_named_since(school, followed, made.seen_revision)
   require has_held(record, followed.roll_name, shown)
   require not contradicts(shown, followed.pupil, followed.mark, made.seen_revision)
@@ -404,13 +404,13 @@ proof fn ends_accounted_for(school: School, followed: Followed, shown: Roll) {
   }
 
   prove every key: RequestKey {
-    if device.submissions.get(key) is some(made)
+    if device.unheld.get(key) is some(made)
         and carries(made, followed)
         and is_named_since(school, followed, made.seen_revision) {
       is_decided(school, followed, shown)
     }
   } by {
-    overtaken_is_decided(school, followed, shown, device.submissions[key])
+    overtaken_is_decided(school, followed, shown, device.unheld[key])
   }
 }
 

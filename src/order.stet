@@ -13,16 +13,12 @@ pub spec fn takes_turns(device: Device) -> Bool {
     every at, entered in device.queue(name) {
       entered.roll_name == name
         and not device.responses.has(entered.key)
-        and if at == 0 {
-          is_ready(device, entered)
-        } else {
-          not device.submissions.has(entered.key)
-        }
+        and if at == 0 { is_ready(device, entered) } else { not device.unheld.has(entered.key) }
     }
   }
 
   has_no_strays = every key: RequestKey {
-    if device.submissions.get(key) is some(made) {
+    if device.unheld.get(key) is some(made) {
       device.responses.has(key)
         or (device.queue(made.roll_name).size > 0 and device.queue(made.roll_name)[0].key == key)
     } else {
@@ -54,7 +50,7 @@ pub spec fn has_sound_keys(device: Device) -> Bool {
   }
 
   have_waited = every key: RequestKey {
-    if device.submissions.get(key) is some(made) {
+    if device.unheld.get(key) is some(made) {
       every entered in device.queue(made.roll_name) { key.number <= entered.key.number }
     }
   }
@@ -73,7 +69,7 @@ pub spec fn has_sound_revisions(device: Device) -> Bool {
   }
 
   were_shown = every key: RequestKey {
-    if device.submissions.get(key) is some(made) {
+    if device.unheld.get(key) is some(made) {
       shown = device.roll(made.roll_name).revision
       made.seen_revision <= shown
         and if device.responses.get(key) is some(:accepted(roll)) { roll.revision <= shown }
@@ -85,7 +81,7 @@ pub spec fn has_sound_revisions(device: Device) -> Bool {
 
 // It's no longer held, and is just as it was entered, but for a revision that may have gone up.
 pub spec fn is_ready(device: Device, entered: Submission) -> Bool {
-  device.submissions.get(entered.key) is some(made)
+  device.unheld.get(entered.key) is some(made)
     and made.roll_name == entered.roll_name
     and identical(made.marks, entered.marks)
     and made.seen_revision >= entered.seen_revision
@@ -105,5 +101,5 @@ pub proof fn stays_kept(before: Device, after: Device, entered: Submission) {
 pub proof fn goes_in_key_order(device: Device, earlier: Submission, later: Submission) {
   require is_orderly(device) and is_kept(device, earlier) and is_kept(device, later)
   require earlier.roll_name == later.roll_name and earlier.key.number < later.key.number
-  claim device.responses.has(earlier.key) or not device.submissions.has(later.key)
+  claim device.responses.has(earlier.key) or not device.unheld.has(later.key)
 }

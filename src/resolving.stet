@@ -59,7 +59,7 @@ pub spec fn last_to_name(device: Device, keys: [RequestKey], pupil: Str) -> Subm
   claim if result is some(source) { source.marks.has(pupil) }
 
   last = try keys.last()
-  if device.submissions.get(last) is some(made) and made.marks.has(pupil) { return made }
+  if device.unheld.get(last) is some(made) and made.marks.has(pupil) { return made }
   last_to_name(device, keys[..keys.size - 1], pupil)
 }
 
@@ -70,7 +70,7 @@ fn latest_open_marks(device: Device, keys: [RequestKey]) -> Map<Text, OpenMark> 
   for at, key in keys {
     invariant every name: Text { latest.get(name) == open_mark(device, keys[..at], name) }
 
-    made = device.submissions[key]
+    made = device.unheld[key]
     for pupil, mark in made.marks {
       invariant every name: Text {
         if made.marks.get(name) is some(given) and not _rest.has(name) {

@@ -16,7 +16,7 @@ pub type School {
   // The device only shows the response that the record holds for those very contents.
   claim every key: RequestKey {
     if @device_node.device.responses.get(key) is some(shown) {
-      @device_node.device.submissions.get(key) is some(made)
+      @device_node.device.unheld.get(key) is some(made)
         and is_true_answer(@record_node.record, made, shown)
     }
   }
@@ -113,7 +113,7 @@ pub spec fn revision_made_by(record: Record, key: RequestKey, name: Str) -> Int?
 // What the record holds under this key is the device's own submission, and not another's.
 pub spec fn is_own(record: Record, device: Device, key: RequestKey) -> Bool {
   record.receipts.get(key) is some(receipt)
-    and device.submissions.get(key) is some(made)
+    and device.unheld.get(key) is some(made)
     and receipt.submission == made
 }
 
@@ -128,9 +128,9 @@ pub spec fn is_all_own(record: Record, device: Device, name: Str, from: Int, to:
 
 pub spec fn is_well_based(record: Record, device: Device, name: Str) -> Bool {
   entered = device.queue(name).first() else return true
-  made = device.submissions.get(entered.key) else return false
+  made = device.unheld.get(entered.key) else return false
   follows_own_work = every key: RequestKey {
-    if device.submissions.get(key)?.roll_name == name
+    if device.unheld.get(key)?.roll_name == name
         and device.responses.get(key) is some(:accepted(roll)) {
       roll.revision <= made.seen_revision
     }
@@ -253,7 +253,7 @@ fn School.deliver(edit self, reply: Reply, crash: CrashPoint?) {
 
   // The record compared one copy of the submission with its own, and the device compares another.
   proof if reply is :receipt(Receipt { submission, .. })
-      and @device_node.device.submissions.get(submission.key) is some(made)
+      and @device_node.device.unheld.get(submission.key) is some(made)
       and @record_node.record.receipts.get(submission.key) is some(first) {
     equal_contents_compare_alike(made, submission, first.submission)
   }
@@ -290,9 +290,9 @@ fn School.enter(edit self, roll_name: Str, deed: Deed, crash: CrashPoint?) -> Su
       and entered.roll_name == roll_name
       and entered.seen_revision == (old @device_node.device).roll(roll_name).revision
       and if (old @device_node.device).queue(roll_name).is_empty() {
-        identical(@device_node.device.submissions.get(entered.key), some(entered))
+        identical(@device_node.device.unheld.get(entered.key), some(entered))
       } else {
-        not @device_node.device.submissions.has(entered.key)
+        not @device_node.device.unheld.has(entered.key)
       }
   }
 
@@ -353,7 +353,7 @@ pub fn later_waits_for_earlier(
   school.live_through(afterward)
   shown = school.device_node.device
   proof order.goes_in_key_order(shown, earlier, later)
-  proof_only(shown.responses.has(earlier.key) or not shown.submissions.has(later.key))
+  proof_only(shown.responses.has(earlier.key) or not shown.unheld.has(later.key))
 }
 
 // The harm: nobody overwrites another's mark that they hadn't seen. However late a submission
@@ -375,7 +375,7 @@ pub fn only_overwrites_what_was_shown_or_own(
   entered = school.enter(roll_name, deed, crashes.0) else return proof_only(not is_due)
   school.live_through(meanwhile)
   prove is_kept(school.device_node.device, entered)
-  made = school.device_node.device.submissions.get(entered.key) else return proof_only(is_held)
+  made = school.device_node.device.unheld.get(entered.key) else return proof_only(is_held)
   prove made.roll_name == roll_name
   prove school.record_node.record.receipts.has(made.key)
     or identical(school.device_node.device.queue(roll_name).first(), some(entered))
@@ -410,7 +410,7 @@ pub fn never_loses_to_itself(
 ) -> ProofOnly<Bool> {
   claim result
 
-  made = school.device_node.device.submissions.get(key) else return proof_only(true)
+  made = school.device_node.device.unheld.get(key) else return proof_only(true)
   spec record = school.record_node.record
   spec latest = record.roll(made.roll_name).revision
   spec is_anothers_latest = every other: RequestKey {
@@ -451,7 +451,7 @@ pub fn one_round_trip_answers(
   first =
     school.device_node.device.queues.get(roll_name)?.entered.first() else return proof_only(false)
   key = copy first.key
-  made = school.device_node.device.submissions.get(key) else return proof_only(false)
+  made = school.device_node.device.unheld.get(key) else return proof_only(false)
   spec is_waiting =
     key == entered.key or (is_held and any held in queue { identical(held, entered) })
   prove is_waiting

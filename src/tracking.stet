@@ -54,8 +54,8 @@ pub spec fn answers_in_order(device: Device) -> Bool {
   opaque
   are_rising = every key: RequestKey {
     every other: RequestKey {
-      if device.submissions.get(key) is some(earlier)
-          and device.submissions.get(other) is some(later)
+      if device.unheld.get(key) is some(earlier)
+          and device.unheld.get(other) is some(later)
           and earlier.roll_name == later.roll_name
           and key != other
           and key.number <= other.number {
@@ -69,7 +69,7 @@ pub spec fn answers_in_order(device: Device) -> Bool {
   }
 
   are_ahead = every key: RequestKey {
-    if device.submissions.get(key) is some(made) and device.responses.has(key) {
+    if device.unheld.get(key) is some(made) and device.responses.has(key) {
       every queued in device.queue(made.roll_name) { key.number < queued.key.number }
     }
   }
@@ -78,7 +78,7 @@ pub spec fn answers_in_order(device: Device) -> Bool {
 }
 
 pub spec fn is_turned_away(device: Device, name: Str, key: RequestKey) -> Bool {
-  device.submissions.get(key)?.roll_name == name
+  device.unheld.get(key)?.roll_name == name
     and device.responses.get(key) is some(:conflict(_) | :key_reused)
 }
 
@@ -170,7 +170,7 @@ proof fn entering_keeps_order(entry: Entry, before: Device, after: Device) {
 spec fn rises_by_one(device: Device) -> Bool {
   every key: RequestKey {
     if device.responses.get(key) is some(:accepted(roll)) {
-      device.submissions.get(key) is some(made) and roll.revision == made.seen_revision + 1
+      device.unheld.get(key) is some(made) and roll.revision == made.seen_revision + 1
     }
   }
 }

@@ -6,7 +6,7 @@ part of audit
 // Call this before the record's model notes an acceptance, since it goes by the one before.
 fn Model.check_harms_of_save(edit self, receipt: Receipt) {
   submission = receipt.submission
-  made = @queues.made.get(submission.key) else return
+  made = @queues.unheld.get(submission.key) else return
   if made.submission != submission { return }
   @check_who_was_last(made, receipt.response)
   if receipt.response is :accepted(_) and @saved.resolved_origins.has(submission.key) {
@@ -56,7 +56,7 @@ fn Model.check_none_went_missing(edit self, unresolved: Listed) {
 fn Model.is_accounted_for(self, view: View, pupil: Str, number: Int, unresolved: Listed) -> Bool {
   key = RequestKey { device: view.device, number }
   if unresolved.mark(view, pupil) is some(mark) {
-    return @queues.made.get(key)?.submission.marks.get(pupil) == mark
+    return @queues.unheld.get(key)?.submission.marks.get(pupil) == mark
   }
 
   last = @record.last_named.get(view.roll_name)?.get(pupil) else return false

@@ -45,6 +45,6 @@ fn Model.check_lost(edit self, unresolved: Listed, lost: Listed) {
 fn Model.was_turned_away(self, view: View, saved: Saved) -> Bool {
   key = RequestKey { device: view.device, number: saved.number }
   @queues.answered.has(key)
-    and @queues.made.get(key) is some(made)
+    and @queues.unheld.get(key) is some(made)
     and @record.true_answer(made.submission) is some(:conflict(_) | :key_reused)
 }

@@ -6,7 +6,7 @@ type Queues {
   // By device and then roll, and not by View, so that a restart finds one device's queues without
   // searching everybody's.
   unanswered: Map<Text, Map<Text, Deque<Placed>>> = Map(),
-  made: Map<RequestKey, Placed> = Map(),  // Those that aren't held, as they have to be sent.
+  unheld: Map<RequestKey, Placed> = Map(),  // With the revisions that they have to carry.
   answered: Set<RequestKey> = Set(),
   own_accepted: Map<View, Int> = Map(),  // The latest revision that the device's own work made.
   due: Deque<Submission> = Deque(),  // What has to be sent next, before anything else happens.
@@ -22,7 +22,7 @@ fn Queues.check_entered(
 ) {
   placed = Placed { submission: entered.submission, position }
   found.demand(entered.behind == @queue(view).last()?.submission.key, :wrongly_held)
-  if entered.behind is none { @made[entered.submission.key] = placed }
+  if entered.behind is none { @unheld[entered.submission.key] = placed }
   @queue(view).push_back(placed)
 }
 
@@ -62,7 +62,7 @@ fn Queues.release_next(edit self, view: View) -> Submission? {
   Placed { submission: held, position } = try queue.first()
   seen_revision = max(held.seen_revision, @own_accepted.get(view) else 0)
   submission = Submission { ..held, seen_revision }
-  @made[held.key] = Placed { submission, position }
+  @unheld[held.key] = Placed { submission, position }
   submission
 }
 
@@ -72,7 +72,7 @@ fn Queues.note_restart(edit self, name: Str) { @due = Deque.of(@being_sent_by(na
 fn Queues.being_sent_by(self, name: Str) -> List<Submission> {
   queues = @unanswered.get(name) else return []
   keys = queues.filter_map((_, queue) => queue.first()?.submission.key)
-  keys.sorted_by(key => key.number).filter_map(key => @made.get(key)?.submission)
+  keys.sorted_by(key => key.number).filter_map(key => @unheld.get(key)?.submission)
 }
 
 // Only its own crash, just after the save that released it, excuses a device from sending one.
@@ -90,7 +90,7 @@ fn Queues.check_nothing_is_due(self, edit found: Findings) {
 }
 
 fn Queues.check_final(self, devices: Map<Text, Device>, record: RecordModel, edit found: Findings) {
-  for key, made in @made {
+  for key, made in @unheld {
     match devices.get(key.device)?.responses.get(key) {
       some(shown) => found.demand(record.true_answer(made.submission) == shown, :wrong_answer)
       none => found.demand(false, :unanswered)
@@ -99,7 +99,7 @@ fn Queues.check_final(self, devices: Map<Text, Device>, record: RecordModel, edi
 }
 
 fn Queues.has_made(self, name: Str, submission: Submission) -> Bool {
-  submission.key.device == name and @made.get(submission.key)?.submission == submission
+  submission.key.device == name and @unheld.get(submission.key)?.submission == submission
 }
 
 fn Queues.queue(edit self, view: View) -> edit Deque<Placed> {
