@@ -87,9 +87,10 @@ pub fn resolved_mark_overwrites_nothing_newer(
 }
 
 // The harm that leaving a mark out could do. Once all of the roll's submissions are answered, the
-// mark that the user last entered has been accepted, or somebody else has named the pupil since the
-// revision that was on the screen then, or it's listed as still to resolve. A repeat's mark may
-// also have been on the screen already, and then it's still the official one.
+// mark that the user last entered has been accepted in the device's last submission to name the
+// pupil, or somebody else has named the pupil since the revision that was on the screen then, or
+// it's listed as still to resolve. A repeat's mark may also have been on the screen already, and
+// then it's still the official one.
 pub fn no_mark_goes_missing(
   earlier: [Turn],
   marking: Marking,
@@ -113,6 +114,7 @@ pub fn no_mark_goes_missing(
       and revision > shown.revision
       and if is_own(record, device, key) {
         record.receipts.get(key)?.submission.marks.get(pupil) == marking.marks.get(pupil)
+          and is_latest(device, key, roll_name, pupil)
       }
   }
 
@@ -286,16 +288,15 @@ spec fn are_all_faithful(school: School, followed: Followed) -> Bool {
     and every queued in device.queue(followed.roll_name) { is_faithful(school, followed, queued) }
 }
 
-// A submission that carried the mark was accepted, or the pupil was named after its revision.
+// Some submission has carried the mark, and the pupil was named after the revision of each one that
+// did, whether by its own acceptance or by another's.
 spec fn is_overtaken(school: School, followed: Followed) -> Bool {
-  any key: RequestKey {
-    school.device_node.device.unheld.get(key) is some(made)
-      and carries(made, followed)
-      and any other: RequestKey {
-        named_by(school.record_node.record, other, followed.roll_name, followed.pupil)
-            is some(revision)
-          and revision > made.seen_revision
-      }
+  unheld = school.device_node.device.unheld
+  was_carried = any key: RequestKey { unheld.get(key) is some(made) and carries(made, followed) }
+  was_carried and every key: RequestKey {
+    if unheld.get(key) is some(made) and carries(made, followed) {
+      is_named_since(school, followed, made.seen_revision)
+    }
   }
 }
 

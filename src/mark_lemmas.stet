@@ -154,6 +154,31 @@ proof fn standing_mark_is_faithful(school: School, followed: Followed) {
   prove source_of(device, followed) is some(source) and carries(source, followed)
 }
 
+// No submission that carries the mark was turned away after this one. Those before it carried no
+// higher a revision, and those after it were accepted.
+proof fn overtakes_all(school: School, followed: Followed, made: Submission) {
+  spec device = school.device_node.device
+
+  require tracking.answers_in_order(device) and not is_queued(device, followed)
+  require identical(device.unheld.get(made.key), some(made)) and carries(made, followed)
+  require is_named_since(school, followed, made.seen_revision)
+  require every key: RequestKey {
+    if tracking.is_turned_away(device, followed.roll_name, key)
+        and names(device, key, followed.pupil) {
+      key.number <= made.key.number
+    }
+  }
+
+  claim is_overtaken(school, followed)
+
+  acceptance_names_pupil(school, followed)
+  prove every key: RequestKey {
+    if device.unheld.get(key) is some(other) and carries(other, followed) {
+      device.responses.has(key)
+    }
+  }
+}
+
 // A mark that's open either stands on a roll that the record has held, or there's a reason.
 proof fn open_mark_stands(school: School, followed: Followed, roll: Roll) {
   spec device = school.device_node.device
@@ -167,6 +192,11 @@ proof fn open_mark_stands(school: School, followed: Followed, roll: Roll) {
 
   source_is_latest(device, followed)
   tracking.held_roll_dates_marks(school.record_node.record, followed.roll_name, roll)
+  if source_of(device, followed) is some(source)
+      and not is_queued(device, followed)
+      and is_named_since(school, followed, source.seen_revision) {
+    overtakes_all(school, followed, source)
+  }
 }
 
 // Only the device moves, and its entry comes from a submit that leaves the pupil alone, or a
@@ -226,7 +256,7 @@ proof fn reply_follows(reply: Reply, before: School, after: School, followed: Fo
   require identical(after.record_node.record, before.record_node.record)
   require device.takes_in(reply, old_device, new_device)
     and device.only_learns(old_device, new_device)
-  require is_followed(before, followed)
+  require is_followed(before, followed) and tracking.answers_in_order(new_device)
 
   claim are_all_faithful(after, followed)
   claim is_somewhere(after, followed)
@@ -243,7 +273,10 @@ proof fn reply_follows(reply: Reply, before: School, after: School, followed: Fo
   release_is_faithful(after, followed)
 
   acceptance_names_pupil(after, followed)
-  prove if is_overtaken(before, followed) { is_overtaken(after, followed) }
+  prove if is_overtaken(before, followed) and not is_queued(new_device, followed) {
+    is_overtaken(after, followed)
+  }
+
   prove if is_open(old_device, followed) { is_open(new_device, followed) }
   if is_queued(old_device, followed) and not is_queued(new_device, followed) {
     first = old_device.queue(followed.roll_name)[0]
@@ -253,7 +286,7 @@ proof fn reply_follows(reply: Reply, before: School, after: School, followed: Fo
       and receipt.submission.roll_name == followed.roll_name
     prove new_device.unheld.get(first.key) is some(made) and carries(made, followed)
     if new_device.responses.get(first.key) is some(:accepted(_)) {
-      prove is_overtaken(after, followed)
+      overtakes_all(after, followed, new_device.unheld[first.key])
     } else {
       prove new_device.open_keys(followed.roll_name).last() == first.key
       prove is_open(new_device, followed)
@@ -284,7 +317,7 @@ proof fn stays_followed(turn: Turn, before: School, after: School, followed: Fol
 
   require is_turn_taken(turn, before, after) and device.only_learns(old_device, new_device)
   require is_left_alone(followed.roll_name, followed.pupil, turn)
-  require keeps_track(before) and is_followed(before, followed)
+  require keeps_track(before) and keeps_track(after) and is_followed(before, followed)
 
   claim is_followed(after, followed)
 
@@ -348,6 +381,7 @@ spec fn is_decided(school: School, followed: Followed, shown: Roll) -> Bool {
       and revision > shown.revision
       and if is_own(record, school.device_node.device, key) {
         record.receipts.get(key)?.submission.marks.get(followed.pupil) == followed.mark
+          and is_latest(school.device_node.device, key, followed.roll_name, followed.pupil)
       }
   }
 }
@@ -371,12 +405,35 @@ proof fn later_own_work_is_faithful(school: School, followed: Followed, made: Su
   }
 }
 
+// If the last acceptance to name the pupil is the device's own, it has no later submission that
+// does.
+proof fn last_own_work_is_latest(
+  school: School,
+  followed: Followed,
+  key: RequestKey,
+  revision: Int,
+) {
+  spec record = school.record_node.record
+  spec device = school.device_node.device
+
+  require tracking.answers_in_order(device) and is_overtaken(school, followed)
+  require device.queue(followed.roll_name).is_empty() and is_own(record, device, key)
+  require named_by(record, key, followed.roll_name, followed.pupil) == revision
+  require not is_named_since(school, followed, revision)
+
+  claim is_latest(device, key, followed.roll_name, followed.pupil)
+
+  prove device.responses.get(key) is some(:accepted(roll)) and roll.revision == revision
+  prove key.number >= followed.number
+}
+
 proof fn overtaken_is_decided(school: School, followed: Followed, shown: Roll, made: Submission) {
   spec record = school.record_node.record
 
   require keeps_track(school) and are_all_faithful(school, followed)
   require identical(school.device_node.device.unheld.get(made.key), some(made))
-  require carries(made, followed) and is_named_since(school, followed, made.seen_revision)
+  require carries(made, followed) and is_overtaken(school, followed)
+  require school.device_node.device.queue(followed.roll_name).is_empty()
   require has_held(record, followed.roll_name, shown)
   require not contradicts(shown, followed.pupil, followed.mark, made.seen_revision)
 
@@ -385,6 +442,22 @@ proof fn overtaken_is_decided(school: School, followed: Followed, shown: Roll, m
   later_own_work_is_faithful(school, followed, made)
   if not is_named_since(school, followed, shown.revision) {
     tracking.held_roll_dates_marks(record, followed.roll_name, shown)
+    return
+  }
+
+  // The official roll says which acceptance was the last to name the pupil.
+  official = record.roll(followed.roll_name)
+  tracking.held_roll_dates_marks(record, followed.roll_name, official)
+  last = official.marks[followed.pupil].named_at
+  prove last > shown.revision and last > made.seen_revision
+  prove not is_named_since(school, followed, last)
+  prove every key: RequestKey {
+    if named_by(record, key, followed.roll_name, followed.pupil) == last
+        and is_own(record, school.device_node.device, key) {
+      is_latest(school.device_node.device, key, followed.roll_name, followed.pupil)
+    }
+  } by {
+    last_own_work_is_latest(school, followed, key, last)
   }
 }
 
@@ -406,7 +479,7 @@ proof fn ends_accounted_for(school: School, followed: Followed, shown: Roll) {
   prove every key: RequestKey {
     if device.unheld.get(key) is some(made)
         and carries(made, followed)
-        and is_named_since(school, followed, made.seen_revision) {
+        and is_overtaken(school, followed) {
       is_decided(school, followed, shown)
     }
   } by {
