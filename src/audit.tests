@@ -1,22 +1,18 @@
 // The real nodes never break a rule, so these tests forge the histories of nodes that do.
-import ./helpers { marks, roll, submission, submitted }
-import ./faults { Crash, Rates }
+import ./helpers { calm_run, marks, morning, resolved, roll, submission, submitted }
+import ./faults { Crash }
 import ./history { TimedEvent }
 import ./machines { CrashPoint }
-import ./simulation
-
-const morning = submission("room", 1, 0, "-ada +ben")
 
 // The morning roll is accepted, and then the office corrects it.
 fn good_run() -> History {
-  steps: List<simulation.Step> = [
+  calm_run([
     :submit("room", "4B", morning.marks),
     :wait(1s),
     :look("desk", "4B"),
     :wait(1s),
     :submit("desk", "4B", marks("+ada")),
-  ]
-  simulation.run(steps, 0, Rates {})
+  ])
 }
 
 fn found_after(forged: Event) -> List<Violation> { found_after_all([forged]) }
@@ -235,10 +231,7 @@ const opening: List<Event> = [
 ]
 
 fn resolving_to(numbers: [Int], left_out: Str, rest: Submission?) -> Event {
-  closed = numbers.map(number => RequestKey { device: "room", number })
-  resolution = Resolution { roll_name: "4B", closed, left_out: marks(left_out) }
-  remainder = rest.map(made => Entered { submission: made, behind: none })
-  :device_saved("room", :resolved(resolution, remainder))
+  :device_saved("room", resolved(numbers, left_out, rest))
 }
 
 test "it notices a resolve that closes anything but what's open" {
@@ -324,11 +317,7 @@ test "it notices a resolved mark that overwrites a later one of its device's own
 
 // The desk marks Ada first, so the room's roll is turned away. Ben is still to resolve.
 fn unresolved_run() -> History {
-  steps: List<simulation.Step> = [
-    :submit("desk", "4B", marks("+ada")),
-    :submit("room", "4B", morning.marks),
-  ]
-  simulation.run(steps, 0, Rates {})
+  calm_run([:submit("desk", "4B", marks("+ada")), :submit("room", "4B", morning.marks)])
 }
 
 fn found_if_listed(unresolved: [Str], lost: [Str] = ["-ada"]) -> List<Violation> {

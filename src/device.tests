@@ -1,6 +1,5 @@
-import ./helpers { marks, roll, submission, submitted }
+import ./helpers { marks, morning, resolved, roll, submission, submitted }
 
-const morning = submission("room", 1, 0, "-ada +ben")
 const first_timer = Timer { key: morning.key, wait: 1s }
 
 fn after_morning_roll() -> Device {
@@ -168,19 +167,11 @@ fn after_conflict(office_mark: Str) -> Device {
   device
 }
 
-// The save that closes the room's submissions with these numbers.
-fn closing(numbers: [Int], left_out: Str, remainder: Entered?) -> Action {
-  closed = numbers.map(number => RequestKey { device: "room", number })
-  :save(:resolved(Resolution { roll_name: "4B", closed, left_out: marks(left_out) }, remainder))
-}
-
-fn not_held(made: Submission) -> Entered { Entered { submission: made, behind: none } }
-
 test "resolving submits all but the pupils that were named since, and then nothing is open" {
   var device = after_conflict(each("+ada", "-ada"))
   rest = submission("room", 2, 1, "+ben")
   expect device.resolve("4B") == [
-    closing([1], "-ada", not_held(rest)),
+    :save(resolved([1], "-ada", rest)),
     :send(:submit(rest)),
     :set_timer(Timer { key: rest.key, wait: 1s }),
   ]
@@ -198,7 +189,7 @@ test "only a conflict or a failed key opens a submission, and only for its own r
 
 test "if no marks remain, resolving takes no key and sends nothing" {
   var device = after_conflict("+ada +ben")
-  expect device.resolve("4B") == [closing([1], "-ada +ben", none)]
+  expect device.resolve("4B") == [:save(resolved([1], "-ada +ben", none))]
   expect device.submit("4B", marks("+cy"))[0] == :save(submitted(submission("room", 2, 1, "+cy")))
 }
 
@@ -208,7 +199,7 @@ test "each pupil's latest mark is judged by the revision that its own submission
   _ = device.submit("4B", again.marks)
   _ = device.receive(receipt(again, :conflict(roll(2, "+ada@1 +ben@1 +cy"))))
   expect device.resolve("4B")[0]
-    == closing([1, 2], "-ada", not_held(submission("room", 3, 2, "-ben")))
+    == :save(resolved([1, 2], "-ada", submission("room", 3, 2, "-ben")))
 }
 
 test "a mark gives way to the device's later one, whether that's accepted, unanswered or held" {
@@ -217,11 +208,10 @@ test "a mark gives way to the device's later one, whether that's accepted, unans
   _ = device.submit("4B", later.marks)
   if each(true, false) {
     _ = device.receive(receipt(later, :accepted(roll(2, "+ada +cy@1"))))
-    expect device.resolve("4B")[0]
-      == closing([1], "-ada", not_held(submission("room", 3, 2, "+ben")))
+    expect device.resolve("4B")[0] == :save(resolved([1], "-ada", submission("room", 3, 2, "+ben")))
   } else {
     _ = device.submit("4B", marks("-ben"))
-    expect device.resolve("4B") == [closing([1], "-ada +ben", none)]
+    expect device.resolve("4B") == [:save(resolved([1], "-ada +ben", none))]
   }
 }
 
@@ -229,6 +219,6 @@ test "what remains is held if the roll has an unanswered submission" {
   var device = after_conflict("+ada")
   ahead = submission("room", 2, 1, "+cy")
   _ = device.submit("4B", ahead.marks)
-  held = Entered { submission: submission("room", 3, 1, "+ben"), behind: ahead.key }
-  expect device.resolve("4B") == [closing([1], "-ada", held)]
+  held = submission("room", 3, 1, "+ben")
+  expect device.resolve("4B") == [:save(resolved([1], "-ada", held, behind: ahead.key))]
 }

@@ -1,6 +1,11 @@
-// Short ways for tests to write the protocol's values.
-import ./device { Entered, Entry }
+// What the tests share: short ways to write the program's values, and to run it.
+import ./device { Entered, Entry, Resolution }
+import ./faults { Rates }
+import ./history { History }
 import ./protocol { Mark, Marks, RecordedMark, RequestKey, Roll, Submission }
+import ./simulation { Step }
+
+pub const morning = submission("room", 1, 0, "-ada +ben")
 
 // Reads marks such as "+ada -ben", where Ada is present and Ben is absent.
 pub fn marks(text: Str) -> Marks {
@@ -33,3 +38,18 @@ pub fn submission(device: Str, number: Int, seen_revision: Int, text: Str) -> Su
 pub fn submitted(made: Submission, behind: RequestKey? = none) -> Entry {
   :submitted(Entered { submission: made, behind })
 }
+
+// The entry that closes the room's submissions for 4B that have these numbers.
+pub fn resolved(
+  numbers: [Int],
+  left_out: Str,
+  rest: Submission?,
+  behind: RequestKey? = none,
+) -> Entry {
+  closed = numbers.map(number => RequestKey { device: "room", number })
+  resolution = Resolution { roll_name: "4B", closed, left_out: marks(left_out) }
+  :resolved(resolution, rest.map(made => Entered { submission: made, behind }))
+}
+
+// A run with no random faults.
+pub fn calm_run(steps: [Step]) -> History { simulation.run(steps, 0, Rates {}) }

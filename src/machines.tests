@@ -1,7 +1,6 @@
-import ./helpers { marks, roll, submission, submitted }
+import ./helpers { marks, morning, roll, submission, submitted }
 import ./protocol { Response }
 
-const morning = submission("room", 1, 0, "-ada +ben")
 const accepted = Receipt { submission: morning, response: :accepted(roll(1, "-ada +ben")) }
 
 test "a crash between saving and replying leaves the response for the retry" {

@@ -2,7 +2,7 @@
 import server/scenarios { CommandResult, run_command }
 import ./device { Device }
 import ./faults { Node, latency }
-import ./helpers { roll }
+import ./helpers { calm_run, roll }
 
 fn with_tool(scene: fn()) { scenarios.run(main, autostart: false, scene) }
 
@@ -134,7 +134,7 @@ test "a sweep runs the very days that day prints" with scenarios {
 
 // A run with nothing in it, which breaks two rules unless it's sound.
 fn forged_run(is_sound: Bool) -> History {
-  var history = simulation.run([], 0, Rates {})
+  var history = calm_run([])
   if is_sound { return history }
   history.has_gone_quiet = false
   history.devices.push(Device.recover("lab", [:saw("4B", roll(1, "+ada"))]))
@@ -282,7 +282,7 @@ fn struck_in(history: History) -> List<Text> {
 
 test "each planned fault either strikes or is listed" (lines: List<DrawnLine>) with scenarios {
   story = "look room 4B\nlook desk 4B\n" + lines.map(line => line.words()).join("\n")
-  var struck = struck_in(simulation.run(script.parse(story).steps, 0, Rates {})), listed = ""
+  var struck = struck_in(calm_run(script.parse(story).steps)), listed = ""
   for index, line in lines {
     if line is not :plan(_, _) { continue }
     match struck.find(line.words()) {

@@ -1,4 +1,4 @@
-import ./helpers { marks, roll, submission }
+import ./helpers { marks, morning, roll, submission }
 
 // Submits a new key, and returns the response, which has to be saved and then sent.
 fn Record.first_try(edit self, sent: Submission) -> Response {
@@ -14,8 +14,6 @@ fn Record.later_try(edit self, sent: Submission) -> Response {
   expect self == before and receipt.submission == sent
   receipt.response
 }
-
-const morning = submission("room", 1, 0, "-ada +ben")
 
 test "a correction changes only the pupils that it names" {
   var record = Record {}

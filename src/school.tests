@@ -1,8 +1,7 @@
 // A school in which nothing ever arrived would keep its claims too, so this shows that things do.
-import ./helpers { marks, roll, submission }
+import ./helpers { marks, morning, roll, submission }
 
 test "the device learns of a conflict, whatever order the replies come in" {
-  morning = submission("room", 1, 0, "-ada +ben")
   turns: List<Turn> = [
     :submit("4B", morning.marks, :after_save),
     :request(:submit(submission("desk", 1, 0, "+ada")), none),
@@ -23,9 +22,9 @@ test "the device learns of a conflict, whatever order the replies come in" {
 test "a held submission is accepted after the one ahead of it, whatever crashes" {
   crash = each(none, CrashPoint.after_save)
   turns: List<Turn> = [
-    :submit("4B", marks("-ada +ben"), crash),
+    :submit("4B", morning.marks, crash),
     :submit("4B", marks("+ada"), crash),
-    :request(:submit(submission("room", 1, 0, "-ada +ben")), none),
+    :request(:submit(morning), none),
     :deliver(0, crash),
     :request(:submit(submission("room", 2, 1, "+ada")), none),
     :deliver(1, crash),
@@ -39,9 +38,9 @@ test "a held submission is accepted after the one ahead of it, whatever crashes"
 test "a resolved roll is accepted on top of the mark that turned it away, whatever crashes" {
   crash = each(none, CrashPoint.after_save)
   turns: List<Turn> = [
-    :submit("4B", marks("-ada +ben"), crash),
+    :submit("4B", morning.marks, crash),
     :request(:submit(submission("desk", 1, 0, "+ada")), none),
-    :request(:submit(submission("room", 1, 0, "-ada +ben")), none),
+    :request(:submit(morning), none),
     :deliver(1, crash),
     :resolve("4B", crash),
     :request(:submit(submission("room", 2, 1, "+ben")), none),

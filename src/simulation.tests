@@ -1,14 +1,12 @@
 import ./audit
 import ./device { Entered }
-import ./helpers { marks, roll, submission }
+import ./helpers { calm_run, marks, roll, submission }
 import ./machines { CrashPoint }
 import ./protocol { RequestKey, Response, Roll }
 
 const room = Node.device("room")
 const take_roll = Step.submit("room", "4B", marks("-ada +ben"))
 const accepted = Response.accepted(roll(1, "-ada +ben"))
-
-fn calm_run(steps: [Step]) -> History { run(steps, 0, Rates {}) }
 
 fn response(history: History, name: Str, number: Int) -> Response? {
   device = try history.devices.first_where(device => device.name == name)

@@ -1,6 +1,5 @@
-import ./faults { Rates }
+import ./helpers { calm_run }
 import ./script
-import ./simulation
 
 test "it counts each kind of incident" {
   story = """
@@ -15,7 +14,7 @@ test "it counts each kind of incident" {
     resolve office 4B
     """
   var tally = Tally()
-  tally.add(simulation.run(script.parse(story).steps, 0, Rates {}))
+  tally.add(calm_run(script.parse(story).steps))
 
   // The room tries four times, and the record replies once. The other two are a round trip each.
   // The office's first resolve leaves it nothing to send, and its second saves nothing.
