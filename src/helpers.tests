@@ -53,3 +53,16 @@ pub fn resolved(
 
 // A run with no random faults.
 pub fn calm_run(steps: [Step]) -> History { simulation.run(steps, 0, Rates {}) }
+
+// Each fault that a script can have. One that waits is planned for a message or a save.
+pub table Fault | verb: Str | rest: Str         | waits: Bool {
+  lose          | "lose"    | ""                | true
+  delay         | "delay"   | " 1s"             | true
+  repeat        | "repeat"  | " 1s"             | true
+  offline       | "offline" | " 1s"             | false
+  crash         | "crash"   | " 1s"             | false
+  before_save   | "crash"   | " 1s before-save" | true
+  after_save    | "crash"   | " 1s after-save"  | true
+}
+
+pub fn Fault.line(self, node: Str) -> Text { "{@verb} {node}{@rest}" }

@@ -2,7 +2,7 @@
 import server/scenarios { CommandResult, run_command }
 import ./device { Device }
 import ./faults { Node, latency }
-import ./helpers { calm_run, roll }
+import ./helpers { Fault, calm_run, roll }
 
 fn with_tool(scene: fn()) { scenarios.run(main, autostart: false, scene) }
 
@@ -184,53 +184,31 @@ test "bad input runs nothing, and exits with 2" with scenarios {
   })
 }
 
-test "a script that misspells a node plays nothing, and exits with 2" with scenarios {
-  with_tool(() => {
-    problem = "expected record, or the device of a submit, look or inject step, but found recrod"
-    expect run_command("play -", input: "lose room\nlose recrod\nsubmit room 4B ada=absent\n")
-      == CommandResult { exit_code: 2, stderr: "rollcall: line 2: {problem}\n" }
-  })
-}
-
-test "a script that misspells a resolve's device plays nothing, and exits with 2" with scenarios {
-  with_tool(() => {
-    problem = "expected the device of a submit, look or inject step, but found rooom"
-    story = "submit room 4B ada=absent\nresolve room 4B\nresolve rooom 4B\n"
-    expect run_command("play -", input: story)
-      == CommandResult { exit_code: 2, stderr: "rollcall: line 3: {problem}\n" }
-  })
-}
-
-test "a pupil whose name begins with # is refused, and isn't taken for a comment" with scenarios {
-  with_tool(() => {
-    problem = "a name can't begin with #, and a space after it makes a comment"
-    story = "look room 4B\nsubmit room 4B ada=absent #7=absent ben=absent\n"
-    expect run_command("play -", input: story)
-      == CommandResult { exit_code: 2, stderr: "rollcall: line 2: {problem}\n" }
-  })
-}
-
-test "a name with a pasted space is refused" with scenarios {
-  (story, number) = each(
+test "a script with a misspelt or misleading name plays nothing, and exits with 2" with scenarios {
+  has_space = "a name can't have any kind of space in it, such as a no-break space"
+  (story, message): (Text, Text) = each(
+    (
+      "lose room\nlose recrod\nsubmit room 4B ada=absent\n",
+      "line 2: expected record, or the device of a submit, look or inject step, but found recrod",
+    ),
+    (
+      "submit room 4B ada=absent\nresolve room 4B\nresolve rooom 4B\n",
+      "line 3: expected the device of a submit, look or inject step, but found rooom",
+    ),
+    (
+      "look room 4B\nsubmit room 4B ada=absent #7=absent ben=absent\n",
+      "line 2: a name can't begin with #, and a space after it makes a comment",
+    ),
     (
       "submit office 4B ada=present\nwait 1s\nsubmit room 4B \u{a0}ada=absent\nwait 1s\nresolve room 4B\n",
-      3,
+      "line 3: {has_space}",
     ),
-    ("submit room 4B ada=absent\nlook office 4B\u{3000}\n", 2),
+    ("submit room 4B ada=absent\nlook office 4B\u{3000}\n", "line 2: {has_space}"),
   )
   with_tool(() => {
-    problem = "a name can't have any kind of space in it, such as a no-break space"
     expect run_command("play -", input: story)
-      == CommandResult { exit_code: 2, stderr: "rollcall: line {number}: {problem}\n" }
+      == CommandResult { exit_code: 2, stderr: "rollcall: {message}\n" }
   })
-}
-
-table Plan    | verb: Str | rest: Str {
-  lose        | "lose"    | ""
-  delay       | "delay"   | " 1s"
-  repeat      | "repeat"  | " 1s"
-  before_save | "crash"   | " 1s before-save"
-  after_save  | "crash"   | " 1s after-save"
 }
 
 table OtherLine  | words: Str {
@@ -245,12 +223,13 @@ table OtherLine  | words: Str {
   wait           | "wait 2s"
 }
 
+type PlannedFault = Fault where it.waits
 type Target = room | desk | record
-type DrawnLine = plan(Plan, Target) | other(OtherLine)
+type DrawnLine = plan(PlannedFault, Target) | other(OtherLine)
 
 fn DrawnLine.words(self) -> Text {
   match self {
-    :plan(plan, target) => "{plan.verb} {target.name}{plan.rest}"
+    :plan(fault, target) => fault.line(target.name)
     :other(line) => line.words
   }
 }

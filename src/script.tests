@@ -1,4 +1,4 @@
-import ./helpers { marks, submission }
+import ./helpers { Fault, marks, submission }
 
 const room = Node.device("room")
 
@@ -135,16 +135,6 @@ table Deed | verb: Str | rest: Str {
   inject   | "inject"  | "1 x 0 x=absent"
 }
 
-table Fault   | verb: Str | rest: Str {
-  lose        | "lose"    | ""
-  delay       | "delay"   | "1s"
-  repeat      | "repeat"  | "1s"
-  offline     | "offline" | "1s"
-  crash       | "crash"   | "1s"
-  before_save | "crash"   | "1s before-save"
-  after_save  | "crash"   | "1s after-save"
-}
-
 // A fault with no name is the record's.
 type NodeLine =
   | deed(Deed, SampleName)
@@ -155,7 +145,7 @@ type NodeLine =
 fn NodeLine.words(self) -> Text {
   match self {
     :deed(deed, name) => "{deed.verb} {name.word} {deed.rest}"
-    :fault(fault, name) => "{fault.verb} {name?.word else "record"} {fault.rest}"
+    :fault(fault, name) => fault.line(name?.word else "record")
     :resolve(name) => "resolve {name.word} x"
     :comment(name) => "# look {name.word} x"
   }
@@ -250,7 +240,7 @@ fn places_for_names() -> List<Text> {
     "look NAME x",
     "look x NAME",
   ]
-  deeds + Fault.all.map(fault => "{fault.verb} NAME {fault.rest}")
+  deeds + Fault.all.map(fault => fault.line("NAME"))
 }
 
 test "no name in any step has white space anywhere in it" {
