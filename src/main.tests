@@ -6,6 +6,7 @@ import ./helpers { Fault, calm_run, roll }
 
 fn with_tool(scene: fn()) { scenarios.run(main, autostart: false, scene) }
 
+const readme: [u8] = embed "../README.md"
 const stories = embed "../stories/"
 const traces = embed "../test/traces/"
 
@@ -20,6 +21,15 @@ test "each story prints its trace" with scenarios {
     scenarios.write_file("story", story)
     expect run_command("play story") == CommandResult { stdout: trace_named(name) }
   })
+}
+
+test "README.md shows a story, its command and its whole trace" {
+  name = "delayed-morning-roll.txt"
+  (_, story) = stories.first_where(((told, _)) => told == name) else panic("there's no such story")
+  unindented = readme.utf8_lossy().replace("\n    ", "\n")
+  for shown in [story.utf8_lossy(), "tmp/main play stories/{name}\n", trace_named(name)] {
+    expect unindented.contains("\n{shown}\n")
+  }
 }
 
 test "a seed gives the days that it always has" with scenarios {
