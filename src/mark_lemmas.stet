@@ -450,7 +450,6 @@ proof fn overtaken_is_decided(school: School, followed: Followed, shown: Roll, m
   tracking.held_roll_dates_marks(record, followed.roll_name, official)
   last = official.marks[followed.pupil].named_at
   prove last > shown.revision and last > made.seen_revision
-  prove not is_named_since(school, followed, last)
   prove every key: RequestKey {
     if named_by(record, key, followed.roll_name, followed.pupil) == last
         and is_own(record, school.device_node.device, key) {
