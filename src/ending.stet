@@ -16,7 +16,7 @@ pub fn still_to_resolve(devices: [Device], record: Record) -> List<ListedMarks> 
   claim every device in devices {
     every name: Text {
       every pupil: Text {
-        if resolving.standing_mark(device, name, record.roll(name), pupil) is some(mark) {
+        if standing_mark(device, name, record.roll(name), pupil) is some(mark) {
           any line in result {
             line.device == device.name and line.roll_name == name and line.marks.get(pupil) == mark
           }
@@ -30,7 +30,7 @@ pub fn still_to_resolve(devices: [Device], record: Record) -> List<ListedMarks> 
     not line.marks.is_empty() and any device in devices {
       device.name == line.device and every pupil: Text {
         line.marks.get(pupil)
-          == resolving.standing_mark(device, line.roll_name, record.roll(line.roll_name), pupil)
+          == standing_mark(device, line.roll_name, record.roll(line.roll_name), pupil)
       }
     }
   }
